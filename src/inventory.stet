@@ -1,12 +1,18 @@
 // The routes that add services and show them.
 import error
 import json { Json }
-import server/http { Created, Reply, Request, Response, Staff }
+import server/http { Created, Reply, Request, Response, SignedIn, Staff }
 import server/verbs { Verbs }
+import ./history { Entry }
 import ./service { CheckInSeconds, Description, Name, Service }
 import ./state { database }
 
-pub fn add_routes(edit router: http.Router<Text>) { router.write("POST /services", register) }
+pub fn add_routes(edit router: http.Router<Text>) {
+  router.write("POST /services", register)
+  router.read("GET /services", list)
+  router.read("GET /services/:name", show)
+  router.read("GET /services/:name/history", list_history)
+}
 
 data NewService is Json {
   name: Name,
@@ -15,13 +21,64 @@ data NewService is Json {
 }
 
 fn register(successor: Staff<Text>, request: Request, new: NewService) -> Response {
-  database.write(request, successor, (state, _) => {
+  database.write(request, successor, (state, tx) => {
     if state.services.has(new.name) {
       fail error.conflict("a service already has that name", code: "name_taken")
     }
 
     service = Service { description: new.description, check_in_seconds: new.check_in_seconds }
     state.services.insert(new.name, service)
-    Created(new).respond()
+    state.note(new.name, tx.now, :registered)
+    Created(view(new.name, service, tx.now)).respond()
+  })
+}
+
+data ServiceView is Json {
+  name: Text,
+  description: Text,
+  check_in_seconds: Int,
+  last_check_in: Moment?,
+  agent_is_silent: Bool,
+  watched_seconds: Int,
+}
+
+fn view(name: Str, service: Service, now: Moment) -> ServiceView {
+  ServiceView {
+    name,
+    description: service.description,
+    check_in_seconds: service.check_in_seconds,
+    last_check_in: service.watch.last_check_in,
+    agent_is_silent: service.watch.is_silent(now, service.silence_limit()),
+    watched_seconds: service.watch.watched.seconds(),
+  }
+}
+
+fn show(_: SignedIn<Text>, request: Request, name: Str) -> ServiceView {
+  now = Clock.now()
+  database.read(request, state => view(name, error.found(state.services.get(name)), now))
+}
+
+type PageSize = Int where 1 <= it <= 200
+data Wanted is http.Query { from: Text = "", limit: PageSize = 50 }
+
+data ServicePage is Json { services: List<ServiceView>, next: Text? }
+
+fn list(_: SignedIn<Text>, request: Request, wanted: Wanted) -> ServicePage {
+  now = Clock.now()
+  database.read(request, state => {
+    rows = state.services.all()
+    page = rows.page(wanted.from, wanted.limit, (name, service) => view(name, service, now))
+    ServicePage { services: page.items, next: page.next }
+  })
+}
+
+data HistoryPage is Json { history: List<Entry>, next: Text? }
+
+fn list_history(_: SignedIn<Text>, request: Request, name: Str, wanted: Wanted) -> HistoryPage {
+  database.read(request, state => {
+    if not state.services.has(name) { fail error.not_found() }
+    rows = state.history.all().under(name).reversed()
+    page = rows.page<Entry>(wanted.from, wanted.limit, (_, entry) => entry)
+    HistoryPage { history: page.items, next: page.next }
   })
 }

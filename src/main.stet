@@ -9,6 +9,7 @@ import server/http
 import server/members
 import server/saved_state
 import ./accounts
+import ./agents
 import ./inventory
 import ./state { database }
 
@@ -16,6 +17,7 @@ const successor_role = 1
 
 fn add_routes(edit router: http.Router<Text>) {
   accounts.add_routes(edit router)
+  agents.add_routes(edit router)
   inventory.add_routes(edit router)
   router.health("/healthz", () => true)
 }

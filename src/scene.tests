@@ -1,6 +1,6 @@
 // Helpers for the tests that run the real server on a simulated network, disk and clock.
 import json
-import server/scenarios { Reply, TestClient, anonymous, as_user }
+import server/scenarios { Reply, TestClient, anonymous, as_user, move_clock }
 import ./main
 
 pub fn with_server(scene: fn()) {
@@ -21,4 +21,31 @@ pub fn successor() -> TestClient { log_in("sam") }
 // Its agent checks in hourly, so that months take few requests.
 pub fn add_service(client: TestClient, name: Str) -> Reply {
   client.post("/services", json.object().put("name", name).put("check_in_seconds", 3_600).finish())
+}
+
+// Plays a service's agent.
+pub data Agent { client: TestClient, since: Text? = none }
+
+pub fn issue_key(sam: TestClient, name: Str) -> Agent {
+  key = sam.post("/services/{name}/agent-key", "").text_at("key")
+  Agent { client: as_user("agent of {name}").with_header("authorization", "Bearer {key}") }
+}
+
+// Registers a service, and returns its agent, which has checked in once.
+pub fn start_agent(sam: TestClient, name: Str) -> Agent {
+  expect add_service(sam, name).status() == 201
+  var agent = issue_key(sam, name)
+  _ = agent.check_in()
+  agent
+}
+
+pub fn Agent.check_in(edit self) -> Reply {
+  reply = @client.post("/check-in", json.object().put("since", @since).finish())
+  @since = reply.text_at("checked_in_at")
+  reply
+}
+
+pub fn Agent.check_in_after(edit self, time: Duration) -> Reply {
+  move_clock(time)
+  @check_in()
 }
