@@ -1,6 +1,7 @@
 // The routes for agents. Each service has one agent, whose key is good for that service alone.
 import error
 import json { Json }
+import unicode
 import server/api_keys
 import server/auth
 import server/http { MaybeStaff, Request, Response, SignedIn }
@@ -8,10 +9,11 @@ import server/rules
 import server/verbs { Verbs }
 import ./lifecycle
 import ./state { database }
+import ./usage { CallerName, Use, unidentified }
 
 pub fn add_routes(edit router: http.Router<Text>) {
   router.write("POST /services/:name/agent-key", issue_key)
-  router.with(http.Options { caller_kinds: ["team_key"] }, group => {
+  router.with(http.Options { caller_kinds: ["team_key"], max_body: 1 << 20 }, group => {
     group.write("POST /check-in", check_in)
   })
 }
@@ -29,14 +31,30 @@ fn issue_key(by: MaybeStaff<Text>, request: Request, name: Str) -> Response {
   })
 }
 
-data CheckIn is Json { since: Moment? }
+type UseTime = Moment where it >= Moment.epoch(), "can't be before 1970"
+data SentUse is Json { at: UseTime, caller: CallerName? }
+type SentUses = List<SentUse> where it.size <= 2_000
+
+// `uses` has no default, so that an agent which forgets it isn't taken to have seen none.
+data CheckIn is Json { since: Moment?, uses: SentUses }
+
+fn CheckIn.report(self, now: Moment) -> lifecycle.Report {
+  calls = @uses.map(sent => Use {
+    caller: unicode.name_key(sent.caller else unidentified),
+    // An agent's clock may be fast. The use still happened, and no later than now.
+    at: min(sent.at, now),
+  })
+
+  lifecycle.Report { since: @since, calls }
+}
+
 data Answer is Json { checked_in_at: Moment, check_in_seconds: Int }
 
 fn check_in(agent: SignedIn<Text>, request: Request, sent: CheckIn) -> Response {
   // A check-in is safe to repeat, and a stored answer would be out of date.
   database.write(request, rules.caller(agent).ignore_idempotency_key(), (state, tx) => {
     name = api_keys.team_of(tx.members, agent) else fail error.new(401, code: "key_revoked")
-    lifecycle.check_in(edit state, name, lifecycle.Report { since: sent.since }, tx.now)
+    lifecycle.check_in(edit state, name, sent.report(tx.now), tx.now)
     service = error.found(state.services.get(name))
     http.json_of(200, Answer { checked_in_at: tx.now, check_in_seconds: service.check_in_seconds })
   })

@@ -1,5 +1,5 @@
 import server/scenarios { move_clock }
-import ./scene { sign_up, start_agent, successor, with_server }
+import ./scene { Seen, sign_up, start_agent, successor, with_server }
 
 with scenarios
 
@@ -31,5 +31,59 @@ test "silence is shown, and isn't counted as watched" {
     _ = agent.check_in_after(1h)
     expect sam.get("/services/fax").int_at("watched_seconds") / 60 == 120
     expect sam.get("/services/fax/history").text_at("history.0.event.type") == "agent_was_silent"
+  })
+}
+
+test "uses are kept by caller, however the name is spelled and however often they're sent" {
+  with_server(() => {
+    sam = successor()
+    var agent = start_agent(sam, "fax")
+    for _ in 0..2 {
+      _ = agent.report([
+        Seen { caller: " Billing", at: "2027-02-03T10:00:00Z" },
+        Seen { caller: "billing", at: "2027-02-01T23:30:00-01:00" },
+        Seen { caller: none, at: "2027-01-01T00:00:00Z" },
+      ])
+    }
+
+    callers = sam.get("/services/fax/callers")
+    expect callers.int_at("callers.size") == 2
+    expect callers.text_at("callers.1.caller") == "billing"
+    expect callers.text_at("callers.1.first_use") == "2027-02-02T00:30:00.000Z"
+    expect callers.text_at("callers.1.last_use") == "2027-02-03T10:00:00.000Z"
+    expect callers.int_at("callers.1.days_used") == 2
+  })
+}
+
+test "a use restarts the quiet time, even if the agent's clock is far ahead" {
+  with_server(() => {
+    sam = successor()
+    var agent = start_agent(sam, "fax")
+    _ = agent.check_in_after(1h)
+    expect sam.get("/services/fax").int_at("quiet_seconds") / 60 == 60
+
+    reply = agent.report([Seen { caller: "billing", at: "9999-12-31T00:00:00Z" }])
+    expect sam.get("/services/fax").int_at("quiet_seconds") == 0
+    last_use = sam.get("/services/fax/callers").text_at("callers.0.last_use")
+    expect last_use == reply.text_at("checked_in_at")
+  })
+}
+
+test "a check-in has to list its uses, with times that make sense" {
+  with_server(() => {
+    var agent = start_agent(successor(), "fax")
+    expect agent.client.post("/check-in", "\{}").status() == 400
+    expect agent.report([Seen { caller: "billing", at: "1969-12-31T23:59:59Z" }]).status() == 400
+  })
+}
+
+test "past 2,000 callers, a use is only taken from a known caller or with no name" {
+  with_server(() => {
+    var agent = start_agent(successor(), "fax")
+    seen = List.filled_by(2_000, i => Seen { caller: "host{i}", at: "2027-01-01T00:00:00Z" })
+    expect agent.report(seen).status() == 200
+    expect agent.report_call("another").text_at("error") == "too_many_callers"
+    expect agent.report_call("host7").status() == 200
+    expect agent.report_call("").status() == 200
   })
 }

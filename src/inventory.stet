@@ -6,11 +6,13 @@ import server/verbs { Verbs }
 import ./history { Entry }
 import ./service { CheckInSeconds, Description, Name, Service }
 import ./state { database }
+import ./usage { CallerSummary }
 
 pub fn add_routes(edit router: http.Router<Text>) {
   router.write("POST /services", register)
   router.read("GET /services", list)
   router.read("GET /services/:name", show)
+  router.read("GET /services/:name/callers", list_callers)
   router.read("GET /services/:name/history", list_history)
 }
 
@@ -40,6 +42,7 @@ data ServiceView is Json {
   last_check_in: Moment?,
   agent_is_silent: Bool,
   watched_seconds: Int,
+  quiet_seconds: Int,
 }
 
 fn view(name: Str, service: Service, now: Moment) -> ServiceView {
@@ -50,6 +53,7 @@ fn view(name: Str, service: Service, now: Moment) -> ServiceView {
     last_check_in: service.watch.last_check_in,
     agent_is_silent: service.watch.is_silent(now, service.silence_limit()),
     watched_seconds: service.watch.watched.seconds(),
+    quiet_seconds: service.watch.quiet.seconds(),
   }
 }
 
@@ -69,6 +73,17 @@ fn list(_: SignedIn<Text>, request: Request, wanted: Wanted) -> ServicePage {
     rows = state.services.all()
     page = rows.page(wanted.from, wanted.limit, (name, service) => view(name, service, now))
     ServicePage { services: page.items, next: page.next }
+  })
+}
+
+data CallerPage is Json { callers: List<CallerSummary>, next: Text? }
+
+fn list_callers(_: SignedIn<Text>, request: Request, name: Str, wanted: Wanted) -> CallerPage {
+  database.read(request, state => {
+    if not state.services.has(name) { fail error.not_found() }
+    rows = state.callers.all().under(name)
+    page = rows.page(wanted.from, wanted.limit, ((_, caller), usage) => usage.summary(caller))
+    CallerPage { callers: page.items, next: page.next }
   })
 }
 

@@ -1,6 +1,6 @@
 // Helpers for the tests that run the real server on a simulated network, disk and clock.
 import json
-import server/scenarios { Reply, TestClient, anonymous, as_user, move_clock }
+import server/scenarios { Reply, TestClient, anonymous, as_user, checkpoint, move_clock }
 import ./main
 
 pub fn with_server(scene: fn()) {
@@ -39,10 +39,19 @@ pub fn start_agent(sam: TestClient, name: Str) -> Agent {
   agent
 }
 
-pub fn Agent.check_in(edit self) -> Reply {
-  reply = @client.post("/check-in", json.object().put("since", @since).finish())
-  @since = reply.text_at("checked_in_at")
+pub data Seen is json.Json { caller: Text?, at: Text }
+
+pub fn Agent.report(edit self, seen: [Seen]) -> Reply {
+  reply = @client.post("/check-in", json.object().put("since", @since).put("uses", seen).finish())
+  if reply.end is :status(200) { @since = reply.text_at("checked_in_at") }
   reply
+}
+
+pub fn Agent.check_in(edit self) -> Reply { @report([]) }
+
+// Reports a use that has just happened.
+pub fn Agent.report_call(edit self, caller: Str) -> Reply {
+  @report([Seen { caller, at: "{Moment.from_ms(checkpoint().at)}" }])
 }
 
 pub fn Agent.check_in_after(edit self, time: Duration) -> Reply {

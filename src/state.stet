@@ -3,10 +3,12 @@ import server/saved_state { Tx }
 import server/store
 import ./history { Entry, Event }
 import ./service { Service }
+import ./usage { Usage }
 
 pub type State {
-  pub services: store.Table<Text, Service> = store.Table(),      // by name
-  pub history: store.Table<(Text, Int), Entry> = store.Table(),  // by service and position
+  pub services: store.Table<Text, Service> = store.Table(),       // by name
+  pub callers: store.Table<(Text, Text), Usage> = store.Table(),  // by service and caller
+  pub history: store.Table<(Text, Int), Entry> = store.Table(),   // by service and position
 }
 
 pub State is store.Tables
@@ -22,10 +24,13 @@ pub State is saved_state.Stored {
 
   fn rules(before: State, after: State, edit tx: Tx) {
     // A new table won't compile until it's listed here.
-    State { services, history } = after
+    State { services, callers, history } = after
 
     none_removed = services.all_changes(before.services, (_, _, service) => service is not none)
     tx.guard_rule("a service is never forgotten again", none_removed)
+
+    callers_kept = callers.all_changes(before.callers, (_, _, usage) => usage is not none)
+    tx.guard_rule("a known caller stays known", callers_kept)
 
     tx.guard_rule("history is never rewritten", history.all_old_rows(before.history, _ => false))
   }

@@ -7,6 +7,7 @@ pub data Span is Json { from: Moment, until: Moment }
 pub data Watch {
   last_check_in: Moment? = none,
   watched: Duration = 0s,
+  quiet: Duration = 0s,  // the part of `watched` since a use was last reported
   // The start of a break in the watch, until a check-in shows that it's over.
   broken_since: Moment? = none,
 }
@@ -37,6 +38,7 @@ pub fn Watch.record(edit self, vouched: Duration?, now: Moment) -> Span? {
   }
 
   @watched += time
+  @quiet += time
   Span { from: try @broken_since.take(), until: last }
 }
 

@@ -1,0 +1,45 @@
+// When one caller has used one service.
+import json { Json }
+import time { DayNumber }
+
+pub type CallerName = Text where it.size <= 255
+
+// The name under which uses are kept when the agent couldn't tell who called.
+pub const unidentified = ""
+
+pub data Use { caller: Text, at: Moment }
+
+pub const max_days = 1_000
+
+// `days` has the latest days with a use, in order. Uses aren't counted, so an agent that gets no
+// answer can send them again.
+pub data Usage { first: Moment, last: Moment, days: List<DayNumber> = [] }
+
+pub fn day_of(at: Moment) -> DayNumber { time.date(at).day_number() }
+
+pub fn Usage.add(edit self, at: Moment) {
+  @first = min(@first, at)
+  @last = max(@last, at)
+
+  day = day_of(at)
+  position = @days.partition_point(earlier => earlier < day)
+  if @days.get(position) == some(day) { return }
+  @days.insert(position, day)
+  if @days.size > max_days { _ = @days.remove(0) }
+}
+
+pub data CallerSummary is Json {
+  caller: Text?,
+  first_use: Moment,
+  last_use: Moment,
+  days_used: Int,
+}
+
+pub fn Usage.summary(self, caller: Str) -> CallerSummary {
+  CallerSummary {
+    caller: if caller == unidentified { none } else { some(caller) },
+    first_use: @first,
+    last_use: @last,
+    days_used: @days.size,
+  }
+}
