@@ -87,3 +87,14 @@ test "past 2,000 callers, a use is only taken from a known caller or with no nam
     expect agent.report_call("").status() == 200
   })
 }
+
+test "old logs that an agent sends show a pattern at once" {
+  with_server(() => {
+    sam = successor()
+    var agent = start_agent(sam, "fax")
+    dates: List<Text> = ["2027-01-31", "2026-12-31", "2027-02-28"]
+    _ = agent.report(dates.map(date => Seen { caller: "payroll", at: "{date}T22:00:00Z" }))
+    expect sam.get("/services/fax/callers").json_at("callers.0.patterns")
+      == `[{"cadence":"monthly","when":"the last day of each month","times_seen":3,"last_seen":"2027-02-28"}]`
+  })
+}

@@ -1,6 +1,8 @@
 // When one caller has used one service.
 import json { Json }
-import time { DayNumber }
+import time { Date, DayNumber }
+import ./patterns
+import ./rhythm { Cadence }
 
 pub type CallerName = Text where it.size <= 255
 
@@ -28,11 +30,14 @@ pub fn Usage.add(edit self, at: Moment) {
   if @days.size > max_days { _ = @days.remove(0) }
 }
 
+pub data PatternSummary { cadence: Cadence, when: Text, times_seen: Int, last_seen: Date }
+
 pub data CallerSummary is Json {
   caller: Text?,
   first_use: Moment,
   last_use: Moment,
   days_used: Int,
+  patterns: List<PatternSummary>,
 }
 
 pub fn Usage.summary(self, caller: Str) -> CallerSummary {
@@ -41,5 +46,11 @@ pub fn Usage.summary(self, caller: Str) -> CallerSummary {
     first_use: @first,
     last_use: @last,
     days_used: @days.size,
+    patterns: patterns.find(@days).patterns.map(pattern => PatternSummary {
+      cadence: pattern.rhythm.cadence(),
+      when: pattern.rhythm.describe(),
+      times_seen: pattern.times_seen,
+      last_seen: Date.from_day_number(pattern.last_seen),
+    }),
   }
 }

@@ -1,0 +1,71 @@
+import ./dates { day_at }
+
+fn days_at(dates: Str) -> List<DayNumber> { dates.words().map(date => day_at(date)) }
+
+fn rhythms_in(days: [DayNumber]) -> List<Rhythm> { find(days).patterns.map(found => found.rhythm) }
+
+fn days_of(rhythms: [Rhythm], from: Int, count: Int) -> List<DayNumber> {
+  var days = List<DayNumber>()
+  for day in from..from + count {
+    if rhythms.any(rhythm => rhythm.falls_on(day)) { days.push(day) }
+  }
+
+  days
+}
+
+expect find([]) == Findings { patterns: [], one_offs: [] }
+
+test "a year of any one rhythm gives just that rhythm" (rhythm: Rhythm, from: u16) {
+  days = days_of([rhythm], from, 366)
+  found = find(days)
+  expect found.one_offs.is_empty() and found.patterns.size == 1
+  expect found.patterns[0].times_seen == days.size
+  expect found.patterns[0].last_seen == days[days.size - 1]
+
+  // Day 30 can't be told from the month's end if those months all have 30 days or fewer.
+  expect found.patterns[0].rhythm.cadence() == rhythm.cadence()
+  expect days.all(day => found.patterns[0].rhythm.next(day) - day <= 1)
+}
+
+test "one caller's three jobs are told apart" {
+  jobs: List<Rhythm> = [:weekly(2), :monthly(31), :quarterly(1, 15)]
+  expect rhythms_in(days_of(jobs, day_at("2026-01-01"), 365)) == jobs
+}
+
+test "daily use is weekly on every day, and nothing else" {
+  found = rhythms_in(List.filled_by<DayNumber>(400, day => day))
+  expect found.size == 7 and found.all(rhythm => rhythm is :weekly(_))
+}
+
+test "a weekly job may miss a week" {
+  mondays = days_at("2026-12-07 2026-12-14 2026-12-21 2027-01-04 2027-01-11")
+  expect find(mondays).patterns
+    == [Pattern { rhythm: :weekly(1), times_seen: 5, last_seen: day_at("2027-01-11") }]
+}
+
+test "a job that moves off weekends is found on its usual day" {
+  expect rhythms_in(days_at("2026-07-01 2026-08-03 2026-09-01 2026-10-01 2026-11-02"))
+    == [:monthly(1)]
+}
+
+test "a job twice a month is two patterns" {
+  days = days_of([:monthly(1), :monthly(15)], day_at("2026-04-01"), 180)
+  expect rhythms_in(days) == [:monthly(15), :monthly(1)]
+}
+
+test "a quarterly job that takes three days is one pattern" {
+  days = days_at("2026-07-02 2026-07-03 2026-07-04 2026-10-02 2026-10-03 2026-10-04")
+  expect rhythms_in(days) == [:quarterly(1, 2)]
+}
+
+test "too few uses, or uneven ones, are no pattern" {
+  days = days_at(
+    each(
+      "2026-01-05 2026-01-12 2026-01-19",
+      "2026-01-05 2026-02-05",
+      "2026-01-05 2026-02-20 2026-03-03 2026-08-30",
+    )
+  )
+
+  expect find(days) == Findings { patterns: [], one_offs: days }
+}
