@@ -4,6 +4,8 @@ import server/members
 import server/verbs { Verbs }
 import ./state { database }
 
+pub const successor_role = 1
+
 pub fn add_routes(edit router: http.Router<Text>) {
   router.write("POST /logout", log_out)
 

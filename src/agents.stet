@@ -55,7 +55,7 @@ fn check_in(agent: SignedIn<Text>, request: Request, sent: CheckIn) -> Response 
   database.write(request, rules.caller(agent).ignore_idempotency_key(), (state, tx) => {
     name = api_keys.team_of(tx.members, agent) else fail error.new(401, code: "key_revoked")
     lifecycle.check_in(edit state, name, sent.report(tx.now), tx.now)
-    service = error.found(state.services.get(name))
+    service = state.service(name)
     http.json_of(200, Answer { checked_in_at: tx.now, check_in_seconds: service.check_in_seconds })
   })
 }

@@ -38,6 +38,7 @@ fn register(successor: Staff<Text>, request: Request, new: NewService) -> Respon
 data ServiceView is Json {
   name: Text,
   description: Text,
+  status: Text,
   check_in_seconds: Int,
   last_check_in: Moment?,
   agent_is_silent: Bool,
@@ -49,6 +50,7 @@ fn view(name: Str, service: Service, now: Moment) -> ServiceView {
   ServiceView {
     name,
     description: service.description,
+    status: service.phase.status(),
     check_in_seconds: service.check_in_seconds,
     last_check_in: service.watch.last_check_in,
     agent_is_silent: service.watch.is_silent(now, service.silence_limit()),
@@ -62,8 +64,8 @@ fn show(_: SignedIn<Text>, request: Request, name: Str) -> ServiceView {
   database.read(request, state => view(name, error.found(state.services.get(name)), now))
 }
 
-type PageSize = Int where 1 <= it <= 200
-data Wanted is http.Query { from: Text = "", limit: PageSize = 50 }
+pub type PageSize = Int where 1 <= it <= 200
+pub data Wanted is http.Query { from: Text = "", limit: PageSize = 50 }
 
 data ServicePage is Json { services: List<ServiceView>, next: Text? }
 

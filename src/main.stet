@@ -8,16 +8,16 @@ import server/config
 import server/http
 import server/members
 import server/saved_state
-import ./accounts
+import ./accounts { successor_role }
 import ./agents
+import ./colleagues
 import ./inventory
 import ./state { database }
-
-const successor_role = 1
 
 fn add_routes(edit router: http.Router<Text>) {
   accounts.add_routes(edit router)
   agents.add_routes(edit router)
+  colleagues.add_routes(edit router)
   inventory.add_routes(edit router)
   router.health("/healthz", () => true)
 }

@@ -58,3 +58,7 @@ pub fn Agent.check_in_after(edit self, time: Duration) -> Reply {
   move_clock(time)
   @check_in()
 }
+
+pub fn status_of(client: TestClient, name: Str) -> Text {
+  client.get("/services/{name}").text_at("status")
+}

@@ -11,10 +11,22 @@ fn is_name(text: Str) -> Bool {
 pub type Description = Text where it.size <= 4_000
 pub type CheckInSeconds = Int where 1 <= it <= 3_600
 
+pub type Phase =
+  | observing
+  | held  // It has a hold, and so keeps running.
+
+pub fn Phase.status(self) -> Str {
+  match self {
+    :observing => "observing"
+    :held => "held"
+  }
+}
+
 pub data Service {
   description: Description,
   check_in_seconds: CheckInSeconds,
   watch: Watch = Watch {},
+  phase: Phase = :observing,
 }
 
 // An agent is silent once it has missed three check-ins.

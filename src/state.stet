@@ -2,18 +2,25 @@
 import server/saved_state { Tx }
 import server/store
 import ./history { Entry, Event }
+import ./hold { Hold }
 import ./service { Service }
 import ./usage { Usage }
 
 pub type State {
   pub services: store.Table<Text, Service> = store.Table(),       // by name
   pub callers: store.Table<(Text, Text), Usage> = store.Table(),  // by service and caller
+  pub holds: store.Table<(Text, Text), Hold> = store.Table(),     // by service and id
   pub history: store.Table<(Text, Int), Entry> = store.Table(),   // by service and position
 }
 
 pub State is store.Tables
 
 pub const database = saved_state.Database<State>.new()
+
+// Services are never removed, so this suits any name that has been checked or stored.
+pub fn State.service(self, name: Str) -> Service {
+  @services.get(name) else panic("the service is registered")
+}
 
 pub fn State.note(edit self, name: Str, now: Moment, take event: Event) {
   @history.insert((name, @history.count_under(name)), Entry { at: now, event })
@@ -24,13 +31,27 @@ pub State is saved_state.Stored {
 
   fn rules(before: State, after: State, edit tx: Tx) {
     // A new table won't compile until it's listed here.
-    State { services, callers, history } = after
+    State { services, callers, holds, history } = after
 
     none_removed = services.all_changes(before.services, (_, _, service) => service is not none)
     tx.guard_rule("a service is never forgotten again", none_removed)
 
     callers_kept = callers.all_changes(before.callers, (_, _, usage) => usage is not none)
     tx.guard_rule("a known caller stays known", callers_kept)
+
+    holds_respected = holds.all_changes(before.holds, ((name, _), _, hold) => {
+      hold is none or services.get(name)?.phase == :held
+    })
+      and services.all_changes(before.services, (name, _, service) => {
+        service?.phase == :held or holds.count_under(name) == 0
+      })
+
+    tx.guard_rule("a service that has a hold is held", holds_respected)
+
+    only_own_lifted =
+      holds.all_old_rows(before.holds, hold => hold.may_be_lifted_by(tx.user_id, tx.role))
+
+    tx.guard_rule("only whoever placed a hold, or the successor, lifts it", only_own_lifted)
 
     tx.guard_rule("history is never rewritten", history.all_old_rows(before.history, _ => false))
   }

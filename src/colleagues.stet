@@ -1,0 +1,72 @@
+// The routes by which colleagues object to a retirement, or claim a service.
+import error
+import json { Json }
+import server/http { Created, Reply, Request, Response, SignedIn }
+import server/rate
+import server/saved_state { Tx }
+import server/verbs { Verbs }
+import ./hold { Hold, Kind, Note, Person }
+import ./inventory { Wanted }
+import ./lifecycle
+import ./state { database }
+
+pub fn add_routes(edit router: http.Router<Text>) {
+  router.write("POST /services/:name/objections", object)
+  router.write("POST /services/:name/claims", claim_ownership)
+  router.read("GET /services/:name/holds", list)
+  router.write("DELETE /services/:name/holds/:id", lift)
+}
+
+// Each hold stays in the history for good, so one member can't add them without end.
+const holds_per_member = rate.Rate { name: "holds", n: 1_000, per: 24h }
+
+data NewHold is Json { note: Note = "" }
+data HoldView is Json { id: Text, hold: Hold }
+
+fn object(caller: SignedIn<Text>, request: Request, name: Str, new: NewHold) -> Response {
+  place(caller, request, name, :objection, new.note)
+}
+
+fn claim_ownership(caller: SignedIn<Text>, request: Request, name: Str, new: NewHold) -> Response {
+  place(caller, request, name, :ownership, new.note)
+}
+
+fn place(caller: SignedIn<Text>, request: Request, name: Str, kind: Kind, note: Note) -> Response {
+  rate.enforce(holds_per_member, caller.id)
+  database.write(request, caller, (state, tx) => {
+    if not state.services.has(name) { fail error.not_found() }
+    tx.allow_when_full()
+    id = tx.new_id()
+    hold = Hold { kind, by: person_in(tx), note, placed_at: tx.now }
+    lifecycle.place_hold(edit state, name, id, hold)
+    Created(HoldView { id, hold }).respond()
+  })
+}
+
+fn person_in(tx: Tx) -> Person {
+  member = tx.members.get(tx.user_id) else panic("only members reach these routes")
+  Person { id: member.id, name: member.name }
+}
+
+data HoldPage is Json { holds: List<HoldView>, next: Text? }
+
+fn list(_: SignedIn<Text>, request: Request, name: Str, wanted: Wanted) -> HoldPage {
+  database.read(request, state => {
+    if not state.services.has(name) { fail error.not_found() }
+    rows = state.holds.all().under(name)
+    page = rows.page(wanted.from, wanted.limit, ((_, id), hold) => HoldView { id, hold })
+    HoldPage { holds: page.items, next: page.next }
+  })
+}
+
+fn lift(caller: SignedIn<Text>, request: Request, name: Str, id: Str) -> Response {
+  database.write(request, caller, (state, tx) => {
+    hold = error.found(state.holds.get((name, id)))
+    if not hold.may_be_lifted_by(tx.user_id, tx.role) {
+      fail error.forbidden("only whoever placed a hold, or the successor, can lift it")
+    }
+
+    lifecycle.lift_hold(edit state, name, id, person_in(tx), tx.now)
+    http.empty(204)
+  })
+}
