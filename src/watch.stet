@@ -4,6 +4,8 @@ import json { Json }
 
 pub data Span is Json { from: Moment, until: Moment }
 
+pub fn Span.overlaps(self, other: Span) -> Bool { @from < other.until and other.from < @until }
+
 pub data Watch {
   last_check_in: Moment? = none,
   watched: Duration = 0s,

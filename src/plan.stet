@@ -1,0 +1,116 @@
+// Chooses when a trial takes place, so that it includes the dates when rare use is likeliest.
+import time { Date, DayNumber }
+import ./patterns
+import ./rhythm { Cadence, Rhythm }
+import ./usage { day_of }
+import ./watch { Span }
+
+// The trials, in order. `margin` is how long each goes on before and after the dates that it aims
+// at, for jobs that run early or late.
+pub table Stage | length: Duration | margin: Duration {
+  one_hour      | 1h               | 0h
+  two_days      | 48h              | 12h
+  one_week      | 168h             | 72h
+  five_weeks    | 840h             | 168h
+}
+
+pub fn Stage.next(self) -> Stage? {
+  claim if result is some(next) { Int(next) == Int(self) + 1 and next.length > @length }
+  claim (result is none) == (self is :five_weeks)
+
+  match self {
+    :one_hour => :two_days
+    :two_days => :one_week
+    :one_week => :five_weeks
+    :five_weeks => none
+  }
+}
+
+// How long a trial may overrun, to make up for a slow start or for silence.
+const grace = 12h
+
+// `dates` are the likely dates of use within the trial.
+pub data Plan { stage: Stage, starts: Moment, ends: Moment, dates: List<DayNumber> }
+
+pub fn Plan.deadline(self) -> Moment { @ends + grace }
+
+// The time that other trials have to keep clear of.
+pub fn Plan.reserved(self) -> Span { Span { from: @starts, until: @deadline() } }
+
+pub fn span_of(day: DayNumber) -> Span {
+  from = Date.from_day_number(day).start_of_day()
+  Span { from, until: from + 24h }
+}
+
+// When a service is likeliest to be used, going by all of its callers.
+pub data Outlook {
+  times_seen: Map<Rhythm, Int> = Map(),
+  // A use that has happened only once may be the first sight of a quarterly job.
+  suspected: Set<Rhythm> = Set(),
+}
+
+pub fn Outlook.add_caller(edit self, days: [DayNumber]) {
+  last = days.last() else return
+  found = patterns.find(days)
+  for pattern in found.patterns {
+    @times_seen.get_or_insert(pattern.rhythm, 0) += pattern.times_seen
+  }
+
+  for day in found.one_offs {
+    if last - day <= 92 { @suspected.add(Rhythm.through(day, :quarterly)) }
+  }
+}
+
+fn Outlook.strongest(self, cadence: Cadence) -> Rhythm? {
+  candidates = @times_seen.entry_list().filter(entry => entry.key.cadence() == cadence)
+  candidates.max_by(entry => entry.value)?.key
+}
+
+const month_end: Rhythm = :monthly(31)
+const turn_of_quarter: List<Rhythm> = [:quarterly(3, 31), :quarterly(1, 1)]
+
+// The rhythms that a trial is placed around. The last is long enough to include every weekly and
+// monthly date wherever it's placed, and is stretched if it has to be to reach each quarterly one.
+fn Outlook.aims(self, stage: Stage) -> List<Rhythm> {
+  match stage {
+    :one_hour => []
+    :two_days => if @strongest(:weekly) is some(weekly) { [weekly] } else { [] }
+    :one_week => [@strongest(:monthly) else month_end]
+    :five_weeks => {
+      quarterly = @times_seen.keys().filter(seen => seen.cadence() is :quarterly)
+      turn_of_quarter + quarterly + @suspected.keys()
+    }
+  }
+}
+
+// Returns the first plan that starts no sooner than `earliest` and keeps clear of `taken`.
+pub fn choose(stage: Stage, outlook: Outlook, earliest: Moment, taken: [Span]) -> Plan {
+  var from = earliest
+  loop {
+    plan = first_from(from, stage, outlook)
+    clash = taken.first_where(span => span.overlaps(plan.reserved())) else return plan
+    from = clash.until
+  }
+}
+
+fn first_from(earliest: Moment, stage: Stage, outlook: Outlook) -> Plan {
+  first_day = first_whole_day(earliest + stage.margin)
+  var dates = outlook.aims(stage).map(aim => aim.next(first_day))
+  var starts = earliest, ends = earliest + stage.length
+  if dates.min() is some(first) and dates.max() is some(last) {
+    starts = span_of(first).from - stage.margin
+    ends = max(starts + stage.length, span_of(last).until + stage.margin)
+  }
+
+  // Other patterns' dates count too, if they come once the pause has had time to begin.
+  for seen, _ in outlook.times_seen {
+    date = seen.next(first_whole_day(starts + grace))
+    if span_of(date).until <= ends { dates.push(date) }
+  }
+
+  dates.sort()
+  dates.dedup()
+  Plan { stage, starts, ends, dates }
+}
+
+fn first_whole_day(from: Moment) -> DayNumber { day_of(from.round_up(24h)) }
