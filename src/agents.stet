@@ -8,6 +8,7 @@ import server/http { MaybeStaff, Request, Response, SignedIn }
 import server/rules
 import server/verbs { Verbs }
 import ./lifecycle
+import ./service { Order }
 import ./state { database }
 import ./usage { CallerName, Use, unidentified }
 
@@ -36,7 +37,7 @@ data SentUse is Json { at: UseTime, caller: CallerName? }
 type SentUses = List<SentUse> where it.size <= 2_000
 
 // `uses` has no default, so that an agent which forgets it isn't taken to have seen none.
-data CheckIn is Json { since: Moment?, uses: SentUses }
+data CheckIn is Json { since: Moment?, paused: Bool, uses: SentUses }
 
 fn CheckIn.report(self, now: Moment) -> lifecycle.Report {
   calls = @uses.map(sent => Use {
@@ -45,17 +46,28 @@ fn CheckIn.report(self, now: Moment) -> lifecycle.Report {
     at: min(sent.at, now),
   })
 
-  lifecycle.Report { since: @since, calls }
+  lifecycle.Report { since: @since, is_paused: @paused, calls }
 }
 
-data Answer is Json { checked_in_at: Moment, check_in_seconds: Int }
+data Answer is Json {
+  order: Order,
+  // An agent that hears nothing more ends a pause by itself, since no objection could reach it.
+  resume_after_seconds: Int?,
+  checked_in_at: Moment,
+  check_in_seconds: Int,
+}
 
 fn check_in(agent: SignedIn<Text>, request: Request, sent: CheckIn) -> Response {
   // A check-in is safe to repeat, and a stored answer would be out of date.
   database.write(request, rules.caller(agent).ignore_idempotency_key(), (state, tx) => {
     name = api_keys.team_of(tx.members, agent) else fail error.new(401, code: "key_revoked")
-    lifecycle.check_in(edit state, name, sent.report(tx.now), tx.now)
+    order = lifecycle.check_in(edit state, name, sent.report(tx.now), tx.now)
     service = state.service(name)
-    http.json_of(200, Answer { checked_in_at: tx.now, check_in_seconds: service.check_in_seconds })
+    http.json_of(200, Answer {
+      order,
+      resume_after_seconds: if order is :pause { service.silence_limit().seconds() } else { none },
+      checked_in_at: tx.now,
+      check_in_seconds: service.check_in_seconds,
+    })
   })
 }

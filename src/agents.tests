@@ -72,7 +72,8 @@ test "a use restarts the quiet time, even if the agent's clock is far ahead" {
 test "a check-in has to list its uses, with times that make sense" {
   with_server(() => {
     var agent = start_agent(successor(), "fax")
-    expect agent.client.post("/check-in", "\{}").status() == 400
+    expect agent.client.post("/check-in", `{"paused":false}`).status() == 400
+    expect agent.client.post("/check-in", `{"uses":[]}`).status() == 400
     expect agent.report([Seen { caller: "billing", at: "1969-12-31T23:59:59Z" }]).status() == 400
   })
 }

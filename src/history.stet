@@ -1,6 +1,8 @@
 // What has happened to a service.
 import json { Json }
 import ./hold { Hold, Person }
+import ./plan { PlanSummary }
+import ./trial { Setback }
 import ./watch { Span }
 
 pub data Entry is Json { at: Moment, event: Event }
@@ -11,7 +13,16 @@ pub type Event =
   | agent_was_silent(Span)
   | hold_placed(Hold)
   | hold_lifted(Lifting)
+  | trial_scheduled(PlanSummary)
+  | trial_started(PlanSummary)
+  | trial_passed(Pass)
+  | trial_inconclusive(Inconclusive)
+  | trial_canceled(PlanSummary)
+  | retired
+  | restored
 
 pub Event is Json { tag = :member("type") }
 
 pub data Lifting { hold: Hold, by: Person }
+pub data Pass { trial: PlanSummary, paused_seconds: Int }
+pub data Inconclusive { trial: PlanSummary, why: Setback }

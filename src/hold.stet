@@ -2,7 +2,8 @@
 import json { Json }
 import ./accounts { successor_role }
 
-pub type Kind = objection | ownership
+// A `call` is a use of a service that was switched off. Nobody is named as having placed it.
+pub type Kind = objection | ownership | call
 pub type Note = Text where it.size <= 2_000
 
 pub data Person is Json { id: Text, name: Text }

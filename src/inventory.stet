@@ -4,6 +4,7 @@ import json { Json }
 import server/http { Created, Reply, Request, Response, SignedIn, Staff }
 import server/verbs { Verbs }
 import ./history { Entry }
+import ./plan { PlanSummary }
 import ./service { CheckInSeconds, Description, Name, Service }
 import ./state { database }
 import ./usage { CallerSummary }
@@ -39,6 +40,8 @@ data ServiceView is Json {
   name: Text,
   description: Text,
   status: Text,
+  trial: PlanSummary?,
+  paused: Bool,
   check_in_seconds: Int,
   last_check_in: Moment?,
   agent_is_silent: Bool,
@@ -51,6 +54,8 @@ fn view(name: Str, service: Service, now: Moment) -> ServiceView {
     name,
     description: service.description,
     status: service.phase.status(),
+    trial: service.phase.plan()?.summary(),
+    paused: service.is_paused,
     check_in_seconds: service.check_in_seconds,
     last_check_in: service.watch.last_check_in,
     agent_is_silent: service.watch.is_silent(now, service.silence_limit()),

@@ -1,25 +1,108 @@
 // What check-ins and holds do to a service.
 import error
-import ./history { Lifting }
+import ./history { Inconclusive, Lifting, Pass }
 import ./hold { Hold, Person }
+import ./plan { Outlook, Plan, Stage }
+import ./service { Order, Phase }
 import ./state { State }
+import ./trial { Setback, Trial }
 import ./usage { Usage, Use, unidentified }
 
 const max_callers = 2_000
 
-pub data Report { since: Moment?, calls: List<Use> }
+// How long colleagues can see a trial coming before it starts.
+const notice = 48h
 
-pub fn check_in(edit state: State, name: Str, report: Report, now: Moment) {
+pub data Report { since: Moment?, is_paused: Bool, calls: List<Use> }
+
+pub fn check_in(edit state: State, name: Str, report: Report, now: Moment) -> Order {
   var service = state.service(name)
+  last = service.watch.last_check_in else now
   vouched = service.watch.vouched_time(report.since, now, service.silence_limit())
+  paused = if service.is_paused and report.is_paused { vouched } else { none }
   if service.watch.record(vouched, now) is some(silence) {
     state.note(name, now, :agent_was_silent(silence))
   }
 
-  record_calls(edit state, name, report.calls)
-  if not report.calls.is_empty() { service.watch.quiet = 0s }
+  if report.calls.first() is some(call) {
+    record_calls(edit state, name, report.calls)
+    service.watch.quiet = 0s
+    service.phase = after_call(edit state, name, service.phase, call.caller, now)
+  } else {
+    service.phase = match service.phase {
+      :observing if service.is_ready_for_trials() => schedule(edit state, name, :one_hour, now)
+      :scheduled(planned) if now >= planned.starts => start(edit state, name, planned, now)
+      :on_trial(trial) => go_on(edit state, name, trial, last, now, paused)
+      else => service.phase
+    }
+  }
 
+  service.is_paused = report.is_paused
   state.services.put(name, service)
+  service.phase.order()
+}
+
+fn schedule(edit state: State, name: Str, stage: Stage, now: Moment) -> Phase {
+  var outlook = Outlook {}
+  for row in state.callers.all().under(name) { outlook.add_caller(row.value().days) }
+
+  chosen = plan.choose(stage, outlook, now + notice, [])
+  state.note(name, now, :trial_scheduled(chosen.summary()))
+  :scheduled(chosen)
+}
+
+fn start(edit state: State, name: Str, planned: Plan, now: Moment) -> Phase {
+  if now > planned.latest_start() {
+    return try_again(edit state, name, planned, :start_missed, now)
+  }
+
+  state.note(name, now, :trial_started(planned.summary()))
+  :on_trial(Trial { plan: planned })
+}
+
+fn go_on(
+  edit state: State,
+  name: Str,
+  take trial: Trial,
+  last: Moment,
+  now: Moment,
+  paused: Duration?,
+) -> Phase {
+  match trial.record(last, now, paused) {
+    :undecided => :on_trial(trial)
+    :inconclusive(why) => try_again(edit state, name, trial.plan, why, now)
+    :passed => {
+      pass = Pass { trial: trial.plan.summary(), paused_seconds: trial.paused.seconds() }
+      state.note(name, now, :trial_passed(pass))
+      if trial.plan.stage.next() is some(stage) { return schedule(edit state, name, stage, now) }
+      state.note(name, now, :retired)
+      :retired
+    }
+  }
+}
+
+fn try_again(edit state: State, name: Str, planned: Plan, why: Setback, now: Moment) -> Phase {
+  state.note(name, now, :trial_inconclusive(Inconclusive { trial: planned.summary(), why }))
+  schedule(edit state, name, planned.stage, now)
+}
+
+// Any use starts the trials over. If it found the service switched off, someone needed it, and so
+// it's held until the successor has looked into that.
+fn after_call(edit state: State, name: Str, phase: Phase, caller: Str, now: Moment) -> Phase {
+  if phase.order() is :run {
+    note_interruption(edit state, name, phase, now)
+    return if phase is :held { :held } else { :observing }
+  }
+
+  who = if caller == unidentified { "an unidentified caller" } else { caller }
+  hold = Hold { kind: :call, by: none, note: "Called by {who} while switched off.", placed_at: now }
+  add_hold(edit state, name, phase, "call-{state.history.count_under(name)}", hold)
+  :held
+}
+
+fn note_interruption(edit state: State, name: Str, phase: Phase, now: Moment) {
+  if phase.plan() is some(planned) { state.note(name, now, :trial_canceled(planned.summary())) }
+  if phase is :retired { state.note(name, now, :restored) }
 }
 
 fn record_calls(edit state: State, name: Str, calls: [Use]) {
@@ -39,10 +122,15 @@ fn record_calls(edit state: State, name: Str, calls: [Use]) {
 
 pub fn place_hold(edit state: State, name: Str, id: Str, hold: Hold) {
   var service = state.service(name)
+  add_hold(edit state, name, service.phase, id, hold)
   service.phase = :held
   state.services.put(name, service)
+}
+
+fn add_hold(edit state: State, name: Str, phase: Phase, id: Str, hold: Hold) {
   state.holds.insert((name, id), hold)
   state.note(name, hold.placed_at, :hold_placed(hold))
+  note_interruption(edit state, name, phase, hold.placed_at)
 }
 
 // Once its last hold is gone, a service has to be quiet again, as if it had just been used.

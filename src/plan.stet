@@ -1,4 +1,5 @@
 // Chooses when a trial takes place, so that it includes the dates when rare use is likeliest.
+import json { Json }
 import time { Date, DayNumber }
 import ./patterns
 import ./rhythm { Cadence, Rhythm }
@@ -33,6 +34,9 @@ const grace = 12h
 pub data Plan { stage: Stage, starts: Moment, ends: Moment, dates: List<DayNumber> }
 
 pub fn Plan.deadline(self) -> Moment { @ends + grace }
+
+// After this, too little of the grace would be left to start the trial.
+pub fn Plan.latest_start(self) -> Moment { @starts + grace / 2 }
 
 // The time that other trials have to keep clear of.
 pub fn Plan.reserved(self) -> Span { Span { from: @starts, until: @deadline() } }
@@ -114,3 +118,15 @@ fn first_from(earliest: Moment, stage: Stage, outlook: Outlook) -> Plan {
 }
 
 fn first_whole_day(from: Moment) -> DayNumber { day_of(from.round_up(24h)) }
+
+pub data PlanSummary is Json {
+  stage: Stage,
+  starts: Moment,
+  ends: Moment,
+  likely_dates: List<Date>,
+}
+
+pub fn Plan.summary(self) -> PlanSummary {
+  likely_dates = @dates.map(day => Date.from_day_number(day))
+  PlanSummary { stage: @stage, starts: @starts, ends: @ends, likely_dates }
+}

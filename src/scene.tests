@@ -24,7 +24,7 @@ pub fn add_service(client: TestClient, name: Str) -> Reply {
 }
 
 // Plays a service's agent.
-pub data Agent { client: TestClient, since: Text? = none }
+pub data Agent { client: TestClient, since: Text? = none, is_paused: Bool = false }
 
 pub fn issue_key(sam: TestClient, name: Str) -> Agent {
   key = sam.post("/services/{name}/agent-key", "").text_at("key")
@@ -42,8 +42,13 @@ pub fn start_agent(sam: TestClient, name: Str) -> Agent {
 pub data Seen is json.Json { caller: Text?, at: Text }
 
 pub fn Agent.report(edit self, seen: [Seen]) -> Reply {
-  reply = @client.post("/check-in", json.object().put("since", @since).put("uses", seen).finish())
-  if reply.end is :status(200) { @since = reply.text_at("checked_in_at") }
+  body = json.object().put("since", @since).put("paused", @is_paused).put("uses", seen).finish()
+  reply = @client.post("/check-in", body)
+  if reply.end is :status(200) {
+    @since = reply.text_at("checked_in_at")
+    @is_paused = reply.text_at("order") != "run"
+  }
+
   reply
 }
 

@@ -1,4 +1,6 @@
 // A service that may be retired.
+import ./plan { Plan }
+import ./trial { Trial }
 import ./watch { Watch }
 
 // Names go in paths and file names, and have only one spelling.
@@ -13,13 +15,36 @@ pub type CheckInSeconds = Int where 1 <= it <= 3_600
 
 pub type Phase =
   | observing
+  | scheduled(Plan)
+  | on_trial(Trial)
+  | retired
   | held  // It has a hold, and so keeps running.
 
 pub fn Phase.status(self) -> Str {
   match self {
     :observing => "observing"
+    :scheduled(_) => "scheduled"
+    :on_trial(_) => "on_trial"
+    :retired => "retired"
     :held => "held"
   }
+}
+
+pub fn Phase.plan(self) -> Plan? {
+  match self {
+    :scheduled(plan) => plan
+    :on_trial(trial) => trial.plan
+    :observing | :retired | :held => none
+  }
+}
+
+// What an agent is told to do with its service.
+pub type Order = run | pause | retire
+
+pub table Phase.order(self) -> Order {
+  :on_trial(_)                         => :pause
+  :retired                             => :retire
+  :observing or :scheduled(_) or :held => :run
 }
 
 pub data Service {
@@ -27,7 +52,16 @@ pub data Service {
   check_in_seconds: CheckInSeconds,
   watch: Watch = Watch {},
   phase: Phase = :observing,
+  is_paused: Bool = false,  // as its agent last reported
 }
 
 // An agent is silent once it has missed three check-ins.
 pub fn Service.silence_limit(self) -> Duration { 3s * @check_in_seconds }
+
+// A whole quarter shows any quarterly job at least once. Two quiet weeks rule out weekly use.
+pub const observation = 24h * 92
+pub const quiet_needed = 24h * 14
+
+pub fn Service.is_ready_for_trials(self) -> Bool {
+  @watch.watched >= observation and @watch.quiet >= quiet_needed
+}

@@ -1,0 +1,82 @@
+// Plays agents and colleagues against a plain State, so that a test can take years. Every change
+// has to pass the State's rules.
+import server/saved_state
+import ./dates { moment_at }
+import ./hold { Hold, Person }
+import ./lifecycle { Report }
+import ./service { Order, Service }
+import ./state { State }
+import ./usage { Use }
+
+pub data Fleet { state: State = State {}, now: Moment, orders: Map<Text, Order> = Map() }
+
+// Starts with services that have been watched for all but the last hour of their observation.
+pub fn Fleet.new(names: [Str]) -> Fleet {
+  var fleet = Fleet { now: moment_at("2027-03-01T09:00:00Z") }
+  for name in names {
+    var added = Service { description: "", check_in_seconds: 3_600 }
+    added.watch.watched = 24h * 92 - 1h
+    added.watch.quiet = added.watch.watched
+    fleet.state.services.insert(name, added)
+    _ = fleet.check_in(name)
+  }
+
+  fleet
+}
+
+fn Fleet.expect_rules_kept(self, before: State) {
+  var tx = saved_state.fake_tx("ann", @now)
+  saved_state.run_rules(before, @state, edit tx)
+  expect tx.broken_rule?.text() == none
+}
+
+pub fn Fleet.send(edit self, name: Str, report: Report) -> Order {
+  before = copy @state
+  order = lifecycle.check_in(edit @state, name, report, @now)
+  @expect_rules_kept(before)
+  @orders[name] = order
+  order
+}
+
+// What an agent reports if it has obeyed its last order and missed nothing.
+pub fn Fleet.faithful_report(self, name: Str) -> Report {
+  since = @state.service(name).watch.last_check_in
+  Report { since, is_paused: @orders.get(name) is some(:pause | :retire), calls: [] }
+}
+
+pub fn Fleet.check_in(edit self, name: Str) -> Order { @send(name, @faithful_report(name)) }
+
+pub fn Fleet.call(edit self, name: Str, caller: Str) -> Order {
+  @send(name, Report { ..@faithful_report(name), calls: [Use { caller, at: @now }] })
+}
+
+// Lets an hour pass, after which every agent checks in.
+pub fn Fleet.tick(edit self) {
+  @now += 1h
+  for name in @orders.keys() { _ = @check_in(name) }
+}
+
+pub fn Fleet.run_until(edit self, name: Str, status: Str) {
+  give_up = @now + 24h * 1_000
+  while @status(name) != status {
+    expect @now < give_up
+    @tick()
+  }
+}
+
+pub fn Fleet.status(self, name: Str) -> Text { @state.service(name).phase.status() }
+
+fn ann() -> Person { Person { id: "ann", name: "ann" } }
+
+pub fn Fleet.object(edit self, name: Str) {
+  before = copy @state
+  hold = Hold { kind: :objection, by: ann(), note: "", placed_at: @now }
+  lifecycle.place_hold(edit @state, name, "{@state.history.size()}", hold)
+  @expect_rules_kept(before)
+}
+
+pub fn Fleet.lift_holds(edit self, name: Str) {
+  for (_, id) in @state.holds.all().under(name).keys() {
+    lifecycle.lift_hold(edit @state, name, id, ann(), @now)
+  }
+}

@@ -1,0 +1,80 @@
+import ./fleet { Fleet }
+
+// Returns each stretch for which the service is switched off, until it's retired.
+fn shutdowns(edit fleet: Fleet) -> List<Text> {
+  var found = List<Text>()
+  while fleet.status("fax") != "retired" {
+    fleet.run_until("fax", "on_trial")
+    from = fleet.now
+    while fleet.status("fax") == "on_trial" { fleet.tick() }
+    found.push("{from}"[..13] + " for {(fleet.now - from) / 1h}h")
+  }
+
+  found
+}
+
+// The agent confirms each pause at its next check-in, which adds an hour.
+test "an unused service goes through four trials and is retired" {
+  var fleet = Fleet(["fax"])
+  expect fleet.status("fax") == "observing"
+  expect shutdowns(edit fleet) == [
+    "2027-03-03T10 for 2h",
+    "2027-03-05T12 for 49h",
+    "2027-03-28T00 for 169h",
+    "2027-06-23T00 for 841h",
+  ]
+
+  expect fleet.check_in("fax") == :retire
+}
+
+test "a service that's used every week is never paused" {
+  var fleet = Fleet(["fax"])
+  for hour in 0..24 * 60 {
+    if hour % 168 == 0 { _ = fleet.call("fax", "billing") }
+    fleet.tick()
+    expect fleet.status("fax") == "observing"
+  }
+}
+
+test "a use between trials starts them over, after two quiet weeks" {
+  var fleet = Fleet(["fax"])
+  fleet.run_until("fax", "on_trial")
+  fleet.run_until("fax", "scheduled")
+  _ = fleet.call("fax", "billing")
+  used_at = fleet.now
+  fleet.run_until("fax", "scheduled")
+  expect fleet.now - used_at == 24h * 14
+  expect fleet.state.service("fax").phase.plan()?.stage == :one_hour
+}
+
+test "a call or an objection restores a service, and keeps it running" {
+  var fleet = Fleet(["fax"])
+  fleet.run_until("fax", each("on_trial", "retired"))
+  if each(true, false) { expect fleet.call("fax", "") == :run } else { fleet.object("fax") }
+  for _ in 0..24 * 30 {
+    expect fleet.check_in("fax") == :run
+    fleet.now += 1h
+  }
+
+  fleet.lift_holds("fax")
+  expect shutdowns(edit fleet).size == 4
+}
+
+test "a trial isn't started late, and its stage is tried again" {
+  var fleet = Fleet(["fax"])
+  fleet.run_until("fax", "scheduled")
+  fleet.now += 55h
+  expect fleet.check_in("fax") == :run
+  expect shutdowns(edit fleet).size == 4
+}
+
+test "a trial that the agent doesn't carry out, or doesn't watch, never passes" {
+  var fleet = Fleet(["fax"])
+  fleet.run_until("fax", "on_trial")
+  (gap, is_paused) = each((1h, false), (3h + 1ms, true))
+  for _ in 0..500 {
+    fleet.now += gap
+    _ = fleet.send("fax", Report { ..fleet.faithful_report("fax"), is_paused })
+    expect fleet.state.service("fax").phase.plan()?.stage == :one_hour
+  }
+}

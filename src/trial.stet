@@ -1,0 +1,27 @@
+// A shutdown that's under way, and whether it has shown anything.
+import ./plan { Plan, span_of }
+import ./watch { Span }
+
+// `paused` counts only the time that the agent was watching with the service paused.
+pub data Trial { plan: Plan, paused: Duration = 0s }
+
+// Why a trial has to be planned again.
+pub type Setback = start_missed | likely_date_not_watched | too_little_time_watched
+
+pub type Verdict = undecided | passed | inconclusive(Setback)
+
+// Records the time from the `last` check-in to this one. `paused` is that time if the agent vouched
+// for it and had the service paused, and otherwise none.
+pub fn Trial.record(edit self, last: Moment, now: Moment, paused: Duration?) -> Verdict {
+  if paused is some(time) {
+    @paused += time
+  } else {
+    unwatched = Span { from: min(last, now), until: max(last, now) }
+    if @plan.dates.any(date => span_of(date).overlaps(unwatched)) {
+      return :inconclusive(:likely_date_not_watched)
+    }
+  }
+
+  if now >= @plan.ends and @paused >= @plan.ends - @plan.starts { return :passed }
+  if now >= @plan.deadline() { :inconclusive(:too_little_time_watched) } else { :undecided }
+}
