@@ -25,4 +25,4 @@ pub Event is Json { tag = :member("type") }
 
 pub data Lifting { hold: Hold, by: Person }
 pub data Pass { trial: PlanSummary, paused_seconds: Int }
-pub data Inconclusive { trial: PlanSummary, why: Setback }
+pub data Inconclusive { trial: PlanSummary, why: Setback, waited_for: Text? = none }

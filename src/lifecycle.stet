@@ -3,6 +3,7 @@ import error
 import ./history { Inconclusive, Lifting, Pass }
 import ./hold { Hold, Person }
 import ./plan { Outlook, Plan, Stage }
+import ./rivals
 import ./service { Order, Phase }
 import ./state { State }
 import ./trial { Setback, Trial }
@@ -37,25 +38,35 @@ pub fn check_in(edit state: State, name: Str, report: Report, now: Moment) -> Or
     }
   }
 
+  order = service.phase.order()
   service.is_paused = report.is_paused
+  service.owes_resume = order is not :run or (service.owes_resume and report.is_paused)
   state.services.put(name, service)
-  service.phase.order()
+  order
 }
 
 fn schedule(edit state: State, name: Str, stage: Stage, now: Moment) -> Phase {
   var outlook = Outlook {}
   for row in state.callers.all().under(name) { outlook.add_caller(row.value().days) }
 
-  chosen = plan.choose(stage, outlook, now + notice, [])
+  chosen = plan.choose(stage, outlook, now + notice, rivals.reserved_times(state, name))
   state.note(name, now, :trial_scheduled(chosen.summary()))
   :scheduled(chosen)
 }
 
 fn start(edit state: State, name: Str, planned: Plan, now: Moment) -> Phase {
+  rival = rivals.paused_rival(state, name)
   if now > planned.latest_start() {
-    return try_again(edit state, name, planned, :start_missed, now)
+    why: Setback = if rival is none { :start_missed } else { :rival_still_paused }
+    return try_again(
+      edit state,
+      name,
+      Inconclusive { trial: planned.summary(), why, waited_for: rival },
+      now,
+    )
   }
 
+  if rival is not none { return :scheduled(planned) }
   state.note(name, now, :trial_started(planned.summary()))
   :on_trial(Trial { plan: planned })
 }
@@ -70,7 +81,9 @@ fn go_on(
 ) -> Phase {
   match trial.record(last, now, paused) {
     :undecided => :on_trial(trial)
-    :inconclusive(why) => try_again(edit state, name, trial.plan, why, now)
+    :inconclusive(why) => {
+      try_again(edit state, name, Inconclusive { trial: trial.plan.summary(), why }, now)
+    }
     :passed => {
       pass = Pass { trial: trial.plan.summary(), paused_seconds: trial.paused.seconds() }
       state.note(name, now, :trial_passed(pass))
@@ -81,9 +94,9 @@ fn go_on(
   }
 }
 
-fn try_again(edit state: State, name: Str, planned: Plan, why: Setback, now: Moment) -> Phase {
-  state.note(name, now, :trial_inconclusive(Inconclusive { trial: planned.summary(), why }))
-  schedule(edit state, name, planned.stage, now)
+fn try_again(edit state: State, name: Str, outcome: Inconclusive, now: Moment) -> Phase {
+  state.note(name, now, :trial_inconclusive(outcome))
+  schedule(edit state, name, outcome.trial.stage, now)
 }
 
 // Any use starts the trials over. If it found the service switched off, someone needed it, and so

@@ -52,7 +52,8 @@ pub data Service {
   check_in_seconds: CheckInSeconds,
   watch: Watch = Watch {},
   phase: Phase = :observing,
-  is_paused: Bool = false,  // as its agent last reported
+  is_paused: Bool = false,    // as its agent last reported
+  owes_resume: Bool = false,  // from an order to switch it off until it's seen running again
 }
 
 // An agent is silent once it has missed three check-ins.
@@ -64,4 +65,9 @@ pub const quiet_needed = 24h * 14
 
 pub fn Service.is_ready_for_trials(self) -> Bool {
   @watch.watched >= observation and @watch.quiet >= quiet_needed
+}
+
+// Whether a trial may still have the service paused.
+pub fn Service.may_be_paused(self) -> Bool {
+  @phase is :on_trial(_) or (@owes_resume and @phase is not :retired)
 }

@@ -3,6 +3,7 @@ import server/saved_state { Tx }
 import server/store
 import ./history { Entry, Event }
 import ./hold { Hold }
+import ./rivals
 import ./service { Service }
 import ./usage { Usage }
 
@@ -53,6 +54,20 @@ pub State is saved_state.Stored {
 
     tx.guard_rule("only whoever placed a hold, or the successor, lifts it", only_own_lifted)
 
+    starts_apart = services.all_changes(before.services, (name, was, service) => {
+      not is_on_trial(service) or is_on_trial(was) or rivals.paused_rival(after, name) is none
+    })
+
+    tx.guard_rule("no trial starts while a rival is paused", starts_apart)
+
+    callers_fixed = callers.all_changes(before.callers, ((name, _), _, _) => {
+      not is_on_trial(services.get(name))
+    })
+
+    tx.guard_rule("a service that's been called isn't on trial", callers_fixed)
+
     tx.guard_rule("history is never rewritten", history.all_old_rows(before.history, _ => false))
   }
 }
+
+fn is_on_trial(service: Service?) -> Bool { service?.phase is some(:on_trial(_)) }

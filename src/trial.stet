@@ -6,7 +6,11 @@ import ./watch { Span }
 pub data Trial { plan: Plan, paused: Duration = 0s }
 
 // Why a trial has to be planned again.
-pub type Setback = start_missed | likely_date_not_watched | too_little_time_watched
+pub type Setback =
+  | start_missed
+  | rival_still_paused
+  | likely_date_not_watched
+  | too_little_time_watched
 
 pub type Verdict = undecided | passed | inconclusive(Setback)
 

@@ -1,0 +1,38 @@
+// Finds a service's rivals, which are the services that mustn't be on trial at the same time.
+import ./state { State }
+import ./usage { unidentified }
+import ./watch { Span }
+
+// Two services are rivals if they have a known caller in common, who couldn't tell which of them it
+// missed. So are two of which one calls the other, since pausing the caller would make the other
+// look unused.
+pub fn are_rivals(state: State, name: Str, other: Str) -> Bool {
+  if name == other { return false }
+  if state.callers.has((name, other)) or state.callers.has((other, name)) { return true }
+  for (_, caller) in state.callers.all().under(name).keys() {
+    if caller != unidentified and state.callers.has((other, caller)) { return true }
+  }
+
+  false
+}
+
+// The times that this service's rivals have reserved for their trials.
+pub fn reserved_times(state: State, name: Str) -> List<Span> {
+  var spans = List<Span>()
+  for (other, service) in state.services.all().to_list() {
+    if service.phase.plan() is some(plan) and are_rivals(state, name, other) {
+      spans.push(plan.reserved())
+    }
+  }
+
+  spans
+}
+
+// Plans keep rivals apart only while all goes to plan, so this is asked as each trial starts.
+pub fn paused_rival(state: State, name: Str) -> Text? {
+  for (other, service) in state.services.all().to_list() {
+    if service.may_be_paused() and are_rivals(state, name, other) { return other }
+  }
+
+  none
+}
