@@ -1,10 +1,11 @@
 // What check-ins and holds do to a service.
 import error
+import ./evidence { Retirement }
 import ./history { Inconclusive, Lifting, Pass }
 import ./hold { Hold, Person }
 import ./plan { Outlook, Plan, Stage }
 import ./rivals
-import ./service { Order, Phase }
+import ./service { Order, Phase, Service }
 import ./state { State }
 import ./trial { Setback, Trial }
 import ./usage { Usage, Use, unidentified }
@@ -33,7 +34,7 @@ pub fn check_in(edit state: State, name: Str, report: Report, now: Moment) -> Or
     service.phase = match service.phase {
       :observing if service.is_ready_for_trials() => schedule(edit state, name, :one_hour, now)
       :scheduled(planned) if now >= planned.starts => start(edit state, name, planned, now)
-      :on_trial(trial) => go_on(edit state, name, trial, last, now, paused)
+      :on_trial(trial) => go_on(edit state, name, service, copy trial, last, now, paused)
       else => service.phase
     }
   }
@@ -74,6 +75,7 @@ fn start(edit state: State, name: Str, planned: Plan, now: Moment) -> Phase {
 fn go_on(
   edit state: State,
   name: Str,
+  service: Service,
   take trial: Trial,
   last: Moment,
   now: Moment,
@@ -88,10 +90,24 @@ fn go_on(
       pass = Pass { trial: trial.plan.summary(), paused_seconds: trial.paused.seconds() }
       state.note(name, now, :trial_passed(pass))
       if trial.plan.stage.next() is some(stage) { return schedule(edit state, name, stage, now) }
-      state.note(name, now, :retired)
-      :retired
+      retire(edit state, name, service, now)
     }
   }
+}
+
+fn retire(edit state: State, name: Str, service: Service, now: Moment) -> Phase {
+  state.note(name, now, :retired)
+  callers = state.callers.all().under(name).map(row => row.value().summary(row.key().1))
+  state.retirements.insert((name, state.retirements.count_under(name) + 1), Retirement {
+    retired_at: now,
+    description: service.description,
+    watched: service.watch.watched,
+    quiet: service.watch.quiet,
+    callers,
+    history_size: state.history.count_under(name),
+  })
+
+  :retired
 }
 
 fn try_again(edit state: State, name: Str, outcome: Inconclusive, now: Moment) -> Phase {

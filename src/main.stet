@@ -12,6 +12,7 @@ import ./accounts { successor_role }
 import ./agents
 import ./colleagues
 import ./inventory
+import ./retirements
 import ./state { database }
 
 fn add_routes(edit router: http.Router<Text>) {
@@ -19,6 +20,7 @@ fn add_routes(edit router: http.Router<Text>) {
   agents.add_routes(edit router)
   colleagues.add_routes(edit router)
   inventory.add_routes(edit router)
+  retirements.add_routes(edit router)
   router.health("/healthz", () => true)
 }
 

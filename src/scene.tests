@@ -67,3 +67,12 @@ pub fn Agent.check_in_after(edit self, time: Duration) -> Reply {
 pub fn status_of(client: TestClient, name: Str) -> Text {
   client.get("/services/{name}").text_at("status")
 }
+
+// Checks in as seldom as the silence limit allows, until the agent is given this order.
+pub fn Agent.await_order(edit self, order: Str) {
+  for _ in 0..3_000 {
+    if @check_in_after(179m).text_at("order") == order { return }
+  }
+
+  panic("the order never came")
+}

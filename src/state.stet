@@ -1,6 +1,7 @@
 // The stored data, and the rules that every change to it has to follow.
 import server/saved_state { Tx }
 import server/store
+import ./evidence { Retirement }
 import ./history { Entry, Event }
 import ./hold { Hold }
 import ./rivals
@@ -12,6 +13,9 @@ pub type State {
   pub callers: store.Table<(Text, Text), Usage> = store.Table(),  // by service and caller
   pub holds: store.Table<(Text, Text), Hold> = store.Table(),     // by service and id
   pub history: store.Table<(Text, Int), Entry> = store.Table(),   // by service and position
+
+  // By service and number, from 1. A service that's restored may be retired again.
+  pub retirements: store.Table<(Text, Int), Retirement> = store.Table(),
 }
 
 pub State is store.Tables
@@ -32,7 +36,7 @@ pub State is saved_state.Stored {
 
   fn rules(before: State, after: State, edit tx: Tx) {
     // A new table won't compile until it's listed here.
-    State { services, callers, holds, history } = after
+    State { services, callers, holds, history, retirements } = after
 
     none_removed = services.all_changes(before.services, (_, _, service) => service is not none)
     tx.guard_rule("a service is never forgotten again", none_removed)
@@ -67,6 +71,17 @@ pub State is saved_state.Stored {
     tx.guard_rule("a service that's been called isn't on trial", callers_fixed)
 
     tx.guard_rule("history is never rewritten", history.all_old_rows(before.history, _ => false))
+
+    evidence_filed = services.all_changes(before.services, (name, was, service) => {
+      service?.phase != :retired
+        or was?.phase == :retired
+        or retirements.count_under(name) > before.retirements.count_under(name)
+    })
+
+    tx.guard_rule("every retirement has its evidence", evidence_filed)
+
+    evidence_kept = retirements.all_old_rows(before.retirements, _ => false)
+    tx.guard_rule("evidence is never rewritten", evidence_kept)
   }
 }
 

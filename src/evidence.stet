@@ -1,0 +1,107 @@
+// What was known about a service when it was retired, and the file that sets it out.
+import json
+import ./history { Entry, Event, Inconclusive, Pass }
+import ./hold { Hold }
+import ./plan { PlanSummary, Stage }
+import ./usage { CallerSummary }
+
+// The rest of the evidence is the first `history_size` entries of the service's history.
+pub data Retirement {
+  retired_at: Moment,
+  description: Text,
+  watched: Duration,
+  quiet: Duration,
+  callers: List<CallerSummary>,
+  history_size: Int,
+}
+
+// Whatever a person or an agent wrote is quoted, so that it can't pass for a line of the file.
+pub fn Retirement.write_up(self, name: Str, history: [Entry]) -> Text {
+  var file = """
+    Evidence for the retirement of {name}
+
+    Description: {json.quote(@description)}
+    Retired: {@retired_at}
+    Watched for: {describe_time(@watched)}
+    Watched since a use was last reported or a hold lifted: {describe_time(@quiet)}
+    These times leave out every silence of the agent. All dates are in UTC.
+    """
+
+  file.add("\n\nTrials passed with no use and no objection\n")
+  for entry in history.filter(entry => entry.event is :trial_passed(_)).last_items(Stage.all.size) {
+    file.add(describe_entry(entry))
+  }
+
+  file.add("\nKnown callers\n")
+  if @callers.is_empty() { file.add("  No use was ever reported.\n") }
+  for caller in @callers { file.add(describe_caller(caller)) }
+
+  file.add("\nHistory\n")
+  for entry in history { file.add(describe_entry(entry)) }
+  file
+}
+
+fn describe_time(time: Duration) -> Text { "{time / 24h}d {time / 1h % 24}h {time / 1m % 60}m" }
+
+fn describe_caller(summary: CallerSummary) -> Text {
+  who = if summary.caller is some(name) { json.quote(name) } else { "Unidentified" }
+  days = summary.days_used.with_noun("day", "days")
+  var text = "  {who}: first {summary.first_use}, last {summary.last_use}, {days} on record\n"
+  for pattern in summary.patterns {
+    text.add("    {pattern.when}, seen {pattern.times_seen} times up to {pattern.last_seen}\n")
+  }
+
+  text
+}
+
+fn describe_entry(entry: Entry) -> Text { "  {entry.at}  {describe_event(entry.event)}\n" }
+
+fn describe_event(event: Event) -> Text {
+  match event {
+    :registered => "Registered"
+    :agent_key_issued => "Agent's key issued"
+    :agent_was_silent(span) => "Not watched from {span.from} to {span.until}"
+    :hold_placed(hold) => "Held for {describe_hold(hold)}"
+    :hold_lifted(lifting) => "{json.quote(lifting.by.name)} lifted {describe_hold(lifting.hold)}"
+    :trial_scheduled(trial) =>
+      "Scheduled {describe_stage(trial)} for {trial.starts} to {trial.ends}"
+    :trial_started(trial) => "Started {describe_stage(trial)}"
+    :trial_passed(pass) => describe_pass(pass)
+    :trial_inconclusive(outcome) => describe_setback(outcome)
+    :trial_canceled(trial) => "Canceled {describe_stage(trial)}"
+    :retired => "Retired"
+    :restored => "Restored"
+  }
+}
+
+fn describe_hold(hold: Hold) -> Text {
+  kind = match hold.kind {
+    :objection => "an objection"
+    :ownership => "a claim of ownership"
+    :call => "a call"
+  }
+
+  by = if hold.by is some(person) { " by {json.quote(person.name)}" } else { "" }
+  "{kind}{by}: {json.quote(hold.note)}"
+}
+
+fn describe_stage(trial: PlanSummary) -> Text { "trial {Int(trial.stage) + 1} of {Stage.all.size}" }
+
+fn describe_pass(pass: Pass) -> Text {
+  paused = describe_time(Duration.from_seconds(pass.paused_seconds))
+  dates = pass.trial.likely_dates.map(date => "{date}").join(", ")
+  including = if dates.is_empty() { "" } else { ", including all of {dates}" }
+  "Passed {describe_stage(pass.trial)}: paused and watched for {paused}{including}"
+}
+
+fn describe_setback(outcome: Inconclusive) -> Text {
+  why: Text = match outcome.why {
+    :start_missed => "it couldn't start on time"
+    :rival_still_paused =>
+      "{outcome.waited_for else "a related service"} may still have been paused"
+    :likely_date_not_watched => "part of a likely date wasn't both paused and watched"
+    :too_little_time_watched => "too little of it was both paused and watched"
+  }
+
+  "Gave up {describe_stage(outcome.trial)}, since {why}"
+}

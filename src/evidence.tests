@@ -1,0 +1,61 @@
+import ./dates { moment_at }
+import ./fleet { Fleet }
+import ./lifecycle { Report }
+import ./usage { Use }
+
+test "the file sets out the trials, the callers, the holds and the silences" {
+  var fleet = Fleet(["fax"])
+  dates = ["2026-11-10", "2026-12-10", "2027-01-10"]
+  calls = List.filled_by(3, i => Use { caller: "pay\nroll", at: moment_at("{dates[i]}T02:00:00Z") })
+  _ = fleet.send("fax", Report { ..fleet.faithful_report("fax"), calls })
+  fleet.run_until("fax", "scheduled")
+  fleet.object("fax")
+  fleet.lift_holds("fax")
+  fleet.run_until("fax", "scheduled")
+  fleet.now += 72h
+  fleet.run_until("fax", "retired")
+
+  retirement = fleet.state.retirements.get(("fax", 1)) else panic("there's no evidence")
+  expect retirement.write_up("fax", fleet.state.history.all().values()) == """
+    Evidence for the retirement of fax
+
+    Description: ""
+    Retired: 2027-07-28T01:00:00.000Z
+    Watched for: 237d 14h 0m
+    Watched since a use was last reported or a hold lifted: 131d 15h 0m
+    These times leave out every silence of the agent. All dates are in UTC.
+
+    Trials passed with no use and no objection
+      2027-04-03T12:00:00.000Z  Passed trial 1 of 4: paused and watched for 0d 1h 0m
+      2027-04-07T13:00:00.000Z  Passed trial 2 of 4: paused and watched for 2d 0h 0m
+      2027-05-14T01:00:00.000Z  Passed trial 3 of 4: paused and watched for 7d 0h 0m, including all of 2027-05-10
+      2027-07-28T01:00:00.000Z  Passed trial 4 of 4: paused and watched for 35d 0h 0m, including all of 2027-06-30, 2027-07-01, 2027-07-10
+
+    Known callers
+      "pay\\nroll": first 2026-11-10T02:00:00.000Z, last 2027-01-10T02:00:00.000Z, 3 days on record
+        day 10 of each month, seen 3 times up to 2027-01-10
+
+    History
+      2027-03-15T09:00:00.000Z  Scheduled trial 1 of 4 for 2027-03-17T09:00:00.000Z to 2027-03-17T10:00:00.000Z
+      2027-03-15T09:00:00.000Z  Held for an objection by "ann": ""
+      2027-03-15T09:00:00.000Z  Canceled trial 1 of 4
+      2027-03-15T09:00:00.000Z  "ann" lifted an objection by "ann": ""
+      2027-03-29T09:00:00.000Z  Scheduled trial 1 of 4 for 2027-03-31T09:00:00.000Z to 2027-03-31T10:00:00.000Z
+      2027-04-01T10:00:00.000Z  Gave up trial 1 of 4, since it couldn't start on time
+      2027-04-01T10:00:00.000Z  Scheduled trial 1 of 4 for 2027-04-03T10:00:00.000Z to 2027-04-03T11:00:00.000Z
+      2027-04-01T11:00:00.000Z  Not watched from 2027-03-29T09:00:00.000Z to 2027-04-01T10:00:00.000Z
+      2027-04-03T10:00:00.000Z  Started trial 1 of 4
+      2027-04-03T12:00:00.000Z  Passed trial 1 of 4: paused and watched for 0d 1h 0m
+      2027-04-03T12:00:00.000Z  Scheduled trial 2 of 4 for 2027-04-05T12:00:00.000Z to 2027-04-07T12:00:00.000Z
+      2027-04-05T12:00:00.000Z  Started trial 2 of 4
+      2027-04-07T13:00:00.000Z  Passed trial 2 of 4: paused and watched for 2d 0h 0m
+      2027-04-07T13:00:00.000Z  Scheduled trial 3 of 4 for 2027-05-07T00:00:00.000Z to 2027-05-14T00:00:00.000Z
+      2027-05-07T00:00:00.000Z  Started trial 3 of 4
+      2027-05-14T01:00:00.000Z  Passed trial 3 of 4: paused and watched for 7d 0h 0m, including all of 2027-05-10
+      2027-05-14T01:00:00.000Z  Scheduled trial 4 of 4 for 2027-06-23T00:00:00.000Z to 2027-07-28T00:00:00.000Z
+      2027-06-23T00:00:00.000Z  Started trial 4 of 4
+      2027-07-28T01:00:00.000Z  Passed trial 4 of 4: paused and watched for 35d 0h 0m, including all of 2027-06-30, 2027-07-01, 2027-07-10
+      2027-07-28T01:00:00.000Z  Retired
+
+    """
+}
