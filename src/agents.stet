@@ -61,6 +61,7 @@ fn check_in(agent: SignedIn<Text>, request: Request, sent: CheckIn) -> Response 
   // A check-in is safe to repeat, and a stored answer would be out of date.
   database.write(request, rules.caller(agent).ignore_idempotency_key(), (state, tx) => {
     name = api_keys.team_of(tx.members, agent) else fail error.new(401, code: "key_revoked")
+    tx.allow_when_full()  // This may be what restores a service.
     order = lifecycle.check_in(edit state, name, sent.report(tx.now), tx.now)
     service = state.service(name)
     http.json_of(200, Answer {

@@ -78,17 +78,6 @@ test "a check-in has to list its uses, with times that make sense" {
   })
 }
 
-test "past 2,000 callers, a use is only taken from a known caller or with no name" {
-  with_server(() => {
-    var agent = start_agent(successor(), "fax")
-    seen = List.filled_by(2_000, i => Seen { caller: "host{i}", at: "2027-01-01T00:00:00Z" })
-    expect agent.report(seen).status() == 200
-    expect agent.report_call("another").text_at("error") == "too_many_callers"
-    expect agent.report_call("host7").status() == 200
-    expect agent.report_call("").status() == 200
-  })
-}
-
 test "old logs that an agent sends show a pattern at once" {
   with_server(() => {
     sam = successor()

@@ -1,5 +1,4 @@
 // What check-ins and holds do to a service.
-import error
 import ./evidence { Retirement }
 import ./history { Inconclusive, Lifting, Pass }
 import ./hold { Hold, Person }
@@ -9,8 +8,6 @@ import ./service { Order, Phase, Service }
 import ./state { State }
 import ./trial { Setback, Trial }
 import ./usage { Usage, Use, unidentified }
-
-const max_callers = 2_000
 
 // How long colleagues can see a trial coming before it starts.
 const notice = 48h
@@ -136,16 +133,12 @@ fn note_interruption(edit state: State, name: Str, phase: Phase, now: Moment) {
 
 fn record_calls(edit state: State, name: Str, calls: [Use]) {
   for call in calls {
-    key: (Text, Text) = (name, call.caller)
-    if not state.callers.has(key) {
-      if call.caller != unidentified and state.callers.count_under(name) >= max_callers {
-        fail error.conflict("send further callers' uses with no name", code: "too_many_callers")
-      }
-
-      state.callers.insert(key, Usage { first: call.at, last: call.at })
-    }
-
-    _ = state.callers.update(key, usage => usage.add(call.at))
+    // Refusing a caller that there's no room for could leave the service off when it's needed.
+    has_room = state.callers.has((name, call.caller)) or not state.has_most_callers(name)
+    key: (Text, Text) = (name, if has_room { call.caller } else { unidentified })
+    var usage = state.callers.get(key) else Usage { first: call.at, last: call.at }
+    usage.add(call.at)
+    state.callers.put(key, usage)
   }
 }
 

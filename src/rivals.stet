@@ -5,9 +5,10 @@ import ./watch { Span }
 
 // Two services are rivals if they have a known caller in common, who couldn't tell which of them it
 // missed. So are two of which one calls the other, since pausing the caller would make the other
-// look unused.
+// look unused. A service with more callers than are kept may share one with any other.
 pub fn are_rivals(state: State, name: Str, other: Str) -> Bool {
   if name == other { return false }
+  if state.has_most_callers(name) or state.has_most_callers(other) { return true }
   if state.callers.has((name, other)) or state.callers.has((other, name)) { return true }
   for (_, caller) in state.callers.all().under(name).keys() {
     if caller != unidentified and state.callers.has((other, caller)) { return true }

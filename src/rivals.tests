@@ -1,4 +1,6 @@
 import ./fleet { Fleet }
+import ./lifecycle { Report }
+import ./usage { Use }
 
 // Returns two services that have each been used once, by these callers.
 fn fleet_called_by(fax_caller: Str, telex_caller: Str) -> Fleet {
@@ -55,4 +57,17 @@ test "a caller that turns up during two trials ends the one that it called" {
   fleet.run_until("telex", "on_trial")
   expect fleet.status("fax") == "on_trial"
   expect fleet.call("telex", "billing") == :run
+}
+
+test "past 2,000 callers, a new one still restores the service, and it has every other as a rival" {
+  var fleet = fleet_called_by("billing", "cron")
+  calls = List.filled_by(1_998, i => Use { caller: "host{i}", at: fleet.now })
+  _ = fleet.send("fax", Report { ..fleet.faithful_report("fax"), calls })
+  expect not are_rivals(fleet.state, "fax", "telex")
+
+  _ = fleet.call("fax", "host2000")
+  fleet.run_until("fax", "on_trial")
+  expect fleet.call("fax", "cron") == :run
+  expect not fleet.state.callers.has(("fax", "cron")) and fleet.state.callers.has(("fax", ""))
+  expect are_rivals(fleet.state, "fax", "telex") and are_rivals(fleet.state, "telex", "fax")
 }

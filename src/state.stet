@@ -27,6 +27,10 @@ pub fn State.service(self, name: Str) -> Service {
   @services.get(name) else panic("the service is registered")
 }
 
+const max_callers = 2_000
+
+pub fn State.has_most_callers(self, name: Str) -> Bool { @callers.count_under(name) >= max_callers }
+
 pub fn State.note(edit self, name: Str, now: Moment, take event: Event) {
   @history.insert((name, @history.count_under(name)), Entry { at: now, event })
 }
