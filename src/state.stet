@@ -4,6 +4,7 @@ import server/store
 import ./evidence { Retirement }
 import ./history { Entry, Event }
 import ./hold { Hold }
+import ./progress
 import ./rivals
 import ./service { Service }
 import ./usage { Usage }
@@ -61,6 +62,18 @@ pub State is saved_state.Stored {
       holds.all_old_rows(before.holds, hold => hold.may_be_lifted_by(tx.user_id, tx.role))
 
     tx.guard_rule("only whoever placed a hold, or the successor, lifts it", only_own_lifted)
+
+    no_silence_counted = services.all_changes(before.services, (_, was, service) => {
+      progress.counts_no_silence(was, service else return true, tx.now)
+    })
+
+    tx.guard_rule("silence is never counted", no_silence_counted)
+
+    no_step_skipped = services.all_changes(before.services, (_, was, service) => {
+      progress.skips_no_step(was, service else return true, tx.now)
+    })
+
+    tx.guard_rule("no step is skipped", no_step_skipped)
 
     starts_apart = services.all_changes(before.services, (name, was, service) => {
       not is_on_trial(service) or is_on_trial(was) or rivals.paused_rival(after, name) is none

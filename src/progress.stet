@@ -1,0 +1,53 @@
+// How one change may move a service toward retirement. These are the store's rules, which check
+// what lifecycle.stet does, and so they share none of its decisions.
+import ./service { Service }
+import ./trial { Trial }
+
+// The most time that a change made at `now` may count: the time since the last check-in, if this
+// is the next one and the agent hasn't missed three.
+fn most_to_count(was: Service, service: Service, now: Moment) -> Duration {
+  last = was.watch.last_check_in else return 0s
+  is_prompt = 0s <= now - last <= 3s * was.check_in_seconds
+  if is_prompt and service.watch.last_check_in == now { now - last } else { 0s }
+}
+
+fn time_paused(service: Service) -> Duration {
+  if service.phase is :on_trial(trial) { trial.paused } else { 0s }
+}
+
+pub fn counts_no_silence(before: Service?, service: Service, now: Moment) -> Bool {
+  was = before else return service.watch.watched == 0s and service.watch.quiet == 0s
+  most = most_to_count(was, service, now)
+  most_paused = if was.is_paused and service.is_paused { most } else { 0s }
+  service.watch.watched <= was.watch.watched + most
+    and service.watch.quiet <= was.watch.quiet + most
+    and time_paused(service) <= time_paused(was) + most_paused
+}
+
+fn is_complete(trial: Trial, was: Service, service: Service, now: Moment) -> Bool {
+  paused = trial.paused + most_to_count(was, service, now)
+  now >= trial.plan.ends and paused >= trial.plan.stage.length
+}
+
+pub fn skips_no_step(before: Service?, service: Service, now: Moment) -> Bool {
+  was = before else return service.phase is :observing
+  match (was.phase, service.phase) {
+    (_, :observing | :held) | (:retired, :retired) => true
+    (:observing, :scheduled(plan)) => {
+      plan.stage is :one_hour
+        and service.watch.watched >= 24h * 92
+        and service.watch.quiet >= 24h * 14
+    }
+    (:scheduled(earlier), :scheduled(plan)) => plan.stage == earlier.stage
+    (:scheduled(plan), :on_trial(trial)) => trial.plan == plan and now >= plan.starts
+    (:on_trial(earlier), :on_trial(trial)) => trial.plan == earlier.plan
+    (:on_trial(trial), :scheduled(plan)) => {
+      plan.stage == trial.plan.stage
+        or (Int(plan.stage) == Int(trial.plan.stage) + 1 and is_complete(trial, was, service, now))
+    }
+    (:on_trial(trial), :retired) => {
+      trial.plan.stage is :five_weeks and is_complete(trial, was, service, now)
+    }
+    else => false
+  }
+}

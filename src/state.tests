@@ -1,0 +1,109 @@
+// These tests break each rule in `State.rules` on purpose. The routes never do, so nothing else
+// would notice if a rule were weakened or removed.
+import ./fleet { Fleet }
+import ./plan { Plan }
+import ./service { Phase }
+import ./trial { Trial }
+
+// Returns a fleet whose fax has this status. Its rival, telex, is a trial behind it.
+fn fleet_at(status: Str) -> Fleet {
+  var fleet = Fleet(["fax", "telex"])
+  for name in ["fax", "telex"] { _ = fleet.call(name, "billing") }
+  if status == "held" { fleet.object("fax") }
+  fleet.run_until("fax", status)
+  fleet
+}
+
+// Returns the first rule that refuses this edit, if Bo makes it `after` the last check-in.
+fn refusal(fleet: Fleet, after: Duration, make_edit: fn(edit State, Moment)) -> Text {
+  var edited = copy fleet.state, tx = saved_state.fake_tx("bo", fleet.now + after)
+  make_edit(edit edited, tx.now)
+  saved_state.run_rules(fleet.state, edited, edit tx)
+  tx.broken_rule?.text() else "none"
+}
+
+fn set_phase(edit state: State, name: Str, take phase: Phase) {
+  state.services.put(name, Service { ..state.service(name), phase })
+}
+
+fn plan_of(state: State, name: Str) -> Plan {
+  state.service(name).phase.plan() else panic("it has no plan")
+}
+
+test "a hold is respected, and isn't lifted by just anyone" {
+  held = fleet_at("held")
+  expect refusal(held, 0s, (state, _) => set_phase(edit state, "fax", :observing))
+    == "a service that has a hold is held"
+  expect refusal(held, 0s, (state, now) => {
+    state.holds.insert(("telex", "1"), Hold { kind: :call, by: none, note: "", placed_at: now })
+  }) == "a service that has a hold is held"
+
+  expect refusal(held, 0s, (state, _) => state.holds.clear())
+    == "only whoever placed a hold, or the successor, lifts it"
+}
+
+// Has fax check in, and adds to one of its counts.
+fn count(edit state: State, now: Moment, which: Str, time: Duration) {
+  var service = state.service("fax")
+  service.watch.last_check_in = now
+  if which == "watched" { service.watch.watched += time }
+  if which == "quiet" { service.watch.quiet += time }
+  if which == "paused" and edit service.phase is :on_trial(trial) { trial.paused += time }
+  state.services.put("fax", service)
+}
+
+test "no more is counted than the time between two prompt check-ins" {
+  var fleet = fleet_at("on_trial")
+  fleet.tick()
+  (which, rule) = (each("watched", "quiet", "paused"), "silence is never counted")
+  expect refusal(fleet, 3h, (state, now) => count(edit state, now, which, 3h)) == "none"
+  expect refusal(fleet, 1h, (state, now) => count(edit state, now, which, 61m)) == rule
+  expect refusal(fleet, 3h + 1ms, (state, now) => count(edit state, now, which, 1ms)) == rule
+}
+
+test "a step toward retirement can't be skipped or cut short" {
+  (observing, on_trial, rule) = (fleet_at("observing"), fleet_at("on_trial"), "no step is skipped")
+  first = plan_of(on_trial.state, "fax")
+  second = Plan { ..first, stage: :two_days, ends: first.starts + 48h }
+  expect refusal(observing, 0s, (state, _) => set_phase(edit state, "fax", :scheduled(first)))
+    == rule
+  expect refusal(on_trial, 2h, (state, _) => set_phase(edit state, "fax", :scheduled(second)))
+    == rule
+  expect refusal(on_trial, 2h, (state, _) => set_phase(edit state, "fax", :retired)) == rule
+}
+
+test "rivals can't come to be on trial together" {
+  fleet = fleet_at("on_trial")
+  expect refusal(fleet, 24h, (state, _) => {
+    set_phase(edit state, "telex", :on_trial(Trial { plan: plan_of(state, "telex") }))
+  }) == "no trial starts while a rival is paused"
+
+  expect refusal(fleet, 0s, (state, now) => {
+    state.callers.insert(("fax", "cron"), Usage { first: now, last: now })
+  }) == "a service that's been called isn't on trial"
+}
+
+test "a retirement needs its evidence" {
+  var fleet = fleet_at("on_trial")
+  while plan_of(fleet.state, "fax").stage is not :five_weeks
+      or fleet.now < plan_of(fleet.state, "fax").ends {
+    fleet.tick()
+  }
+
+  expect refusal(fleet, 1h, (state, now) => {
+    count(edit state, now, "watched", 1h)
+    set_phase(edit state, "fax", :retired)
+  }) == "every retirement has its evidence"
+}
+
+test "nothing on record is removed" {
+  fleet = fleet_at("retired")
+  expect refusal(fleet, 0s, (state, _) => state.services.remove("fax"))
+    == "a service is never forgotten again"
+  expect refusal(fleet, 0s, (state, _) => state.callers.remove(("fax", "billing")))
+    == "a known caller stays known"
+  expect refusal(fleet, 0s, (state, _) => state.history.remove(("fax", 0)))
+    == "history is never rewritten"
+  expect refusal(fleet, 0s, (state, _) => state.retirements.remove(("fax", 1)))
+    == "evidence is never rewritten"
+}
