@@ -138,10 +138,8 @@ fn Story.play(edit self, step: Step) {
   }
 }
 
-type Steps = List<Step> where it.size <= 30
-
-test "the rules hold in any story, and what nobody needs is retired in the end" (steps: Steps) {
-  set_time_limit(120s)
+// Whatever has happened, a service that nobody needs is retired in the end.
+fn tell(steps: [Step]) {
   fleet = Fleet(["fax", "telex", "pager"])
   var story = Story { witnesses: List.filled(3, Witness { last_check_in: fleet.now }), fleet }
   for step in steps { story.play(step) }
@@ -156,4 +154,21 @@ test "the rules hold in any story, and what nobody needs is retired in the end" 
     expect story.witnesses[Int(which)].order == :retire
     expect story.fleet.state.retirements.has((which.name, 1))
   }
+}
+
+type Steps = List<Step> where it.size <= 30
+
+test "the rules hold in any story" (steps: Steps) {
+  set_time_limit(120s)
+  tell(steps)
+}
+
+test "the rules hold when all three have one caller" {
+  tell([:call(:fax, :cron), :call(:telex, :cron), :call(:pager, :cron)])
+}
+
+// Chance seldom hits the one day that matters. The story starts 122 days before July 1.
+test "the rules hold when something goes wrong at the turn of the quarter" {
+  mishap = each(Step.go_silent(:fax, 6), Step.restart_agent(:fax), Step.resume_unasked(:fax))
+  tell([:wait_days(122), mishap])
 }
