@@ -15,6 +15,14 @@ const notice = 48h
 pub data Report { since: Moment?, is_paused: Bool, calls: List<Use> }
 
 pub fn check_in(edit state: State, name: Str, report: Report, now: Moment) -> Order {
+  claim if not report.calls.is_empty() { result is :run }
+  claim if (old state).respects_holds()
+      and any id: Text { (old state).holds.row((name, id)) is not none } {
+    result is :run
+  }
+
+  claim if (old state).keeps_trials_apart() { state.keeps_trials_apart() }
+
   var service = state.service(name)
   last = service.watch.last_check_in else now
   vouched = service.watch.vouched_time(report.since, now, service.silence_limit())
@@ -40,6 +48,20 @@ pub fn check_in(edit state: State, name: Str, report: Report, now: Moment) -> Or
   service.is_paused = report.is_paused
   service.owes_resume = order is not :run or (service.owes_resume and report.is_paused)
   state.services.put(name, service)
+  prove every one: Text {
+    every other: Text {
+      if one != name and other != name and state.share_a_caller(one, other) {
+        (old state).share_a_caller(one, other)
+      }
+    }
+  }
+
+  prove if (old state).keeps_trials_apart() and state.has_on_trial(name) {
+    every other: Text {
+      if other != name and state.has_on_trial(other) { not state.share_a_caller(name, other) }
+    }
+  }
+
   order
 }
 
@@ -132,6 +154,10 @@ fn note_interruption(edit state: State, name: Str, phase: Phase, now: Moment) {
 }
 
 fn record_calls(edit state: State, name: Str, calls: [Use]) {
+  claim every other: (Text, Text) {
+    if other.0 != name { state.callers.row(other) == (old state).callers.row(other) }
+  }
+
   for call in calls {
     // Refusing a caller that there's no room for could leave the service off when it's needed.
     has_room = state.callers.has((name, call.caller)) or not state.has_most_callers(name)

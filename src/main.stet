@@ -1,4 +1,10 @@
 // Retires forgotten services through observation and progressively longer trial shutdowns.
+//
+// What must never happen (NOTES.md), and what stops it:
+// - A service is paused despite an objection, a claim or a call. See `lifecycle.check_in`'s claims.
+// - Silence counts as evidence, or a trial is skipped. See progress.stet, which `State.rules` uses.
+// - Two services with a caller in common are on trial together. See `State.keeps_trials_apart`.
+// - A retirement has no evidence, or its evidence changes. See `State.rules`.
 
 import cores
 import settings

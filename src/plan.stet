@@ -32,6 +32,7 @@ const grace = 12h
 
 // `dates` are the likely dates of use within the trial.
 pub data Plan { stage: Stage, starts: Moment, ends: Moment, dates: List<DayNumber> }
+  where ends - starts >= stage.length
 
 pub fn Plan.deadline(self) -> Moment { @ends + grace }
 
@@ -89,6 +90,8 @@ fn Outlook.aims(self, stage: Stage) -> List<Rhythm> {
 
 // Returns the first plan that starts no sooner than `earliest` and keeps clear of `taken`.
 pub fn choose(stage: Stage, outlook: Outlook, earliest: Moment, taken: [Span]) -> Plan {
+  claim result.stage == stage
+
   var from = earliest
   loop {
     plan = first_from(from, stage, outlook)
@@ -98,6 +101,8 @@ pub fn choose(stage: Stage, outlook: Outlook, earliest: Moment, taken: [Span]) -
 }
 
 fn first_from(earliest: Moment, stage: Stage, outlook: Outlook) -> Plan {
+  claim result.stage == stage
+
   first_day = first_whole_day(earliest + stage.margin)
   var dates = outlook.aims(stage).map(aim => aim.next(first_day))
   var starts = earliest, ends = earliest + stage.length

@@ -7,14 +7,17 @@ import ./watch { Span }
 // missed. So are two of which one calls the other, since pausing the caller would make the other
 // look unused. A service with more callers than are kept may share one with any other.
 pub fn are_rivals(state: State, name: Str, other: Str) -> Bool {
+  claim if name != other and state.share_a_caller(name, other) { result }
+
   if name == other { return false }
   if state.has_most_callers(name) or state.has_most_callers(other) { return true }
   if state.callers.has((name, other)) or state.callers.has((other, name)) { return true }
-  for (_, caller) in state.callers.all().under(name).keys() {
-    if caller != unidentified and state.callers.has((other, caller)) { return true }
+  keys = state.callers.all().under(name).keys()
+  prove every caller: Text {
+    if state.callers.row((name, caller)) is not none { keys.has((name, caller)) }
   }
 
-  false
+  keys.any(key => key.1 != unidentified and state.callers.has((other, key.1)))
 }
 
 // The times that this service's rivals have reserved for their trials.
@@ -31,6 +34,12 @@ pub fn reserved_times(state: State, name: Str) -> List<Span> {
 
 // Plans keep rivals apart only while all goes to plan, so this is asked as each trial starts.
 pub fn paused_rival(state: State, name: Str) -> Text? {
+  claim if result is none {
+    every other: Text {
+      if other != name and state.has_on_trial(other) { not state.share_a_caller(name, other) }
+    }
+  }
+
   for (other, service) in state.services.all().to_list() {
     if service.may_be_paused() and are_rivals(state, name, other) { return other }
   }

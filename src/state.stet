@@ -36,6 +36,42 @@ pub fn State.note(edit self, name: Str, now: Moment, take event: Event) {
   @history.insert((name, @history.count_under(name)), Entry { at: now, event })
 }
 
+pub spec fn State.has_on_trial(self, name: Str) -> Bool {
+  @services.row(name) is some(service) and service.phase is :on_trial(_)
+}
+
+pub spec fn State.share_a_caller(self, one: Str, other: Str) -> Bool {
+  any caller: Text {
+    caller != ""
+      and @callers.row((one, caller)) is not none
+      and @callers.row((other, caller)) is not none
+  }
+}
+
+// A service that has a hold is held.
+pub spec fn State.respects_holds(self) -> Bool {
+  every key: (Text, Text) {
+    if @holds.row(key) is not none {
+      @services.row(key.0) is some(service) and service.phase is :held
+    }
+  }
+}
+
+// No two services with a known caller in common are on trial.
+pub spec fn State.keeps_trials_apart(self) -> Bool {
+  every one: Text {
+    every other: Text {
+      if one != other and @has_on_trial(one) and @has_on_trial(other) {
+        not @share_a_caller(one, other)
+      }
+    }
+  }
+}
+
+pub proof fn new_state_is_valid() {
+  claim State {}.respects_holds() and State {}.keeps_trials_apart()
+}
+
 pub State is saved_state.Stored {
   keeps_members = true
 
@@ -44,10 +80,12 @@ pub State is saved_state.Stored {
     State { services, callers, holds, history, retirements } = after
 
     none_removed = services.all_changes(before.services, (_, _, service) => service is not none)
-    tx.guard_rule("a service is never forgotten again", none_removed)
+    kept_none_removed = tx.keeps_rule("a service is never forgotten again", none_removed)
+    proved require kept_none_removed
 
-    callers_kept = callers.all_changes(before.callers, (_, _, usage) => usage is not none)
-    tx.guard_rule("a known caller stays known", callers_kept)
+    no_caller_lost = callers.all_changes(before.callers, (_, _, usage) => usage is not none)
+    kept_no_caller_lost = tx.keeps_rule("a known caller stays known", no_caller_lost)
+    proved require kept_no_caller_lost
 
     holds_respected = holds.all_changes(before.holds, ((name, _), _, hold) => {
       hold is none or services.get(name)?.phase == :held
@@ -61,19 +99,23 @@ pub State is saved_state.Stored {
     only_own_lifted =
       holds.all_old_rows(before.holds, hold => hold.may_be_lifted_by(tx.user_id, tx.role))
 
-    tx.guard_rule("only whoever placed a hold, or the successor, lifts it", only_own_lifted)
+    kept_only_own_lifted =
+      tx.keeps_rule("only whoever placed a hold, or the successor, lifts it", only_own_lifted)
+    proved require kept_only_own_lifted
 
     no_silence_counted = services.all_changes(before.services, (_, was, service) => {
       progress.counts_no_silence(was, service else return true, tx.now)
     })
 
-    tx.guard_rule("silence is never counted", no_silence_counted)
+    kept_no_silence_counted = tx.keeps_rule("silence is never counted", no_silence_counted)
+    proved require kept_no_silence_counted
 
     no_step_skipped = services.all_changes(before.services, (_, was, service) => {
       progress.skips_no_step(was, service else return true, tx.now)
     })
 
-    tx.guard_rule("no step is skipped", no_step_skipped)
+    kept_no_step_skipped = tx.keeps_rule("no step is skipped", no_step_skipped)
+    proved require kept_no_step_skipped
 
     starts_apart = services.all_changes(before.services, (name, was, service) => {
       not is_on_trial(service) or is_on_trial(was) or rivals.paused_rival(after, name) is none
@@ -81,13 +123,17 @@ pub State is saved_state.Stored {
 
     tx.guard_rule("no trial starts while a rival is paused", starts_apart)
 
-    callers_fixed = callers.all_changes(before.callers, ((name, _), _, _) => {
+    call_ends_trial = callers.all_changes(before.callers, ((name, _), _, _) => {
       not is_on_trial(services.get(name))
     })
 
-    tx.guard_rule("a service that's been called isn't on trial", callers_fixed)
+    kept_call_ends_trial =
+      tx.keeps_rule("a service that's been called isn't on trial", call_ends_trial)
+    proved require kept_call_ends_trial
 
-    tx.guard_rule("history is never rewritten", history.all_old_rows(before.history, _ => false))
+    history_fixed = history.all_old_rows(before.history, _ => false)
+    kept_history_fixed = tx.keeps_rule("history is never rewritten", history_fixed)
+    proved require kept_history_fixed
 
     evidence_filed = services.all_changes(before.services, (name, was, service) => {
       service?.phase != :retired
@@ -95,10 +141,17 @@ pub State is saved_state.Stored {
         or retirements.count_under(name) > before.retirements.count_under(name)
     })
 
-    tx.guard_rule("every retirement has its evidence", evidence_filed)
+    kept_evidence_filed = tx.keeps_rule("every retirement has its evidence", evidence_filed)
+    proved require kept_evidence_filed
 
-    evidence_kept = retirements.all_old_rows(before.retirements, _ => false)
-    tx.guard_rule("evidence is never rewritten", evidence_kept)
+    evidence_fixed = retirements.all_old_rows(before.retirements, _ => false)
+    kept_evidence_fixed = tx.keeps_rule("evidence is never rewritten", evidence_fixed)
+    proved require kept_evidence_fixed
+
+    if not tx.skips_proof {
+      proved require if before.respects_holds() { after.respects_holds() }
+      proved require if before.keeps_trials_apart() { after.keeps_trials_apart() }
+    }
   }
 }
 

@@ -1,9 +1,9 @@
 // A shutdown that's under way, and whether it has shown anything.
 import ./plan { Plan, span_of }
-import ./watch { Span }
+import ./watch { Elapsed, Span }
 
 // `paused` counts only the time that the agent was watching with the service paused.
-pub data Trial { plan: Plan, paused: Duration = 0s }
+pub data Trial { plan: Plan, paused: Elapsed = 0s }
 
 // Why a trial has to be planned again.
 pub type Setback =
@@ -17,6 +17,16 @@ pub type Verdict = undecided | passed | inconclusive(Setback)
 // Records the time from the `last` check-in to this one. `paused` is that time if the agent vouched
 // for it and had the service paused, and otherwise none.
 pub fn Trial.record(edit self, last: Moment, now: Moment, paused: Duration?) -> Verdict {
+  claim @plan == old @plan and @paused == old @paused + (paused else 0s)
+  claim if result is :passed { now >= @plan.ends and @paused >= @plan.ends - @plan.starts }
+
+  // A trial can't go on once any part of a likely date has been missed.
+  claim if paused is none and any date in @plan.dates {
+    last < span_of(date).until and span_of(date).from < now and last <= now
+  } {
+    result is :inconclusive(_)
+  }
+
   if paused is some(time) {
     @paused += time
   } else {

@@ -6,10 +6,12 @@ pub data Span is Json { from: Moment, until: Moment }
 
 pub fn Span.overlaps(self, other: Span) -> Bool { @from < other.until and other.from < @until }
 
+pub type Elapsed = Duration where it >= 0s
+
 pub data Watch {
   last_check_in: Moment? = none,
-  watched: Duration = 0s,
-  quiet: Duration = 0s,  // the part of `watched` since a use was last reported
+  watched: Elapsed = 0s,
+  quiet: Elapsed = 0s,  // the part of `watched` since a use was last reported
   // The start of a break in the watch, until a check-in shows that it's over.
   broken_since: Moment? = none,
 }
