@@ -1,0 +1,81 @@
+// Tests of the whole server: who may send what, requests that overlap, and failures.
+import tasks
+import server/access_test { Customer }
+import server/request_search
+import server/scenarios
+import ./scene { log_in, sign_up, start_agent, status_of, successor, with_server }
+
+with scenarios
+
+// Colleagues all see the same services, so only their roles are kept apart.
+fn set_up_customer(name: Str) -> Customer {
+  (sam, colleague) = (successor(), sign_up(name))
+  var agent = start_agent(sam, name)
+  _ = agent.report_call(name)
+  _ = colleague.post("/services/{name}/claims", `{"note":"mine"}`)
+  _ = colleague.post("/services/{name}/objections", `{"note":"needed"}`)
+  Customer {
+    people: [colleague, agent.client],
+    staff: [sam],
+    staff_only: ["POST /services", "POST /services/:name/agent-key"],
+    refused: [(agent.client, "/services/*")],
+  }
+}
+
+test "each route keeps to its roles" {
+  set_time_limit(5m)
+
+  // Evidence takes months to come by, so retirements.tests covers those two routes.
+  access_test.run(with_server, set_up_customer, [
+    :shared("/*"),
+    :untested("GET /retirements"),
+    :untested("GET /services/:name/evidence/:number"),
+  ])
+}
+
+test "no sequence of requests breaks a rule" (seed: request_search.Seed) {
+  request_search.run(with_server, seed, set_up_customer)
+}
+
+test "an objection that overlaps a check-in is obeyed by the next one" {
+  set_time_limit(5m)
+  with_server(() => {
+    _ = sign_up("ann")
+    var agent = start_agent(successor(), "fax")
+    agent.await_order("pause")
+    (ann, client) = (log_in("ann"), copy agent.client)
+    (objection, _) = simulate(only: [], () => {
+      tasks.all(
+        () => ann.post("/services/fax/objections", "\{}"),
+        () => client.post("/check-in", `{"paused":true,"uses":[]}`),
+      )
+    })
+
+    expect objection.status() == 201
+    expect agent.check_in().text_at("order") == "run"
+  })
+}
+
+test "whatever fails, an acknowledged objection or use is kept, and a retry adds nothing" {
+  with_server(() => {
+    (sam, ann) = (successor(), sign_up("ann").with_header("idempotency-key", "k"))
+    agent = start_agent(sam, "fax").client
+    report = `{"paused":false,"uses":[{"caller":"billing","at":"2027-03-01T08:00:00Z"}]}`
+    (objection, checked_in) = simulate(() => {
+      tasks.all(
+        () => ann.post("/services/fax/objections", "\{}"),
+        () => agent.post("/check-in", report),
+      )
+    })
+
+    if objection.end is :status(201) { expect status_of(sam, "fax") == "held" }
+    if checked_in.end is :status(200) {
+      expect sam.get("/services/fax/callers").contains("billing")
+    }
+
+    expect ann.post("/services/fax/objections", "\{}").status() == 201
+    expect agent.post("/check-in", report).status() == 200
+    expect sam.get("/services/fax/holds").int_at("holds.size") == 1
+    expect sam.get("/services/fax/callers").int_at("callers.0.days_used") == 1
+  })
+}
