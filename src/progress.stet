@@ -11,6 +11,10 @@ fn most_to_count(was: Service, service: Service, now: Moment) -> Duration {
   if is_prompt and service.watch.last_check_in == now { now - last } else { 0s }
 }
 
+fn most_paused(was: Service, service: Service, now: Moment) -> Duration {
+  if was.is_paused and service.is_paused { most_to_count(was, service, now) } else { 0s }
+}
+
 fn time_paused(service: Service) -> Duration {
   if service.phase is :on_trial(trial) { trial.paused } else { 0s }
 }
@@ -18,15 +22,15 @@ fn time_paused(service: Service) -> Duration {
 pub fn counts_no_silence(before: Service?, service: Service, now: Moment) -> Bool {
   was = before else return service.watch.watched == 0s and service.watch.quiet == 0s
   most = most_to_count(was, service, now)
-  most_paused = if was.is_paused and service.is_paused { most } else { 0s }
   service.watch.watched <= was.watch.watched + most
     and service.watch.quiet <= was.watch.quiet + most
-    and time_paused(service) <= time_paused(was) + most_paused
+    and time_paused(service) <= time_paused(was) + most_paused(was, service, now)
 }
 
 fn is_complete(trial: Trial, was: Service, service: Service, now: Moment) -> Bool {
-  paused = trial.paused + most_to_count(was, service, now)
-  now >= trial.plan.ends and paused >= trial.plan.stage.length
+  paused = trial.paused + most_paused(was, service, now)
+  now >= trial.plan.ends
+    and paused >= max(trial.plan.stage.length, trial.plan.ends - trial.plan.starts)
 }
 
 pub fn skips_no_step(before: Service?, service: Service, now: Moment) -> Bool {

@@ -83,7 +83,7 @@ test "rivals can't come to be on trial together" {
   }) == "a service that's been called isn't on trial"
 }
 
-test "a retirement needs its evidence" {
+test "a retirement needs its evidence, and a pause that lasted to the end" {
   var fleet = fleet_at("on_trial")
   while plan_of(fleet.state, "fax").stage is not :five_weeks
       or fleet.now < plan_of(fleet.state, "fax").ends {
@@ -94,6 +94,11 @@ test "a retirement needs its evidence" {
     count(edit state, now, "watched", 1h)
     set_phase(edit state, "fax", :retired)
   }) == "every retirement has its evidence"
+
+  expect refusal(fleet, 1h, (state, now) => {
+    count(edit state, now, "watched", 1h)
+    state.services.put("fax", Service { ..state.service("fax"), phase: :retired, is_paused: false })
+  }) == "no step is skipped"
 }
 
 test "nothing on record is removed" {
