@@ -6,6 +6,8 @@
 - **Does a call to a paused service mean that someone needs it?** We take it so. Agents therefore
   have to leave health checks out of their reports.
 - **Does a person approve a retirement?** No. It follows the last trial, and stays reversible.
+- **Should the last trial always take in a quarter's turn?** It does, so services that all share one
+  caller are retired at about one a quarter.
 
 ## Rules that must always hold
 1. Once I object to a service or claim it, its agent is told to run it at its next check-in, and at
@@ -16,3 +18,24 @@
 5. No service is retired until it has been observed, and has then passed every trial, each longer
    than the last, including the dates when rare use is likeliest.
 6. Every retirement has a file of evidence, which never changes afterward.
+
+## Other rules
+- All dates are in UTC.
+- A service's name is 1 to 100 of a-z, 0-9, - and _. It can't be renamed or removed, and has one agent.
+- A description has up to 4,000 bytes, a note 2,000, a caller's name 255, and a check-in 1 MiB.
+- Callers' names are compared without case or outer whitespace. Uses with no caller are listed
+  together, and don't count as a caller in common.
+- A service isn't on trial at the same time as one that calls it under its registered name.
+- 2,000 callers are kept for a service. Further ones are kept without a name, and it's then taken to
+  share a caller with every other service.
+- The latest 1,000 days of use are kept for each caller. Uses within a day aren't counted.
+- A use dated in the future is taken as happening now, and one before 1970 is refused. An old one
+  counts as a use at the check-in that reports it.
+- A weekly pattern takes four uses, a monthly one three, and a quarterly one two.
+- A trial that can't start within six hours of its time is planned again. A plan isn't moved earlier
+  when another's is canceled.
+- If an agent goes silent with its service paused, services that share a caller wait until it reports
+  the service running. If it's gone for good, the successor issues a new key and checks in by hand.
+- When its last hold is lifted, a service needs 14 more quiet days and starts at the first trial.
+- Several people may claim one service. A member may place 1,000 holds a day.
+- A check-in ignores `idempotency-key`, so its order is always current.

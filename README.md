@@ -1,2 +1,96 @@
 # Forgotten Server Switch Off
-An HTTP service that retires poorly understood services through observation and trial shutdowns.
+An HTTP service that retires poorly understood services. An agent beside each one reports when it's
+used and by what. Once a service has gone quiet, it's put through four trial shutdowns, and it's
+restored as soon as anyone calls it, objects or claims it. If nobody does, it's retired, with a file
+of evidence.
+
+## Running it
+    stet build
+    ADMIN_NAME=sam ADMIN_PASSWORD='a long password' tmp/main
+
+That account is the successor's. It listens on `HOST` and `PORT` (127.0.0.1:8080), and keeps its data
+in `DATA` (data/). Anyone who can reach it may join as a colleague, so keep it on an internal network.
+
+    api() { curl -s "127.0.0.1:8080$2" -H "Authorization: Bearer $1" "${@:3}"; }
+    field() { sed "s/.*\"$1\":\"\([^\"]*\)\".*/\1/"; }
+
+    # The successor registers a service, and gets a key for its agent.
+    sam=$(curl -s 127.0.0.1:8080/login --json '{"name":"sam","password":"a long password"}' | field token)
+    api $sam /services --json '{"name":"fax","description":"Port 4559 on the old box"}'
+    agent=$(api $sam /services/fax/agent-key -X POST | field key)
+
+    # The agent checks in. It may send old logs too, so that patterns show at once.
+    api $agent /check-in --json '{"paused":false,"uses":[
+      {"caller":"payroll","at":"2026-10-31T22:00:00Z"},
+      {"caller":"payroll","at":"2026-11-30T22:00:00Z"},
+      {"caller":"payroll","at":"2026-12-31T22:00:00Z"}]}'
+    api $sam /services/fax/callers
+
+    # A colleague objects.
+    ann=$(curl -s 127.0.0.1:8080/join --json '{"name":"ann","password":"another password"}' | field token)
+    api $ann /services/fax/objections --json '{"note":"Payroll faxes the bank with it"}'
+    api $ann /services
+
+## How a service is retired
+Trials begin once its agent has watched it for 92 days, the last 14 of them with no use. Each is
+announced at least two days ahead, in the service's `trial`.
+
+| Trial | Where it's placed |
+|-|-|
+| 1 hour | As soon as possible |
+| 2 days | Around the strongest weekly pattern, if there is one |
+| 7 days | Around the strongest monthly pattern, or else a month's end |
+| 35 days or more | Over a quarter's turn, every pattern, and the quarterly return of recent one-off uses |
+
+Only time that the agent watched with the service paused counts. A trial runs up to 12 hours over to
+make up the rest. If that isn't enough, or any part of a likely date was missed, it's planned again.
+
+Any use starts the trials over. An objection, a claim, or a use while the service is switched off
+also places a *hold*, which keeps it running until the hold is lifted. That restores a retired one too.
+
+## Routes
+| Route | Who | What |
+|-|-|-|
+| `POST /join`, `/login`, `/logout` | Anyone | Accounts, by `name` and `password` |
+| `POST /services` | Successor | `name`, and optionally `description` and `check_in_seconds` (1 to 3600, default 60) |
+| `POST /services/:name/agent-key` | Successor | A new key for its agent, which ends the old one |
+| `POST /check-in` | Agent | See below |
+| `GET /services`, `/services/:name` | Colleague | `status` is `observing`, `scheduled`, `on_trial`, `held` or `retired` |
+| `GET /services/:name/callers`, `/holds`, `/history` | Colleague | Callers with their patterns, open holds, and events |
+| `POST /services/:name/objections`, `/claims` | Colleague | Places a hold, with an optional `note` |
+| `DELETE /services/:name/holds/:id` | Whoever placed it, or the successor | Lifts it |
+| `GET /retirements` | Colleague | Each retirement, with the path of its evidence |
+| `GET /services/:name/evidence/:number` | Colleague | The file of evidence, as text |
+
+Lists take `?limit=` (up to 200), and `?from=` with the last page's `next`.
+
+## What an agent does
+Every `check_in_seconds`, it posts these. It's silent once three intervals pass without a check-in.
+- `uses`: up to 2,000 uses, including attempts on a paused service, but not health checks. Each has
+  `at`, and `caller` if it's known. One for each caller and day is enough. Send them until you get a 200.
+- `paused`: whether the service is switched off now.
+- `since`: the `checked_in_at` of its last answer, which vouches that it has missed nothing since. It
+  leaves this out after a restart, or whenever it may have missed a use.
+
+The answer's `order` is `run`, `pause` or `retire`. A pause has `resume_after_seconds`, and the agent
+has to resume the service by itself if it gets no further answer by then. After `retire` the service
+stays off, and it can be restored for as long as the agent goes on checking in.
+
+## What's proved, and what's tested
+Proved, taking the store's library and the machine's clock on trust:
+- A check-in's order is `run` if the service has a hold, or if the check-in reports a use. Only
+  whoever placed a hold, or the successor, can lift it.
+- Watched, quiet and paused time grow only by the time between two check-ins that are at most three
+  intervals apart, and paused time only if both said `paused`.
+- Two services with a recorded caller in common are never both on trial, and no caller is forgotten.
+- A service is retired only after 92 watched days, 14 quiet ones, and all four trials in order, each
+  paused for at least its length in the table above.
+- Each retirement saves a record of evidence, and neither that nor the history is ever rewritten.
+
+Checked on every change: no trial starts while a service that shares a caller is marked as not yet
+running again after its own. Keeping that mark is only tested.
+
+Only tested: finding patterns, placing trials over the likely dates and watching all of those, that a
+missing `since` counts as silence, that reported callers and objections are recorded, that a use
+starts the trials over, what the evidence says, roles, the JSON, and surviving crashes. Nothing here
+can check that an agent tells the truth or obeys.
