@@ -36,6 +36,8 @@
   when another's is canceled.
 - If an agent goes silent with its service paused, services that share a caller wait until it reports
   the service running. If it's gone for good, the successor issues a new key and checks in by hand.
+- After a trial ends, a use still places a hold if its check-in says that the service hasn't been
+  resumed yet. Uses place no second hold while the first is open.
 - When its last hold is lifted, a service needs 14 more quiet days and starts at the first trial.
 - Several people may claim one service. A member may place 1,000 holds a day.
 - A check-in ignores `idempotency-key`, so its order is always current.

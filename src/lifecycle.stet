@@ -34,7 +34,8 @@ pub fn check_in(edit state: State, name: Str, report: Report, now: Moment) -> Or
   if report.calls.first() is some(call) {
     record_calls(edit state, name, report.calls)
     service.watch.quiet = 0s
-    service.phase = after_call(edit state, name, service.phase, call.caller, now)
+    was_off = service.was_off_until_now(report.is_paused)
+    service.phase = after_call(edit state, name, service.phase, was_off, call.caller, now)
   } else {
     service.phase = match service.phase {
       :observing if service.is_ready_for_trials() => schedule(edit state, name, :one_hour, now)
@@ -136,10 +137,22 @@ fn try_again(edit state: State, name: Str, outcome: Inconclusive, now: Moment) -
 
 // Any use starts the trials over. If it found the service switched off, someone needed it, and so
 // it's held until the successor has looked into that.
-fn after_call(edit state: State, name: Str, phase: Phase, caller: Str, now: Moment) -> Phase {
-  if phase.order() is :run {
+fn after_call(
+  edit state: State,
+  name: Str,
+  phase: Phase,
+  was_off: Bool,
+  caller: Str,
+  now: Moment,
+) -> Phase {
+  if not was_off {
     note_interruption(edit state, name, phase, now)
     return if phase is :held { :held } else { :observing }
+  }
+
+  // One hold is enough for all the calls to a service that's slow to come back.
+  if phase is :held and state.holds.all().under(name).values().any(hold => hold.kind is :call) {
+    return :held
   }
 
   who = if caller == unidentified { "an unidentified caller" } else { caller }

@@ -60,6 +60,26 @@ test "a call or an objection restores a service, and keeps it running" {
   expect shutdowns(edit fleet).size == 4
 }
 
+fn call_while_paused(edit fleet: Fleet) {
+  calls: List<Use> = [Use { caller: "billing", at: fleet.now }]
+  expect fleet.send("fax", Report { since: fleet.now, is_paused: true, calls }) == :run
+}
+
+test "calls to a service that's still off after its trial place one hold" {
+  var fleet = Fleet(["fax"])
+  fleet.run_until("fax", "on_trial")
+  if each(true, false) { fleet.object("fax") } else { fleet.run_until("fax", "scheduled") }
+  for _ in 0..3 { call_while_paused(edit fleet) }
+  expect fleet.status("fax") == "held"
+  expect fleet.state.holds.all().values().count(hold => hold.kind is :call) == 1
+}
+
+test "a call places no hold if the service is off for some other reason" {
+  var fleet = Fleet(["fax"])
+  call_while_paused(edit fleet)
+  expect fleet.status("fax") == "observing"
+}
+
 test "a trial isn't started late, and its stage is tried again" {
   var fleet = Fleet(["fax"])
   fleet.run_until("fax", "scheduled")
