@@ -1,6 +1,7 @@
 // Plays agents and colleagues against a plain State, so that a test can take years. Every change
 // has to pass the State's rules.
 import server/saved_state
+import ./accounts { successor_role }
 import ./dates { moment_at }
 import ./hold { Hold, Person }
 import ./lifecycle { Report }
@@ -25,7 +26,7 @@ pub fn Fleet.new(names: [Str]) -> Fleet {
 }
 
 fn Fleet.expect_rules_kept(self, before: State) {
-  var tx = saved_state.fake_tx("ann", @now)
+  var tx = saved_state.fake_tx("ann", @now, successor_role)
   saved_state.run_rules(before, @state, edit tx)
   expect tx.broken_rule?.text() == none
 }
@@ -77,6 +78,8 @@ pub fn Fleet.object(edit self, name: Str) {
 
 pub fn Fleet.lift_holds(edit self, name: Str) {
   for (_, id) in @state.holds.all().under(name).keys() {
+    before = copy @state
     lifecycle.lift_hold(edit @state, name, id, ann(), @now)
+    @expect_rules_kept(before)
   }
 }

@@ -3,6 +3,7 @@ import ./evidence { Retirement }
 import ./history { Inconclusive, Lifting, Pass }
 import ./hold { Hold, Person }
 import ./plan { Outlook, Plan, Stage }
+import ./progress
 import ./rivals
 import ./service { Order, Phase, Service }
 import ./state { State }
@@ -15,7 +16,12 @@ const notice = 48h
 pub data Report { since: Moment?, is_paused: Bool, calls: List<Use> }
 
 pub fn check_in(edit state: State, name: Str, report: Report, now: Moment) -> Order {
-  claim if not report.calls.is_empty() { result is :run }
+  // A use counts even if it's been reported before, and so changes no caller's row.
+  claim if not report.calls.is_empty() {
+    result is :run and state.services.row(name) is some(used) and progress.is_back_at_start(used)
+  }
+
+  claim every call in report.calls { state.knows_caller(name, call.caller) }
   claim if (old state).respects_holds()
       and any id: Text { (old state).holds.row((name, id)) is not none } {
     result is :run
@@ -170,6 +176,8 @@ fn record_calls(edit state: State, name: Str, calls: [Use]) {
   claim every other: (Text, Text) {
     if other.0 != name { state.callers.row(other) == (old state).callers.row(other) }
   }
+
+  claim every call in calls { state.knows_caller(name, call.caller) }
 
   for call in calls {
     // Refusing a caller that there's no room for could leave the service off when it's needed.

@@ -33,9 +33,21 @@ fn is_complete(trial: Trial, was: Service, service: Service, now: Moment) -> Boo
     and paused >= max(trial.plan.stage.length, trial.plan.ends - trial.plan.starts)
 }
 
+// It's running, and has all of its quiet time and its trials ahead of it.
+pub fn is_back_at_start(service: Service) -> Bool {
+  service.phase is :observing | :held and service.watch.quiet == 0s
+}
+
+// Whether the service was switched off on our orders right up to this change.
+pub fn was_off(before: Service?, after: Service?) -> Bool {
+  was = before else return false
+  was.phase is :on_trial(_) | :retired or (was.owes_resume and after?.is_paused == true)
+}
+
 pub fn skips_no_step(before: Service?, service: Service, now: Moment) -> Bool {
   was = before else return service.phase is :observing
   match (was.phase, service.phase) {
+    (:held, :observing) => is_back_at_start(service)
     (_, :observing | :held) | (:retired, :retired) => true
     (:observing, :scheduled(plan)) => {
       plan.stage is :one_hour

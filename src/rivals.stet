@@ -8,6 +8,14 @@ import ./watch { Span }
 // look unused. A service with more callers than are kept may share one with any other.
 pub fn are_rivals(state: State, name: Str, other: Str) -> Bool {
   claim if name != other and state.share_a_caller(name, other) { result }
+  claim every caller: Text {
+    if name != other
+        and caller != ""
+        and state.knows_caller(name, caller)
+        and state.knows_caller(other, caller) {
+      result
+    }
+  }
 
   if name == other { return false }
   if state.has_most_callers(name) or state.has_most_callers(other) { return true }

@@ -40,6 +40,11 @@ pub spec fn State.has_on_trial(self, name: Str) -> Bool {
   @services.row(name) is some(service) and service.phase is :on_trial(_)
 }
 
+// The caller is on record, or else the service has so many that it may have any.
+pub spec fn State.knows_caller(self, name: Str, caller: Str) -> Bool {
+  @callers.row((name, caller)) is not none or @callers.count_in(:under(name)) >= 2_000
+}
+
 pub spec fn State.share_a_caller(self, one: Str, other: Str) -> Bool {
   any caller: Text {
     caller != ""
@@ -123,13 +128,20 @@ pub State is saved_state.Stored {
 
     tx.guard_rule("no trial starts while a rival is paused", starts_apart)
 
-    call_ends_trial = callers.all_changes(before.callers, ((name, _), _, _) => {
-      not is_on_trial(services.get(name))
+    use_starts_over = callers.all_changes(before.callers, ((name, _), _, _) => {
+      services.get(name) is some(service) and progress.is_back_at_start(service)
     })
 
-    kept_call_ends_trial =
-      tx.keeps_rule("a service that's been called isn't on trial", call_ends_trial)
-    proved require kept_call_ends_trial
+    kept_use_starts_over = tx.keeps_rule("a use starts the trials over", use_starts_over)
+    proved require kept_use_starts_over
+
+    need_holds = callers.all_changes(before.callers, ((name, _), _, _) => {
+      not progress.was_off(before.services.get(name), services.get(name))
+        or holds.count_under(name) > 0
+    })
+
+    kept_need_holds = tx.keeps_rule("a use of a service that's off holds it", need_holds)
+    proved require kept_need_holds
 
     history_fixed = history.all_old_rows(before.history, _ => false)
     kept_history_fixed = tx.keeps_rule("history is never rewritten", history_fixed)

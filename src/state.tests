@@ -77,10 +77,44 @@ test "rivals can't come to be on trial together" {
   expect refusal(fleet, 24h, (state, _) => {
     set_phase(edit state, "telex", :on_trial(Trial { plan: plan_of(state, "telex") }))
   }) == "no trial starts while a rival is paused"
+}
 
-  expect refusal(fleet, 0s, (state, now) => {
-    state.callers.insert(("fax", "cron"), Usage { first: now, last: now })
-  }) == "a service that's been called isn't on trial"
+// Records a use of fax, and leaves it with this phase and quiet time.
+fn record_use(edit state: State, now: Moment, take phase: Phase, quiet: Duration) {
+  state.callers.insert(("fax", "cron"), Usage { first: now, last: now })
+  var service = Service { ..state.service("fax"), phase }
+  service.watch.quiet = quiet
+  state.services.put("fax", service)
+}
+
+test "a use can't leave a service on its way to retirement, or keep its quiet time" {
+  (fleet, rule) =
+    (fleet_at(each("scheduled", "on_trial", "retired")), "a use starts the trials over")
+  phase = fleet.state.service("fax").phase
+  expect refusal(fleet, 0s, (state, now) => record_use(edit state, now, phase, 0s)) == rule
+  expect refusal(fleet, 0s, (state, now) => record_use(edit state, now, :observing, 1h)) == rule
+}
+
+test "a use needs a hold only if the service was switched off" {
+  var fleet = fleet_at(each("on_trial", "retired"))
+  rule = "a use of a service that's off holds it"
+  expect refusal(fleet, 0s, (state, now) => record_use(edit state, now, :observing, 0s)) == rule
+
+  fleet = fleet_at("scheduled")
+  expect refusal(fleet, 0s, (state, now) => record_use(edit state, now, :observing, 0s)) == "none"
+
+  // Its first trial has just passed, and its agent has yet to resume it.
+  fleet.run_until("fax", "on_trial")
+  fleet.run_until("fax", "scheduled")
+  expect refusal(fleet, 0s, (state, now) => record_use(edit state, now, :observing, 0s)) == rule
+}
+
+test "the time that a service was held isn't quiet time" {
+  var fleet = fleet_at("held")
+  fleet.tick()
+  fleet.state.holds.clear()
+  expect refusal(fleet, 0s, (state, _) => set_phase(edit state, "fax", :observing))
+    == "no step is skipped"
 }
 
 test "a retirement needs its evidence, and a pause that lasted to the end" {
