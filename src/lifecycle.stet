@@ -28,6 +28,9 @@ pub fn check_in(edit state: State, name: Str, report: Report, now: Moment) -> Or
   }
 
   claim if (old state).keeps_trials_apart() { state.keeps_trials_apart() }
+  claim state.starts_trials_apart(old state)
+  claim state.services.differs_only_at((old state).services, name)
+  claim state.services.row(name) is some(after) and after.is_paused == report.is_paused
 
   var service = state.service(name)
   last = service.watch.last_check_in else now
@@ -175,6 +178,12 @@ fn note_interruption(edit state: State, name: Str, phase: Phase, now: Moment) {
 fn record_calls(edit state: State, name: Str, calls: [Use]) {
   claim every other: (Text, Text) {
     if other.0 != name { state.callers.row(other) == (old state).callers.row(other) }
+  }
+
+  claim every other: Text {
+    if other != name {
+      state.callers.count_in(:under(other)) == (old state).callers.count_in(:under(other))
+    }
   }
 
   claim every call in calls { state.knows_caller(name, call.caller) }

@@ -33,6 +33,14 @@ fn is_complete(trial: Trial, was: Service, service: Service, now: Moment) -> Boo
     and paused >= max(trial.plan.stage.length, trial.plan.ends - trial.plan.starts)
 }
 
+// `owes_resume` is set by any order to switch off, and only cleared by a check-in that reports the
+// service running.
+pub fn tracks_pause(before: Service?, service: Service, now: Moment) -> Bool {
+  if service.owes_resume { return true }
+  if service.phase is :on_trial(_) | :retired { return false }
+  before?.owes_resume != true or (service.watch.last_check_in == now and not service.is_paused)
+}
+
 // It's running, and has all of its quiet time and its trials ahead of it.
 pub fn is_back_at_start(service: Service) -> Bool {
   service.phase is :observing | :held and service.watch.quiet == 0s

@@ -8,14 +8,6 @@ import ./watch { Span }
 // look unused. A service with more callers than are kept may share one with any other.
 pub fn are_rivals(state: State, name: Str, other: Str) -> Bool {
   claim if name != other and state.share_a_caller(name, other) { result }
-  claim every caller: Text {
-    if name != other
-        and caller != ""
-        and state.knows_caller(name, caller)
-        and state.knows_caller(other, caller) {
-      result
-    }
-  }
 
   if name == other { return false }
   if state.has_most_callers(name) or state.has_most_callers(other) { return true }
@@ -44,7 +36,9 @@ pub fn reserved_times(state: State, name: Str) -> List<Span> {
 pub fn paused_rival(state: State, name: Str) -> Text? {
   claim if result is none {
     every other: Text {
-      if other != name and state.has_on_trial(other) { not state.share_a_caller(name, other) }
+      if other != name and (state.has_on_trial(other) or state.awaits_resume(other)) {
+        not state.share_a_caller(name, other)
+      }
     }
   }
 

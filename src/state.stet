@@ -40,6 +40,11 @@ pub spec fn State.has_on_trial(self, name: Str) -> Bool {
   @services.row(name) is some(service) and service.phase is :on_trial(_)
 }
 
+// It isn't retired, and hasn't been reported running since it was last told to switch off.
+pub spec fn State.awaits_resume(self, name: Str) -> Bool {
+  @services.row(name) is some(service) and service.owes_resume and service.phase is not :retired
+}
+
 // The caller is on record, or else the service has so many that it may have any.
 pub spec fn State.knows_caller(self, name: Str, caller: Str) -> Bool {
   @callers.row((name, caller)) is not none or @callers.count_in(:under(name)) >= 2_000
@@ -47,9 +52,7 @@ pub spec fn State.knows_caller(self, name: Str, caller: Str) -> Bool {
 
 pub spec fn State.share_a_caller(self, one: Str, other: Str) -> Bool {
   any caller: Text {
-    caller != ""
-      and @callers.row((one, caller)) is not none
-      and @callers.row((other, caller)) is not none
+    caller != "" and @knows_caller(one, caller) and @knows_caller(other, caller)
   }
 }
 
@@ -67,6 +70,20 @@ pub spec fn State.keeps_trials_apart(self) -> Bool {
   every one: Text {
     every other: Text {
       if one != other and @has_on_trial(one) and @has_on_trial(other) {
+        not @share_a_caller(one, other)
+      }
+    }
+  }
+}
+
+// No trial has started since `before` while a service with a caller in common may still be off.
+pub spec fn State.starts_trials_apart(self, before: State) -> Bool {
+  every one: Text {
+    every other: Text {
+      if one != other
+          and @has_on_trial(one)
+          and not before.has_on_trial(one)
+          and @awaits_resume(other) {
         not @share_a_caller(one, other)
       }
     }
@@ -122,6 +139,14 @@ pub State is saved_state.Stored {
     kept_no_step_skipped = tx.keeps_rule("no step is skipped", no_step_skipped)
     proved require kept_no_step_skipped
 
+    pause_tracked = services.all_changes(before.services, (_, was, service) => {
+      progress.tracks_pause(was, service else return true, tx.now)
+    })
+
+    kept_pause_tracked = tx.keeps_rule("a pause counts until it's reported over", pause_tracked)
+    proved require kept_pause_tracked
+
+    // This asks the code that decides. `starts_trials_apart`, below, is proved without it.
     starts_apart = services.all_changes(before.services, (name, was, service) => {
       not is_on_trial(service) or is_on_trial(was) or rivals.paused_rival(after, name) is none
     })
@@ -163,6 +188,7 @@ pub State is saved_state.Stored {
     if not tx.skips_proof {
       proved require if before.respects_holds() { after.respects_holds() }
       proved require if before.keeps_trials_apart() { after.keeps_trials_apart() }
+      proved require after.starts_trials_apart(before)
     }
   }
 }

@@ -30,6 +30,11 @@ fn plan_of(state: State, name: Str) -> Plan {
   state.service(name).phase.plan() else panic("it has no plan")
 }
 
+fn start_trial(edit state: State, name: Str) {
+  phase: Phase = :on_trial(Trial { plan: plan_of(state, name) })
+  state.services.put(name, Service { ..state.service(name), phase, owes_resume: true })
+}
+
 test "a hold is respected, and isn't lifted by just anyone" {
   held = fleet_at("held")
   expect refusal(held, 0s, (state, _) => set_phase(edit state, "fax", :observing))
@@ -74,9 +79,27 @@ test "a step toward retirement can't be skipped or cut short" {
 
 test "rivals can't come to be on trial together" {
   fleet = fleet_at("on_trial")
-  expect refusal(fleet, 24h, (state, _) => {
-    set_phase(edit state, "telex", :on_trial(Trial { plan: plan_of(state, "telex") }))
-  }) == "no trial starts while a rival is paused"
+  expect refusal(fleet, 24h, (state, _) => { start_trial(edit state, "telex") })
+    == "no trial starts while a rival is paused"
+}
+
+fn unmark(edit state: State, is_paused: Bool) {
+  state.services.put("fax", Service { ..state.service("fax"), is_paused, owes_resume: false })
+}
+
+test "a service counts as paused until a check-in reports it running" {
+  var fleet = fleet_at("on_trial")
+  fleet.tick()
+  rule = "a pause counts until it's reported over"
+  expect refusal(fleet, 0s, (state, _) => unmark(edit state, is_paused: false)) == rule
+
+  fleet.object("fax")
+  expect refusal(fleet, 1h, (state, _) => unmark(edit state, is_paused: false)) == rule
+  is_paused = each(true, false)
+  expect refusal(fleet, 1h, (state, now) => {
+    count(edit state, now, "watched", 1h)
+    unmark(edit state, is_paused)
+  }) == if is_paused { rule } else { "none" }
 }
 
 // Records a use of fax, and leaves it with this phase and quiet time.
