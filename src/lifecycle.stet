@@ -29,6 +29,16 @@ pub fn check_in(edit state: State, name: Str, report: Report, now: Moment) -> Or
 
   claim if (old state).keeps_trials_apart() { state.keeps_trials_apart() }
   claim state.starts_trials_apart(old state)
+
+  // The store can't see `since`, by which the agent says that it has missed nothing.
+  claim if (old state).services.row(name) is some(was)
+      and state.services.row(name) is some(after)
+      and not (report.since is some(since)
+        and was.watch.last_check_in is some(last)
+        and since <= last) {
+    progress.counts_nothing(was, after)
+  }
+
   claim state.services.differs_only_at((old state).services, name)
   claim state.services.row(name) is some(after) and after.is_paused == report.is_paused
 

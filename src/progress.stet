@@ -21,6 +21,11 @@ fn time_paused(service: Service) -> Duration {
 
 pub fn counts_no_silence(before: Service?, service: Service, now: Moment) -> Bool {
   was = before else return service.watch.watched == 0s and service.watch.quiet == 0s
+
+  // Redating the last check-in would hide a silence from the next one.
+  last = service.watch.last_check_in
+  if last != was.watch.last_check_in and last != now { return false }
+
   most = most_to_count(was, service, now)
   service.watch.watched <= was.watch.watched + most
     and service.watch.quiet <= was.watch.quiet + most
@@ -39,6 +44,13 @@ pub fn tracks_pause(before: Service?, service: Service, now: Moment) -> Bool {
   if service.owes_resume { return true }
   if service.phase is :on_trial(_) | :retired { return false }
   before?.owes_resume != true or (service.watch.last_check_in == now and not service.is_paused)
+}
+
+// None of the service's times has grown.
+pub spec fn counts_nothing(was: Service, service: Service) -> Bool {
+  service.watch.watched == was.watch.watched
+    and service.watch.quiet <= was.watch.quiet
+    and time_paused(service) <= time_paused(was)
 }
 
 // It's running, and has all of its quiet time and its trials ahead of it.

@@ -66,6 +66,12 @@ test "no more is counted than the time between two prompt check-ins" {
   expect refusal(fleet, 3h + 1ms, (state, now) => count(edit state, now, which, 1ms)) == rule
 }
 
+test "the last check-in can't be redated" {
+  expect refusal(fleet_at("observing"), 5h, (state, now) => {
+    count(edit state, now - 1h, "watched", 0s)
+  }) == "silence is never counted"
+}
+
 test "a step toward retirement can't be skipped or cut short" {
   (observing, on_trial, rule) = (fleet_at("observing"), fleet_at("on_trial"), "no step is skipped")
   first = plan_of(on_trial.state, "fax")
