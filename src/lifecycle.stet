@@ -1,4 +1,5 @@
 // What check-ins and holds do to a service.
+import ./coverage
 import ./evidence { Retirement }
 import ./history { Inconclusive, Lifting, Pass }
 import ./hold { Hold, Person }
@@ -39,6 +40,17 @@ pub fn check_in(edit state: State, name: Str, report: Report, now: Moment) -> Or
     progress.counts_nothing(was, after)
   }
 
+  // The store's rules ask the same of every change. Stating them here keeps their proofs short.
+  claim if state.services.row(name) is some(after) {
+    coverage.watches_likely_dates((old state).services.row(name), after, now)
+  }
+
+  claim if not report.calls.is_empty()
+      and progress.was_off((old state).services.row(name), state.services.row(name)) {
+    state.holds.count_in(:under(name)) > 0
+  }
+
+  claim if report.calls.is_empty() { identical(state.callers, (old state).callers) }
   claim state.services.differs_only_at((old state).services, name)
   claim state.services.row(name) is some(after) and after.is_paused == report.is_paused
 
@@ -95,6 +107,8 @@ fn schedule(edit state: State, name: Str, stage: Stage, now: Moment) -> Phase {
 }
 
 fn start(edit state: State, name: Str, planned: Plan, now: Moment) -> Phase {
+  claim result is :scheduled(_) or (result is :on_trial(_) and now <= planned.starts + 6h)
+
   rival = rivals.paused_rival(state, name)
   if now > planned.latest_start() {
     why: Setback = if rival is none { :start_missed } else { :rival_still_paused }
@@ -120,6 +134,10 @@ fn go_on(
   now: Moment,
   paused: Duration?,
 ) -> Phase {
+  claim paused is not none
+    or coverage.has_no_date_between((old trial).plan, last, now)
+    or (result is :scheduled(again) and again.stage == (old trial).plan.stage)
+
   match trial.record(last, now, paused) {
     :undecided => :on_trial(trial)
     :inconclusive(why) => {
@@ -164,6 +182,9 @@ fn after_call(
   caller: Str,
   now: Moment,
 ) -> Phase {
+  claim result is :observing | :held
+  claim if was_off { state.holds.count_in(:under(name)) > 0 }
+
   if not was_off {
     note_interruption(edit state, name, phase, now)
     return if phase is :held { :held } else { :observing }

@@ -1,9 +1,9 @@
 // Chooses when a trial takes place, so that it includes the dates when rare use is likeliest.
 import json { Json }
 import time { Date, DayNumber }
+import ./coverage
 import ./patterns
 import ./rhythm { Cadence, Rhythm }
-import ./usage { day_of }
 import ./watch { Span }
 
 // The trials, in order. `margin` is how long each goes on before and after the dates that it aims
@@ -43,7 +43,7 @@ pub fn Plan.latest_start(self) -> Moment { @starts + grace / 2 }
 pub fn Plan.reserved(self) -> Span { Span { from: @starts, until: @deadline() } }
 
 pub fn span_of(day: DayNumber) -> Span {
-  from = Date.from_day_number(day).start_of_day()
+  from = Moment.epoch() + 24h * day
   Span { from, until: from + 24h }
 }
 
@@ -90,7 +90,7 @@ fn Outlook.aims(self, stage: Stage) -> List<Rhythm> {
 
 // Returns the first plan that starts no sooner than `earliest` and keeps clear of `taken`.
 pub fn choose(stage: Stage, outlook: Outlook, earliest: Moment, taken: [Span]) -> Plan {
-  claim result.stage == stage
+  claim result.stage == stage and coverage.has_likely_dates(result)
 
   var from = earliest
   loop {
@@ -101,7 +101,7 @@ pub fn choose(stage: Stage, outlook: Outlook, earliest: Moment, taken: [Span]) -
 }
 
 fn first_from(earliest: Moment, stage: Stage, outlook: Outlook) -> Plan {
-  claim result.stage == stage
+  claim result.stage == stage and coverage.has_likely_dates(result)
 
   first_day = first_whole_day(earliest + stage.margin)
   var dates = outlook.aims(stage).map(aim => aim.next(first_day))
@@ -111,18 +111,33 @@ fn first_from(earliest: Moment, stage: Stage, outlook: Outlook) -> Plan {
     ends = max(starts + stage.length, span_of(last).until + stage.margin)
   }
 
+  spec aimed = dates
+  prove if stage is :one_week { aimed.size > 0 }
+  prove if stage is :five_weeks {
+    coverage.ends_quarter(aimed[0]) and coverage.starts_quarter(aimed[1])
+  }
+
   // Other patterns' dates count too, if they come once the pause has had time to begin.
   for seen, _ in outlook.times_seen {
+    invariant every day in dates { coverage.is_inside(day, starts, ends) }
+    invariant every day in aimed { dates.has(day) }
+
     date = seen.next(first_whole_day(starts + grace))
     if span_of(date).until <= ends { dates.push(date) }
   }
 
   dates.sort()
   dates.dedup()
+  prove every day in dates { coverage.is_inside(day, starts, ends) }
+  prove every day in aimed { dates.has(day) }
   Plan { stage, starts, ends, dates }
 }
 
-fn first_whole_day(from: Moment) -> DayNumber { day_of(from.round_up(24h)) }
+fn first_whole_day(from: Moment) -> DayNumber {
+  claim from <= span_of(result).from < from + 24h
+
+  (from.round_up(24h) - Moment.epoch()) / 24h
+}
 
 pub data PlanSummary is Json {
   stage: Stage,

@@ -41,6 +41,8 @@ pub fn Rhythm.falls_on(self, day: DayNumber) -> Bool {
 
 // Returns the first such day, which may be `from` itself.
 pub fn Rhythm.next(self, from: DayNumber) -> DayNumber {
+  claim result >= from and @falls_on(result)
+
   var day = from
   while not @falls_on(day) { day += 1 }
   day

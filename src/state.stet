@@ -1,6 +1,7 @@
 // The stored data, and the rules that every change to it has to follow.
 import server/saved_state { Tx }
 import server/store
+import ./coverage
 import ./evidence { Retirement }
 import ./history { Entry, Event }
 import ./hold { Hold }
@@ -138,6 +139,20 @@ pub State is saved_state.Stored {
 
     kept_no_step_skipped = tx.keeps_rule("no step is skipped", no_step_skipped)
     proved require kept_no_step_skipped
+
+    dates_planned = services.all_changes(before.services, (_, was, service) => {
+      coverage.plans_likely_dates(was, service else return true)
+    })
+
+    kept_dates_planned = tx.keeps_rule("a plan has its likely dates", dates_planned)
+    proved require kept_dates_planned
+
+    dates_watched = services.all_changes(before.services, (_, was, service) => {
+      coverage.watches_likely_dates(was, service else return true, tx.now)
+    })
+
+    kept_dates_watched = tx.keeps_rule("no part of a likely date is missed", dates_watched)
+    proved require kept_dates_watched
 
     pause_tracked = services.all_changes(before.services, (_, was, service) => {
       progress.tracks_pause(was, service else return true, tx.now)

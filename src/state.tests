@@ -1,7 +1,8 @@
 // These tests break each rule in `State.rules` on purpose. The routes never do, so nothing else
 // would notice if a rule were weakened or removed.
+import ./dates { day_at, moment_at }
 import ./fleet { Fleet }
-import ./plan { Plan }
+import ./plan { Plan, Stage }
 import ./service { Phase }
 import ./trial { Trial }
 
@@ -30,9 +31,11 @@ fn plan_of(state: State, name: Str) -> Plan {
   state.service(name).phase.plan() else panic("it has no plan")
 }
 
-fn start_trial(edit state: State, name: Str) {
+fn start_trial(edit state: State, name: Str, now: Moment) {
   phase: Phase = :on_trial(Trial { plan: plan_of(state, name) })
-  state.services.put(name, Service { ..state.service(name), phase, owes_resume: true })
+  var service = Service { ..state.service(name), phase, owes_resume: true }
+  service.watch.last_check_in = now
+  state.services.put(name, service)
 }
 
 test "a hold is respected, and isn't lifted by just anyone" {
@@ -83,9 +86,72 @@ test "a step toward retirement can't be skipped or cut short" {
   expect refusal(on_trial, 2h, (state, _) => set_phase(edit state, "fax", :retired)) == rule
 }
 
+// Returns a fleet whose fax has this stage scheduled.
+fn fleet_before(stage: Stage) -> Fleet {
+  var fleet = Fleet(["fax"])
+  while fleet.state.service("fax").phase.plan()?.stage != stage { fleet.tick() }
+  fleet
+}
+
+fn refusal_of_dates(fleet: Fleet, written: Str) -> Text {
+  plan = Plan { ..plan_of(fleet.state, "fax"), dates: written.words().map(date => day_at(date)) }
+  refusal(fleet, 0s, (state, _) => set_phase(edit state, "fax", :scheduled(plan)))
+}
+
+test "a plan can't leave out its likely dates, or have one outside it" {
+  (week, last, rule) =
+    (fleet_before(:one_week), fleet_before(:five_weeks), "a plan has its likely dates")
+  expect refusal_of_dates(week, "2027-03-29 2027-04-03") == "none"
+  for dates in ["", "2027-03-28", "2027-04-04"] { expect refusal_of_dates(week, dates) == rule }
+
+  expect refusal_of_dates(last, "2027-06-30 2027-07-01 2027-07-02") == "none"
+  for dates in ["2027-06-30 2027-07-02", "2027-06-29 2027-07-01"] {
+    expect refusal_of_dates(last, dates) == rule
+  }
+}
+
+test "a trial can't start too late for its dates" {
+  fleet = fleet_before(:one_week)
+  in_time = plan_of(fleet.state, "fax").starts + 12h - fleet.now
+  expect refusal(fleet, in_time, (state, now) => start_trial(edit state, "fax", now)) == "none"
+  expect refusal(fleet, in_time + 1ms, (state, now) => start_trial(edit state, "fax", now))
+    == "no part of a likely date is missed"
+}
+
+test "a trial can't go on if part of a likely date wasn't both paused and watched" {
+  var fleet = fleet_before(:one_week)
+  while fleet.now < moment_at("2027-03-30T23:00:00Z") { fleet.tick() }
+  rule = "no part of a likely date is missed"
+  expect refusal(fleet, 1h, (state, now) => count(edit state, now, "watched", 0s)) == "none"
+  expect refusal(fleet, 2h, (state, now) => count(edit state, now, "watched", 2h)) == "none"
+  expect refusal(fleet, 2h, (state, now) => count(edit state, now, "watched", 1h)) == rule
+  expect refusal(fleet, 2h, (state, now) => {
+    count(edit state, now, "watched", 2h)
+    state.services.put("fax", Service { ..state.service("fax"), is_paused: false })
+  }) == rule
+}
+
+// One silence can reach from before a date to past the trial's end.
+test "a trial can't pass across a likely date that was missed" {
+  var fleet = fleet_before(each(Stage.one_week, Stage.five_weeks))
+  fleet.run_until("fax", "on_trial")
+  plan = plan_of(fleet.state, "fax")
+  set_phase(edit fleet.state, "fax", :on_trial(Trial { plan, paused: plan.stage.length }))
+  next: Phase = if plan.stage is :five_weeks {
+    :retired
+  } else {
+    :scheduled(plan_of(fleet_before(:five_weeks).state, "fax"))
+  }
+
+  expect refusal(fleet, plan.stage.length, (state, now) => {
+    count(edit state, now, "watched", 0s)
+    set_phase(edit state, "fax", next)
+  }) == "no part of a likely date is missed"
+}
+
 test "rivals can't come to be on trial together" {
   fleet = fleet_at("on_trial")
-  expect refusal(fleet, 24h, (state, _) => { start_trial(edit state, "telex") })
+  expect refusal(fleet, 24h, (state, now) => start_trial(edit state, "telex", now))
     == "no trial starts while a rival is paused"
 }
 

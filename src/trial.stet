@@ -22,7 +22,7 @@ pub fn Trial.record(edit self, last: Moment, now: Moment, paused: Duration?) -> 
 
   // A trial can't go on once any part of a likely date has been missed.
   claim if paused is none and any date in @plan.dates {
-    last < span_of(date).until and span_of(date).from < now and last <= now
+    min(last, now) < span_of(date).until and span_of(date).from < max(last, now)
   } {
     result is :inconclusive(_)
   }
