@@ -30,6 +30,7 @@ pub fn check_in(edit state: State, name: Str, report: Report, now: Moment) -> Or
 
   claim if (old state).keeps_trials_apart() { state.keeps_trials_apart() }
   claim state.starts_trials_apart(old state)
+  claim if (old state).plans_for_patterns() { state.plans_for_patterns() }
 
   // The store can't see `since`, by which the agent says that it has missed nothing.
   claim if (old state).services.row(name) is some(was)
@@ -98,12 +99,34 @@ pub fn check_in(edit state: State, name: Str, report: Report, now: Moment) -> Or
 }
 
 fn schedule(edit state: State, name: Str, stage: Stage, now: Moment) -> Phase {
-  var outlook = Outlook {}
-  for row in state.callers.all().under(name) { outlook.add_caller(row.value().days) }
+  claim result is :scheduled(made) and (old state).has_patterns_in(name, made)
 
+  outlook = outlook_for(state, name)
   chosen = plan.choose(stage, outlook, now + notice, rivals.reserved_times(state, name))
   state.note(name, now, :trial_scheduled(chosen.summary()))
   :scheduled(chosen)
+}
+
+fn outlook_for(state: State, name: Str) -> Outlook {
+  claim every caller: Text {
+    if state.callers.row((name, caller)) is some(usage) { result.expects_patterns_in(usage.days) }
+  }
+
+  keys = state.callers.all().under(name).keys()
+  prove every caller: Text {
+    if state.callers.row((name, caller)) is not none { keys.has((name, caller)) }
+  }
+
+  var outlook = Outlook {}
+  for done, key in keys {
+    invariant every i in 0..done {
+      if state.callers.row(keys[i]) is some(usage) { outlook.expects_patterns_in(usage.days) }
+    }
+
+    if state.callers.get(key) is some(usage) { outlook.add_caller(usage.days) }
+  }
+
+  outlook
 }
 
 fn start(edit state: State, name: Str, planned: Plan, now: Moment) -> Phase {

@@ -39,6 +39,11 @@ pub fn Plan.deadline(self) -> Moment { @ends + grace }
 // After this, too little of the grace would be left to start the trial.
 pub fn Plan.latest_start(self) -> Moment { @starts + grace / 2 }
 
+// One of its likely dates is a day of this rhythm.
+pub spec fn Plan.includes(self, rhythm: Rhythm) -> Bool {
+  any day in @dates { rhythm.falls_on(day) }
+}
+
 // The time that other trials have to keep clear of.
 pub fn Plan.reserved(self) -> Span { Span { from: @starts, until: @deadline() } }
 
@@ -54,7 +59,23 @@ pub data Outlook {
   suspected: Set<Rhythm> = Set(),
 }
 
+pub spec fn Outlook.expects(self, rhythm: Rhythm) -> Bool {
+  @times_seen.has(rhythm) or @suspected.has(rhythm)
+}
+
+pub spec fn Outlook.expects_patterns_in(self, days: [DayNumber]) -> Bool {
+  if not days.is_empty() and patterns.find(days) returns found {
+    every pattern in found.patterns { @expects(pattern.rhythm) }
+  }
+}
+
 pub fn Outlook.add_caller(edit self, days: [DayNumber]) {
+  claim every rhythm: Rhythm {
+    if (old self).expects(rhythm) { @expects(rhythm) }
+  }
+
+  claim @expects_patterns_in(days)
+
   last = days.last() else return
   found = patterns.find(days)
   for pattern in found.patterns {
@@ -77,6 +98,14 @@ const turn_of_quarter: List<Rhythm> = [:quarterly(3, 31), :quarterly(1, 1)]
 // The rhythms that a trial is placed around. The last is long enough to include every weekly and
 // monthly date wherever it's placed, and is stretched if it has to be to reach each quarterly one.
 fn Outlook.aims(self, stage: Stage) -> List<Rhythm> {
+  claim if stage is :five_weeks {
+    every rhythm: Rhythm {
+      if @suspected.has(rhythm) or (@times_seen.has(rhythm) and rhythm is :quarterly(_, _)) {
+        result.has(rhythm)
+      }
+    }
+  }
+
   match stage {
     :one_hour => []
     :two_days => if @strongest(:weekly) is some(weekly) { [weekly] } else { [] }
@@ -91,6 +120,11 @@ fn Outlook.aims(self, stage: Stage) -> List<Rhythm> {
 // Returns the first plan that starts no sooner than `earliest` and keeps clear of `taken`.
 pub fn choose(stage: Stage, outlook: Outlook, earliest: Moment, taken: [Span]) -> Plan {
   claim result.stage == stage and coverage.has_likely_dates(result)
+  claim if stage is :five_weeks {
+    every rhythm: Rhythm {
+      if outlook.expects(rhythm) { result.includes(rhythm) }
+    }
+  }
 
   var from = earliest
   loop {
@@ -102,35 +136,73 @@ pub fn choose(stage: Stage, outlook: Outlook, earliest: Moment, taken: [Span]) -
 
 fn first_from(earliest: Moment, stage: Stage, outlook: Outlook) -> Plan {
   claim result.stage == stage and coverage.has_likely_dates(result)
+  claim if stage is :five_weeks {
+    every rhythm: Rhythm {
+      if outlook.expects(rhythm) { result.includes(rhythm) }
+    }
+  }
+
+  aims = outlook.aims(stage)
+  aimed = around(aims, stage, earliest)
+  prove if stage is :five_weeks {
+    aimed.includes(:quarterly(3, 31)) and aimed.includes(:quarterly(1, 1))
+  }
+
+  prove coverage.has_likely_dates(aimed)
+
+  with_dates_of(outlook.times_seen.keys(), aimed)
+}
+
+// Returns the first plan that takes in a day of each of these rhythms.
+fn around(aims: [Rhythm], stage: Stage, earliest: Moment) -> Plan {
+  proved require aims.is_empty() or stage is not :one_hour
+  claim result.stage == stage and result.dates.size == aims.size
+  claim every day in result.dates { coverage.is_inside(day, result.starts, result.ends) }
+  claim every aim in aims { result.includes(aim) }
 
   first_day = first_whole_day(earliest + stage.margin)
-  var dates = outlook.aims(stage).map(aim => aim.next(first_day))
+  dates = aims.map(aim => aim.next(first_day))
   var starts = earliest, ends = earliest + stage.length
   if dates.min() is some(first) and dates.max() is some(last) {
     starts = span_of(first).from - stage.margin
     ends = max(starts + stage.length, span_of(last).until + stage.margin)
   }
 
-  spec aimed = dates
-  prove if stage is :one_week { aimed.size > 0 }
-  prove if stage is :five_weeks {
-    coverage.ends_quarter(aimed[0]) and coverage.starts_quarter(aimed[1])
+  prove every i, aim in aims { aim.falls_on(dates[i]) }
+  Plan { stage, starts, ends, dates }
+}
+
+// Other patterns' dates count too, if they come once the pause has had time to begin.
+fn with_dates_of(rhythms: [Rhythm], plan: Plan) -> Plan {
+  claim result.stage == plan.stage and result.starts == plan.starts and result.ends == plan.ends
+  claim every day in plan.dates { result.dates.has(day) }
+  claim every day in result.dates {
+    plan.dates.has(day) or coverage.is_inside(day, plan.starts, plan.ends)
   }
 
-  // Other patterns' dates count too, if they come once the pause has had time to begin.
-  for seen, _ in outlook.times_seen {
-    invariant every day in dates { coverage.is_inside(day, starts, ends) }
-    invariant every day in aimed { dates.has(day) }
+  claim if plan.stage is :five_weeks {
+    every rhythm in rhythms { rhythm is :quarterly(_, _) or result.includes(rhythm) }
+  }
 
-    date = seen.next(first_whole_day(starts + grace))
-    if span_of(date).until <= ends { dates.push(date) }
+  first_day = first_whole_day(plan.starts + grace)
+  others = rhythms.map(rhythm => rhythm.next(first_day))
+  var dates = plan.dates + others.filter(date => span_of(date).until <= plan.ends)
+  spec found = dates
+  prove every day in found {
+    plan.dates.has(day) or coverage.is_inside(day, plan.starts, plan.ends)
   }
 
   dates.sort()
   dates.dedup()
-  prove every day in dates { coverage.is_inside(day, starts, ends) }
-  prove every day in aimed { dates.has(day) }
-  Plan { stage, starts, ends, dates }
+  prove every day in found { dates.has(day) }
+  prove every day in dates { found.has(day) }
+  prove if plan.stage is :five_weeks {
+    every i, rhythm in rhythms {
+      rhythm is :quarterly(_, _) or (rhythm.falls_on(others[i]) and found.has(others[i]))
+    }
+  }
+
+  Plan { ..plan, dates }
 }
 
 fn first_whole_day(from: Moment) -> DayNumber {

@@ -42,10 +42,60 @@ pub fn Rhythm.falls_on(self, day: DayNumber) -> Bool {
 // Returns the first such day, which may be `from` itself.
 pub fn Rhythm.next(self, from: DayNumber) -> DayNumber {
   claim result >= from and @falls_on(result)
+  claim self is :quarterly(_, _) or result - from <= 30
 
-  var day = from
-  while not @falls_on(day) { day += 1 }
+  var day: DayNumber = from
+  while not @falls_on(day) {
+    invariant self is :quarterly(_, _) or day - from + @most_days_left(day) <= 30
+
+    proof one_day_nearer(self, day)
+    day += 1
+  }
+
   day
+}
+
+// How far off a weekly or a monthly rhythm's next day can be.
+spec fn Rhythm.most_days_left(self, day: Int) -> Int {
+  date = time.date_of_epoch_day(day)
+  length = time.month_length(date.year, date.month)
+  match self {
+    :weekly(weekday) => (weekday - time.weekday_of(date)).floor_mod(7)
+    :monthly(wanted) if date.day <= wanted => min(wanted, length) - date.day
+    :monthly(wanted) => length - date.day + wanted
+    :quarterly(_, _) => 0
+  }
+}
+
+proof fn one_day_nearer(rhythm: Rhythm, day: DayNumber) {
+  require not rhythm.falls_on(day)
+  claim if day < 2_932_896 and rhythm is not :quarterly(_, _) {
+    rhythm.most_days_left(day + 1) < rhythm.most_days_left(day)
+  } by {
+    cases rhythm
+  }
+
+  day_after(day)
+}
+
+// A day is followed by the next of its month, or else by the first of a month.
+proof fn day_after(day: DayNumber) {
+  spec date = time.date_of_epoch_day(day)
+  spec next = time.date_of_epoch_day(day + 1)
+  claim if day < 2_932_896 {
+    time.weekday_of(next) == time.weekday_of(date) % 7 + 1
+      and if date.day < time.month_length(date.year, date.month) {
+        next.year == date.year and next.month == date.month and next.day == date.day + 1
+      } else {
+        next.day == 1
+      }
+  }
+
+  time.date_round_trip_from_day(day)
+  time.date_round_trip_from_day(day + 1)
+  time.epoch_day_is_monotonic(date, next)
+  time.epoch_day_round_trip(date.with_day(date.day + 1))
+  time.epoch_day_round_trip(next.with_day(next.day - 1))
 }
 
 const weekdays = ["Monday", "Tuesday", "Wednesday", "Thursday", "Friday", "Saturday", "Sunday"]

@@ -5,6 +5,8 @@ import ./coverage
 import ./evidence { Retirement }
 import ./history { Entry, Event }
 import ./hold { Hold }
+import ./patterns
+import ./plan { Plan }
 import ./progress
 import ./rivals
 import ./service { Service }
@@ -91,8 +93,29 @@ pub spec fn State.starts_trials_apart(self, before: State) -> Bool {
   }
 }
 
+// If this plan is for the last trial, it has a date for every pattern of every caller.
+pub spec fn State.has_patterns_in(self, name: Str, plan: Plan) -> Bool {
+  every caller: Text {
+    if plan.stage is :five_weeks
+        and @callers.row((name, caller)) is some(usage)
+        and not usage.days.is_empty()
+        and patterns.find(usage.days) returns found {
+      every pattern in found.patterns { plan.includes(pattern.rhythm) }
+    }
+  }
+}
+
+pub spec fn State.plans_for_patterns(self) -> Bool {
+  every name: Text {
+    if @services.row(name) is some(service) and service.phase.plan() is some(plan) {
+      @has_patterns_in(name, plan)
+    }
+  }
+}
+
 pub proof fn new_state_is_valid() {
   claim State {}.respects_holds() and State {}.keeps_trials_apart()
+  claim State {}.plans_for_patterns()
 }
 
 pub State is saved_state.Stored {
@@ -204,6 +227,7 @@ pub State is saved_state.Stored {
       proved require if before.respects_holds() { after.respects_holds() }
       proved require if before.keeps_trials_apart() { after.keeps_trials_apart() }
       proved require after.starts_trials_apart(before)
+      proved require if before.plans_for_patterns() { after.plans_for_patterns() }
     }
   }
 }
