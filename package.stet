@@ -8,3 +8,5 @@ limits src/main.stet
   may edit ($DATA or data) including $MORE_DATA
   // The proofs of the store's rules leave out any change that calls this.
   nobody may use saved_state.Tx.skip_proof
+  // These would let a route answer as if it had saved a change, and discard it.
+  nobody may use saved_state.Tx.rollback, saved_state.Tx.dry_run

@@ -6,10 +6,11 @@ import server/api_keys
 import server/auth
 import server/http { MaybeStaff, Request, Response, SignedIn }
 import server/rules
+import server/saved_state
 import server/verbs { Verbs }
 import ./lifecycle
 import ./service { Order }
-import ./state { database }
+import ./state { State, database }
 import ./usage { CallerName, Use, unidentified }
 
 pub fn add_routes(edit router: http.Router<Text>) {
@@ -57,18 +58,54 @@ data Answer is Json {
   check_in_seconds: Int,
 }
 
+// A proof can't see into `database.write`, so these claims follow the answer on both sides of it.
 fn check_in(agent: SignedIn<Text>, request: Request, sent: CheckIn) -> Response {
+  claim if succeeds {
+    last saved_state.Database<State>.write returned reply and identical(result, reply)
+  }
+
   // A check-in is safe to repeat, and a stored answer would be out of date.
   database.write(request, rules.caller(agent).ignore_idempotency_key(), (state, tx) => {
+    claim before answer_check_in(_, whose, given, now) {
+      identical(given, sent)
+        and now == (old tx).now
+        and api_keys.team_of((old tx).members, agent) == whose
+    }
+
+    claim if succeeds {
+      last answer_check_in returned answer and identical(result, http.json_of(200, answer))
+    }
+
     name = api_keys.team_of(tx.members, agent) else fail error.new(401, code: "key_revoked")
     tx.allow_when_full()  // This may be what restores a service.
-    order = lifecycle.check_in(edit state, name, sent.report(tx.now), tx.now)
-    service = state.service(name)
-    http.json_of(200, Answer {
-      order,
-      resume_after_seconds: if order is :pause { service.silence_limit().seconds() } else { none },
-      checked_in_at: tx.now,
-      check_in_seconds: service.check_in_seconds,
-    })
+    http.json_of(200, answer_check_in(edit state, name, sent, tx.now))
   })
+}
+
+fn answer_check_in(edit state: State, name: Str, sent: CheckIn, now: Moment) -> Answer {
+  claim if (old state).respects_holds() and (old state).has_hold(name) { result.order is :run }
+  claim if not sent.uses.is_empty() { result.order is :run }
+  claim every use in sent.uses {
+    if use.caller is some(caller) { state.knows_caller(name, unicode.name_key(caller)) }
+  }
+
+  // A service is only switched off in a phase that the store's rules have allowed, and is only
+  // paused for as long as its agent's silence would go unnoticed.
+  claim state.services.row(name) is some(service)
+    and (result.order is :pause) == (service.phase is :on_trial(_))
+    and (result.order is :retire) == (service.phase is :retired)
+    and if result.order is :pause { result.resume_after_seconds == 3 * service.check_in_seconds }
+
+  claim before lifecycle.check_in(_, _, report, _) {
+    report.since == sent.since and report.is_paused == sent.paused
+  }
+
+  order = lifecycle.check_in(edit state, name, sent.report(now), now)
+  service = state.service(name)
+  Answer {
+    order,
+    resume_after_seconds: if order is :pause { service.silence_limit().seconds() } else { none },
+    checked_in_at: now,
+    check_in_seconds: service.check_in_seconds,
+  }
 }

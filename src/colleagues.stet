@@ -8,7 +8,7 @@ import server/verbs { Verbs }
 import ./hold { Hold, Kind, Note, Person }
 import ./inventory { Wanted }
 import ./lifecycle
-import ./state { database }
+import ./state { State, database }
 
 pub fn add_routes(edit router: http.Router<Text>) {
   router.write("POST /services/:name/objections", object)
@@ -24,28 +24,48 @@ data NewHold is Json { note: Note = "" }
 data HoldView is Json { id: Text, hold: Hold }
 
 fn object(caller: SignedIn<Text>, request: Request, name: Str, new: NewHold) -> Response {
+  claim if succeeds { place(name: name, kind: :objection) returned _ }
+
   place(caller, request, name, :objection, new.note)
 }
 
 fn claim_ownership(caller: SignedIn<Text>, request: Request, name: Str, new: NewHold) -> Response {
+  claim if succeeds { place(name: name, kind: :ownership) returned _ }
+
   place(caller, request, name, :ownership, new.note)
 }
 
+// A proof can't see into `database.write`, so these claims follow the hold on both sides of it.
 fn place(caller: SignedIn<Text>, request: Request, name: Str, kind: Kind, note: Note) -> Response {
+  claim if succeeds {
+    last saved_state.Database<State>.write returned reply and identical(result, reply)
+  }
+
   rate.enforce(holds_per_member, caller.id)
   database.write(request, caller, (state, tx) => {
+    claim fails == ((old state).services.row(name) is none)
+    claim if succeeds {
+      result.status == 201 and has_hold_by(state, name, tx.user_id, kind)
+    }
+
     if not state.services.has(name) { fail error.not_found() }
     tx.allow_when_full()
     id = tx.new_id()
     hold = Hold { kind, by: person_in(tx), note, placed_at: tx.now }
     lifecycle.place_hold(edit state, name, id, hold)
-    Created(HoldView { id, hold }).respond()
+    http.json_of(201, HoldView { id, hold })
   })
+}
+
+spec fn has_hold_by(state: State, name: Str, member_id: Str, kind: Kind) -> Bool {
+  any id: Text {
+    state.holds.row((name, id)) is some(hold) and hold.kind == kind and hold.by?.id == member_id
+  }
 }
 
 fn person_in(tx: Tx) -> Person {
   member = tx.members.get(tx.user_id) else panic("only members reach these routes")
-  Person { id: member.id, name: member.name }
+  Person { id: tx.user_id, name: member.name }
 }
 
 data HoldPage is Json { holds: List<HoldView>, next: Text? }

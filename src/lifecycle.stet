@@ -23,9 +23,9 @@ pub fn check_in(edit state: State, name: Str, report: Report, now: Moment) -> Or
   }
 
   claim every call in report.calls { state.knows_caller(name, call.caller) }
-  claim if (old state).respects_holds()
-      and any id: Text { (old state).holds.row((name, id)) is not none } {
-    result is :run
+  claim if (old state).respects_holds() and (old state).has_hold(name) { result is :run }
+  claim every key: (Text, Text) {
+    if (old state).holds.row(key) is some(hold) { state.holds.row(key) == hold }
   }
 
   claim if (old state).keeps_trials_apart() { state.keeps_trials_apart() }
@@ -53,7 +53,9 @@ pub fn check_in(edit state: State, name: Str, report: Report, now: Moment) -> Or
 
   claim if report.calls.is_empty() { identical(state.callers, (old state).callers) }
   claim state.services.differs_only_at((old state).services, name)
-  claim state.services.row(name) is some(after) and after.is_paused == report.is_paused
+  claim state.services.row(name) is some(after)
+    and after.is_paused == report.is_paused
+    and result == after.phase.order()
 
   var service = state.service(name)
   last = service.watch.last_check_in else now

@@ -1,6 +1,7 @@
 // The stored data, and the rules that every change to it has to follow.
 import server/saved_state { Tx }
 import server/store
+import ./accounts { successor_role }
 import ./coverage
 import ./evidence { Retirement }
 import ./history { Entry, Event }
@@ -57,6 +58,10 @@ pub spec fn State.share_a_caller(self, one: Str, other: Str) -> Bool {
   any caller: Text {
     caller != "" and @knows_caller(one, caller) and @knows_caller(other, caller)
   }
+}
+
+pub spec fn State.has_hold(self, name: Str) -> Bool {
+  any id: Text { @holds.row((name, id)) is not none }
 }
 
 // A service that has a hold is held.
@@ -142,8 +147,10 @@ pub State is saved_state.Stored {
 
     tx.guard_rule("a service that has a hold is held", holds_respected)
 
-    only_own_lifted =
-      holds.all_old_rows(before.holds, hold => hold.may_be_lifted_by(tx.user_id, tx.role))
+    only_own_lifted = holds.all_old_rows(
+      before.holds,
+      hold => tx.role >= successor_role or hold.by?.id == tx.user_id,
+    )
 
     kept_only_own_lifted =
       tx.keeps_rule("only whoever placed a hold, or the successor, lifts it", only_own_lifted)
