@@ -40,4 +40,8 @@
   resumed yet. Uses place no second hold while the first is open.
 - When its last hold is lifted, a service needs 14 more quiet days and starts at the first trial.
 - Several people may claim one service. A member may place 1,000 holds a day.
+- A file of evidence is saved with its retirement, in a change of up to 64 MiB, which is over half a
+  million events of history. A service whose file wouldn't fit isn't retired.
+- The first release saved no such files, so they're written when the server next starts. That release
+  can't open the data afterward.
 - A check-in ignores `idempotency-key`, so its order is always current.

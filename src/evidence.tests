@@ -15,8 +15,7 @@ test "the file sets out the trials, the callers, the holds and the silences" {
   fleet.now += 72h
   fleet.run_until("fax", "retired")
 
-  retirement = fleet.state.retirements.get(("fax", 1)) else panic("there's no evidence")
-  expect retirement.write_up("fax", fleet.state.history.all().values()) == """
+  expect fleet.state.evidence_files.get(("fax", 1)) == """
     Evidence for the retirement of fax
 
     Description: ""

@@ -180,7 +180,8 @@ fn go_on(
 fn retire(edit state: State, name: Str, service: Service, now: Moment) -> Phase {
   state.note(name, now, :retired)
   callers = state.callers.all().under(name).map(row => row.value().summary(row.key().1))
-  state.retirements.insert((name, state.retirements.count_under(name) + 1), Retirement {
+  number = state.retirements.count_under(name) + 1
+  state.retirements.insert((name, number), Retirement {
     retired_at: now,
     description: service.description,
     watched: service.watch.watched,
@@ -189,6 +190,7 @@ fn retire(edit state: State, name: Str, service: Service, now: Moment) -> Phase 
     history_size: state.history.count_under(name),
   })
 
+  state.write_evidence_file(name, number)
   :retired
 }
 

@@ -2,9 +2,11 @@
 import error
 import json { Json }
 import server/http { Request, Response, SignedIn }
+import server/rules
+import server/saved_state
 import server/verbs { Verbs }
 import ./inventory { Wanted }
-import ./state { database }
+import ./state { State, database }
 
 pub fn add_routes(edit router: http.Router<Text>) {
   router.read("GET /retirements", list)
@@ -30,11 +32,29 @@ fn list(_: SignedIn<Text>, request: Request, wanted: Wanted) -> RetirementPage {
 }
 
 fn download(_: SignedIn<Text>, request: Request, name: Str, number: Int) -> Response {
+  claim before http.text(_, body) {
+    last saved_state.Database<State>.read<Text> returned saved and body == saved
+  }
+
   file = database.read(request, state => {
-    retirement = error.found(state.retirements.get((name, number)))
-    history = state.history.all().under(name).limit(retirement.history_size).values()
-    retirement.write_up(name, history)
+    claim if succeeds { state.evidence_files.row((name, number)) == result }
+
+    error.found(state.evidence_files.get((name, number)))
   })
 
   http.text(200, file).as_attachment("{name}-evidence-{number}.txt")
+}
+
+// The first release saved no files, and wrote one up for each download. This saves those. If it
+// can't, the server still starts, since a service may be waiting to be restored.
+pub fn save_missing_files() {
+  for (name, number) in database.state().retirements.all().keys() {
+    if database.state().evidence_files.has((name, number)) { continue }
+    database.change(
+      rules.no_caller(),
+      (state, _) => state.write_evidence_file(name, number),
+    ) catch e {
+      Log.line("couldn't save evidence {number} for {name}, and will try at the next start: {e}")
+    }
+  }
 }

@@ -1,4 +1,5 @@
-import server/scenarios { power_loss, start }
+import server/scenarios { checkpoint, power_loss, start }
+import ./first_release { with_old_retirement }
 import ./scene { log_in, sign_up, start_agent, status_of, successor, with_server }
 
 with scenarios
@@ -39,5 +40,19 @@ test "a service is paused, objected to, retired and restored, and its evidence s
     expect sam.get("/services/fax/holds").contains("Called by auditor")
     expect sam.get("/retirements").json_at("retirements.0.restored") == "true"
     expect sam.get("/services/fax/evidence/1").body == file.body
+  })
+}
+
+test "an earlier release's retirement gets its file, once, with the history up to that day" {
+  with_old_retirement(() => {
+    file = successor().get("/services/telegraph/evidence/1").body
+    expect file.starts_with("Evidence for the retirement of telegraph\n")
+    expect file.ends_with("Retired\n")
+
+    since = checkpoint()
+    power_loss()
+    start([])
+    expect successor().get("/services/telegraph/evidence/1").body == file
+    expect not since.was_logged("couldn't save")
   })
 }

@@ -21,6 +21,9 @@ pub type State {
 
   // By service and number, from 1. A service that's restored may be retired again.
   pub retirements: store.Table<(Text, Int), Retirement> = store.Table(),
+
+  // Each retirement's file, as it was written then, so that new wording never alters an old one.
+  pub evidence_files: store.Table<(Text, Int), Text> = store.Table(),
 }
 
 pub State is store.Tables
@@ -38,6 +41,12 @@ pub fn State.has_most_callers(self, name: Str) -> Bool { @callers.count_under(na
 
 pub fn State.note(edit self, name: Str, now: Moment, take event: Event) {
   @history.insert((name, @history.count_under(name)), Entry { at: now, event })
+}
+
+pub fn State.write_evidence_file(edit self, name: Str, number: Int) {
+  retirement = @retirements.get((name, number)) else panic("the retirement is on record")
+  history = @history.all().under(name).limit(retirement.history_size).values()
+  @evidence_files.insert((name, number), retirement.write_up(name, history))
 }
 
 pub spec fn State.has_on_trial(self, name: Str) -> Bool {
@@ -128,7 +137,7 @@ pub State is saved_state.Stored {
 
   fn rules(before: State, after: State, edit tx: Tx) {
     // A new table won't compile until it's listed here.
-    State { services, callers, holds, history, retirements } = after
+    State { services, callers, holds, history, retirements, evidence_files } = after
 
     none_removed = services.all_changes(before.services, (_, _, service) => service is not none)
     kept_none_removed = tx.keeps_rule("a service is never forgotten again", none_removed)
@@ -221,12 +230,14 @@ pub State is saved_state.Stored {
       service?.phase != :retired
         or was?.phase == :retired
         or retirements.count_under(name) > before.retirements.count_under(name)
-    })
+    }) and retirements.all_changes(before.retirements, (key, _, _) => evidence_files.has(key))
 
     kept_evidence_filed = tx.keeps_rule("every retirement has its evidence", evidence_filed)
     proved require kept_evidence_filed
 
     evidence_fixed = retirements.all_old_rows(before.retirements, _ => false)
+      and evidence_files.all_old_rows(before.evidence_files, _ => false)
+
     kept_evidence_fixed = tx.keeps_rule("evidence is never rewritten", evidence_fixed)
     proved require kept_evidence_fixed
 

@@ -240,4 +240,16 @@ test "nothing on record is removed" {
     == "history is never rewritten"
   expect refusal(fleet, 0s, (state, _) => state.retirements.remove(("fax", 1)))
     == "evidence is never rewritten"
+  expect refusal(fleet, 0s, (state, _) => state.evidence_files.remove(("fax", 1)))
+    == "evidence is never rewritten"
+}
+
+test "a file of evidence can't be reworded or left out" {
+  fleet = fleet_at("retired")
+  expect refusal(fleet, 0s, (state, _) => state.evidence_files.put(("fax", 1), "Reworded"))
+    == "evidence is never rewritten"
+
+  record = fleet.state.retirements.get(("fax", 1)) else panic("it was retired")
+  expect refusal(fleet, 0s, (state, _) => state.retirements.insert(("fax", 2), record))
+    == "every retirement has its evidence"
 }
