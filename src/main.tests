@@ -3,6 +3,7 @@ import tasks
 import server/access_test { Customer }
 import server/request_search
 import server/scenarios
+import ./first_release { with_old_retirement }
 import ./scene { log_in, sign_up, start_agent, status_of, successor, with_server }
 
 with scenarios
@@ -14,27 +15,23 @@ fn set_up_customer(name: Str) -> Customer {
   _ = agent.report_call(name)
   _ = colleague.post("/services/{name}/claims", `{"note":"mine"}`)
   _ = colleague.post("/services/{name}/objections", `{"note":"needed"}`)
+  _ = colleague.get("/services/telegraph/evidence/1")
   Customer {
     people: [colleague, agent.client],
     staff: [sam],
     staff_only: ["POST /services", "POST /services/:name/agent-key"],
-    refused: [(agent.client, "/services/*")],
+    refused: [(agent.client, "/services/*"), (agent.client, "/retirements")],
   }
 }
 
 test "each route keeps to its roles" {
   set_time_limit(5m)
 
-  // Evidence takes months to come by, so retirements.tests covers those two routes.
-  access_test.run(with_server, set_up_customer, [
-    :shared("/*"),
-    :untested("GET /retirements"),
-    :untested("GET /services/:name/evidence/:number"),
-  ])
+  access_test.run(with_old_retirement, set_up_customer, [:shared("/*")])
 }
 
 test "no sequence of requests breaks a rule" (seed: request_search.Seed) {
-  request_search.run(with_server, seed, set_up_customer)
+  request_search.run(with_old_retirement, seed, set_up_customer)
 }
 
 test "an objection that overlaps a check-in is obeyed by the next one" {
