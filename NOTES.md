@@ -38,6 +38,8 @@
   the service running. If it's gone for good, the successor issues a new key and checks in by hand.
 - After a trial ends, a use still places a hold if its check-in says that the service hasn't been
   resumed yet. Uses place no second hold while the first is open.
+- A trial goes on if a service that's slow to resume only then turns out to share a caller with it, or
+  if a retired one that does is being restored.
 - When its last hold is lifted, a service needs 14 more quiet days and starts at the first trial.
 - Several people may claim one service. A member may place 1,000 holds a day.
 - A file of evidence is saved with its retirement, in a change of up to 64 MiB, which is over half a

@@ -12,23 +12,51 @@ type Caller = billing | cron | nobody
 type Step =
   | wait_days(u8)
   | wait_for_pause(Which)
-  | go_silent(Which, u8)  // for this many hours
+  | go_silent(Which, u8)  // These three last for this many hours.
+  | lose_replies(Which, u8)
+  | fail_to_resume(Which, u8)
   | restart_agent(Which)
   | resume_unasked(Which)
   | call(Which, Caller)
   | object(Which)
   | lift(Which)
 
-// What one agent has seen for itself.
+// Whether a service is really running, and if not, which order switched it off.
+type Switch = on | paused_until(Moment) | retired
+
+// An agent that follows README.md, unless something goes wrong.
+data Agent {
+  switch: Switch = :on,
+  since: Moment?,
+  silent_until: Moment = Moment.epoch(),
+  deaf_until: Moment = Moment.epoch(),
+  stuck_until: Moment = Moment.epoch(),
+}
+
+fn Agent.resume(edit self, now: Moment) {
+  if now >= @stuck_until { @switch = :on }
+}
+
+fn Agent.hear(edit self, order: Order, now: Moment) {
+  if now < @deaf_until { return }
+  @since = now
+  match order {
+    :run => @resume(now)
+    :pause => @switch = :paused_until(now + 3h)
+    :retire => @switch = :retired
+  }
+}
+
+// What has really happened to one service. `order` is the last that was sent, even if it was lost.
 data Witness {
+  agent: Agent,
   order: Order = :run,
   last_check_in: Moment,
   reported_paused: Bool = false,
-  silent_until: Moment = Moment.epoch(),
-  has_restarted: Bool = false,
-  has_resumed: Bool = false,
   is_held: Bool = false,
+  was_retired: Bool = false,  // and hasn't run since
   callers: Set<Caller> = Set(),
+  rivals: List<Which> = [],  // as its latest trial began
   watched: Duration = 24h * 92 - 1h,
   // For each pause since the service was last needed, the stretches that were watched.
   pauses: List<List<(Moment, Moment)>> = [],
@@ -36,24 +64,32 @@ data Witness {
 
 data Story { fleet: Fleet, witnesses: List<Witness> }
 
+fn Story.rivals_of(self, which: Which) -> List<Which> {
+  callers = @witnesses[Int(which)].callers
+  Which.all.filter(other => other != which and @witnesses[Int(other)].callers.has_any(callers))
+}
+
 fn Story.check_in(edit self, which: Which, caller: Caller?) {
-  now = @fleet.now
+  (now, rivals) = (@fleet.now, @rivals_of(which))
   edit witness = @witnesses[Int(which)]
-  is_paused = witness.order is not :run and not witness.has_resumed
+  (since, is_paused) = (witness.agent.since, witness.agent.switch is not :on)
   var calls = List<Use>()
   if caller is some(who) {
     calls.push(Use { caller: if who is :nobody { "" } else { who.name }, at: now })
     if who is not :nobody { witness.callers.add(who) }
 
-    // Unless an objection has overtaken the order, this call found the service switched off.
-    if witness.order is not :run and not witness.pauses.is_empty() { witness.is_held = true }
+    // A call counts as need if the service is off, or under an order that no objection has
+    // overtaken.
+    if is_paused or (witness.order is not :run and not witness.pauses.is_empty()) {
+      witness.is_held = true
+    }
   }
 
-  since = if witness.has_restarted { none } else { some(witness.last_check_in) }
   order = @fleet.send(which.name, Report { since, is_paused, calls })
   if witness.is_held or caller is not none { expect order == :run }
+  expect (@fleet.status(which.name) == "held") == witness.is_held
 
-  if not witness.has_restarted and now - witness.last_check_in <= 3h {
+  if since is not none and now - witness.last_check_in <= 3h {
     witness.watched += now - witness.last_check_in
     if witness.order is :pause and witness.reported_paused and is_paused and not witness.is_held {
       if edit witness.pauses.last() is some(pause) { pause.push((witness.last_check_in, now)) }
@@ -61,15 +97,25 @@ fn Story.check_in(edit self, which: Which, caller: Caller?) {
   }
 
   expect @fleet.state.service(which.name).watch.watched == witness.watched
-  if order is :pause and witness.order is not :pause { witness.pauses.push([]) }
-  if order is :retire and witness.order is not :retire { expect_earned(witness.pauses) }
+  if order is :pause and witness.order is not :pause {
+    witness.pauses.push([])
+    witness.rivals = rivals
+  }
+
+  if order is :retire and witness.order is not :retire {
+    expect_earned(witness.pauses)
+
+    // From now on it's off for its retirement, whether or not the agent hears of that.
+    witness.was_retired = true
+  }
+
+  if witness.agent.switch is :on and order is not :retire { witness.was_retired = false }
   if caller is not none { witness.pauses.clear() }
 
   witness.order = order
   witness.last_check_in = now
   witness.reported_paused = is_paused
-  witness.has_restarted = false
-  witness.has_resumed = false
+  witness.agent.hear(order, now)
   @expect_apart()
 }
 
@@ -102,14 +148,30 @@ fn Story.expect_apart(self) {
         expect not one.callers.has_any(other.callers)
       }
     }
+
+    if one.is_off_for_a_trial() {
+      expect not one.rivals.any(rival => @witnesses[Int(rival)].is_off_for_a_trial())
+    }
   }
+}
+
+fn Witness.is_off_for_a_trial(self) -> Bool {
+  @agent.switch is :paused_until(_) and not @was_retired
 }
 
 fn Story.tick(edit self) {
   @fleet.now += 3h
-  for which in Which.all {
-    if @fleet.now >= @witnesses[Int(which)].silent_until { @check_in(which, none) }
+  for edit witness in @witnesses {
+    if witness.agent.switch is :paused_until(limit) and @fleet.now > limit {
+      witness.agent.resume(@fleet.now)
+    }
   }
+
+  for which in Which.all { @check_in_unless_silent(which) }
+}
+
+fn Story.check_in_unless_silent(edit self, which: Which) {
+  if @fleet.now >= @witnesses[Int(which)].agent.silent_until { @check_in(which, none) }
 }
 
 fn Story.lift(edit self, which: Which) {
@@ -124,15 +186,18 @@ fn Story.play(edit self, step: Step) {
       if @witnesses[Int(which)].order is :pause { break }
       @tick()
     }
-    :go_silent(which, hours) => @witnesses[Int(which)].silent_until = @fleet.now + 1h * hours
-    :restart_agent(which) => @witnesses[Int(which)].has_restarted = true
-    :resume_unasked(which) => @witnesses[Int(which)].has_resumed = true
+    :go_silent(which, hours) => @witnesses[Int(which)].agent.silent_until = @fleet.now + 1h * hours
+    :lose_replies(which, hours) => @witnesses[Int(which)].agent.deaf_until = @fleet.now + 1h * hours
+    :fail_to_resume(which, hours) =>
+      @witnesses[Int(which)].agent.stuck_until = @fleet.now + 1h * hours
+    :restart_agent(which) => @witnesses[Int(which)].agent.since = none
+    :resume_unasked(which) => @witnesses[Int(which)].agent.switch = :on
     :call(which, caller) => @check_in(which, caller)
     :object(which) => {
       @fleet.object(which.name)
       @witnesses[Int(which)].is_held = true
       @witnesses[Int(which)].pauses.clear()
-      if @fleet.now >= @witnesses[Int(which)].silent_until { @check_in(which, none) }
+      @check_in_unless_silent(which)
     }
     :lift(which) => @lift(which)
   }
@@ -141,7 +206,8 @@ fn Story.play(edit self, step: Step) {
 // Whatever has happened, a service that nobody needs is retired in the end.
 fn tell(steps: [Step]) {
   fleet = Fleet(["fax", "telex", "pager"])
-  var story = Story { witnesses: List.filled(3, Witness { last_check_in: fleet.now }), fleet }
+  fresh = Witness { agent: Agent { since: fleet.now }, last_check_in: fleet.now }
+  var story = Story { witnesses: List.filled(3, fresh), fleet }
   for step in steps { story.play(step) }
 
   for which in Which.all { story.lift(which) }
@@ -167,8 +233,27 @@ test "the rules hold when all three have one caller" {
   tell([:call(:fax, :cron), :call(:telex, :cron), :call(:pager, :cron)])
 }
 
+test "a rival waits for a service that stays off after its trial" {
+  stuck = Step.fail_to_resume(:fax, 255)
+  mishap =
+    each(Step.wait_days(0), Step.object(:fax), Step.call(:fax, :cron), Step.go_silent(:fax, 255))
+  tell([
+    :call(:fax, :cron),
+    :call(:telex, :cron),
+    :wait_for_pause(:fax),
+    stuck,
+    mishap,
+    :wait_days(20),
+  ])
+}
+
 // Chance seldom hits the one day that matters. The story starts 122 days before July 1.
 test "the rules hold when something goes wrong at the turn of the quarter" {
-  mishap = each(Step.go_silent(:fax, 6), Step.restart_agent(:fax), Step.resume_unasked(:fax))
+  mishap = each(
+    Step.go_silent(:fax, 6),
+    Step.restart_agent(:fax),
+    Step.resume_unasked(:fax),
+    Step.lose_replies(:fax, 6),
+  )
   tell([:wait_days(122), mishap])
 }
