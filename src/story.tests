@@ -2,6 +2,7 @@
 // were told, and not by the server's own counts.
 import time
 import ./fleet { Fleet }
+import ./jobs { Job }
 import ./lifecycle { Report }
 import ./service { Order }
 import ./usage { Use }
@@ -12,12 +13,14 @@ type Caller = billing | cron | nobody
 type Step =
   | wait_days(u8)
   | wait_for_pause(Which)
+  | wait_for_job_in_pause(Which)
   | go_silent(Which, u8)  // These three last for this many hours.
   | lose_replies(Which, u8)
   | fail_to_resume(Which, u8)
   | restart_agent(Which)
   | resume_unasked(Which)
   | call(Which, Caller)
+  | send_old_logs(Which, Job)
   | object(Which)
   | lift(Which)
 
@@ -55,7 +58,8 @@ data Witness {
   reported_paused: Bool = false,
   is_held: Bool = false,
   was_retired: Bool = false,  // and hasn't run since
-  callers: Set<Caller> = Set(),
+  callers: Set<Text> = Set(),
+  jobs: List<Job> = [],      // whose old logs were sent
   rivals: List<Which> = [],  // as its latest trial began
   watched: Duration = 24h * 92 - 1h,
   // For each pause since the service was last needed, the stretches that were watched.
@@ -69,14 +73,12 @@ fn Story.rivals_of(self, which: Which) -> List<Which> {
   Which.all.filter(other => other != which and @witnesses[Int(other)].callers.has_any(callers))
 }
 
-fn Story.check_in(edit self, which: Which, caller: Caller?) {
+fn Story.check_in(edit self, which: Which, calls: [Use]) {
   (now, rivals) = (@fleet.now, @rivals_of(which))
   edit witness = @witnesses[Int(which)]
   (since, is_paused) = (witness.agent.since, witness.agent.switch is not :on)
-  var calls = List<Use>()
-  if caller is some(who) {
-    calls.push(Use { caller: if who is :nobody { "" } else { who.name }, at: now })
-    if who is not :nobody { witness.callers.add(who) }
+  for call in calls {
+    if call.caller != "" { witness.callers.add(call.caller) }
 
     // A call counts as need if the service is off, or under an order that no objection has
     // overtaken.
@@ -86,7 +88,7 @@ fn Story.check_in(edit self, which: Which, caller: Caller?) {
   }
 
   order = @fleet.send(which.name, Report { since, is_paused, calls })
-  if witness.is_held or caller is not none { expect order == :run }
+  if witness.is_held or not calls.is_empty() { expect order == :run }
   expect (@fleet.status(which.name) == "held") == witness.is_held
 
   if since is not none and now - witness.last_check_in <= 3h {
@@ -103,14 +105,14 @@ fn Story.check_in(edit self, which: Which, caller: Caller?) {
   }
 
   if order is :retire and witness.order is not :retire {
-    expect_earned(witness.pauses)
+    expect_earned(witness.pauses, witness.jobs)
 
     // From now on it's off for its retirement, whether or not the agent hears of that.
     witness.was_retired = true
   }
 
   if witness.agent.switch is :on and order is not :retire { witness.was_retired = false }
-  if caller is not none { witness.pauses.clear() }
+  if not calls.is_empty() { witness.pauses.clear() }
 
   witness.order = order
   witness.last_check_in = now
@@ -119,26 +121,42 @@ fn Story.check_in(edit self, which: Which, caller: Caller?) {
   @expect_apart()
 }
 
-// A retirement takes four pauses that were watched for long enough, the last over a quarter's turn.
-fn expect_earned(pauses: [List<(Moment, Moment)>]) {
+// The dates that were paused and watched from midnight to midnight.
+fn whole_dates(pause: [(Moment, Moment)]) -> List<time.Date> {
+  var time_on = Map<time.Date, Duration>()
+  for (from, until) in pause {
+    midnight = min(from.round_down(24h) + 24h, until)
+    time_on.get_or_insert(time.date(from), 0s) += midnight - from
+    time_on.get_or_insert(time.date(until), 0s) += until - midnight
+  }
+
+  time_on.keys().filter(date => time_on[date] == 24h)
+}
+
+// A retirement takes four pauses that were watched for long enough. The last takes in a quarter's
+// turn and a day of each job, and the two before it a day of a weekly job and of a monthly one.
+fn expect_earned(pauses: [List<(Moment, Moment)>], jobs: [Job]) {
   var hours_needed: List<Int> = [840, 168, 48, 1]
   for pause in pauses {
     hours = pause.sum(((from, until)) => (until - from).seconds()) / 3_600
-    if hours_needed.last() is some(needed) and hours >= needed { _ = hours_needed.pop() }
+    if hours_needed.last() is some(needed)
+        and hours >= needed
+        and is_well_placed(needed, pause, jobs) {
+      _ = hours_needed.pop()
+    }
   }
 
   expect hours_needed.is_empty()
 
-  var seconds_on = Map<time.Date, Int>()
-  for (from, until) in pauses[pauses.size - 1] {
-    midnight = min(from.round_down(24h) + 24h, until)
-    seconds_on.get_or_insert(time.date(from), 0) += (midnight - from).seconds()
-    seconds_on.get_or_insert(time.date(until), 0) += (until - midnight).seconds()
-  }
+  dates = whole_dates(pauses[pauses.size - 1])
+  expect dates.any(date => date.month % 3 == 1 and date.day == 1)
+  expect dates.any(date => date.month % 3 == 0 and Job.month_end.runs_on(date))
+  for job in jobs { expect dates.any(date => job.runs_on(date)) }
+}
 
-  expect seconds_on.any(
-    (date, seconds) => date.month % 3 == 1 and date.day == 1 and seconds == 86_400
-  )
+fn is_well_placed(hours: Int, pause: [(Moment, Moment)], jobs: [Job]) -> Bool {
+  aims = jobs.filter(job => (hours, job) is (48, :weekly(_)) | (168, :monthly(_) | :month_end))
+  aims.is_empty() or whole_dates(pause).any(date => aims.any(job => job.runs_on(date)))
 }
 
 fn Story.expect_apart(self) {
@@ -171,7 +189,7 @@ fn Story.tick(edit self) {
 }
 
 fn Story.check_in_unless_silent(edit self, which: Which) {
-  if @fleet.now >= @witnesses[Int(which)].agent.silent_until { @check_in(which, none) }
+  if @fleet.now >= @witnesses[Int(which)].agent.silent_until { @check_in(which, []) }
 }
 
 fn Story.lift(edit self, which: Which) {
@@ -186,13 +204,27 @@ fn Story.play(edit self, step: Step) {
       if @witnesses[Int(which)].order is :pause { break }
       @tick()
     }
+    :wait_for_job_in_pause(which) => for _ in 0..8 * 200 {
+      witness = @witnesses[Int(which)]
+      is_due = witness.jobs.any(job => job.runs_on(time.date(@fleet.now)))
+      if witness.jobs.is_empty() or (is_due and witness.order is :pause) { break }
+      @tick()
+    }
     :go_silent(which, hours) => @witnesses[Int(which)].agent.silent_until = @fleet.now + 1h * hours
     :lose_replies(which, hours) => @witnesses[Int(which)].agent.deaf_until = @fleet.now + 1h * hours
     :fail_to_resume(which, hours) =>
       @witnesses[Int(which)].agent.stuck_until = @fleet.now + 1h * hours
     :restart_agent(which) => @witnesses[Int(which)].agent.since = none
     :resume_unasked(which) => @witnesses[Int(which)].agent.switch = :on
-    :call(which, caller) => @check_in(which, caller)
+    :call(which, caller) => {
+      @check_in(which, [
+        Use { caller: if caller is :nobody { "" } else { caller.name }, at: @fleet.now },
+      ])
+    }
+    :send_old_logs(which, job) => {
+      @witnesses[Int(which)].jobs.push(job)
+      @check_in(which, job.old_logs(@fleet.now))
+    }
     :object(which) => {
       @fleet.object(which.name)
       @witnesses[Int(which)].is_held = true
@@ -256,4 +288,10 @@ test "the rules hold when something goes wrong at the turn of the quarter" {
     Step.lose_replies(:fax, 6),
   )
   tell([:wait_days(122), mishap])
+}
+
+test "the rules hold when something goes wrong on a job's day" {
+  job = each(Job.weekly(6), Job.monthly(10), Job.quarterly(2, 15))
+  mishap = each(Step.go_silent(:fax, 6), Step.restart_agent(:fax), Step.resume_unasked(:fax))
+  tell([:send_old_logs(:fax, job), :wait_for_job_in_pause(:fax), mishap])
 }
