@@ -11,10 +11,10 @@ type Which = fax | telex | pager
 type Caller = billing | cron | nobody
 
 type Step =
-  | wait_days(u8)
+  | wait(u8)  // for 24 times this many of fax's intervals, which are days if it's hourly
   | wait_for_pause(Which)
   | wait_for_job_in_pause(Which)
-  | go_silent(Which, u8)  // These three last for this many hours.
+  | go_silent(Which, u8)  // These three last for this many of the agent's intervals.
   | lose_replies(Which, u8)
   | fail_to_resume(Which, u8)
   | restart_agent(Which)
@@ -29,6 +29,8 @@ type Switch = on | paused_until(Moment) | retired
 
 // An agent that follows README.md, unless something goes wrong.
 data Agent {
+  interval: Duration = 1h,  // as registered
+  pace: Duration = 3h,      // how often it really checks in
   switch: Switch = :on,
   since: Moment?,
   silent_until: Moment = Moment.epoch(),
@@ -45,7 +47,7 @@ fn Agent.hear(edit self, order: Order, now: Moment) {
   @since = now
   match order {
     :run => @resume(now)
-    :pause => @switch = :paused_until(now + 3h)
+    :pause => @switch = :paused_until(now + @interval * 3)
     :retire => @switch = :retired
   }
 }
@@ -91,7 +93,7 @@ fn Story.check_in(edit self, which: Which, calls: [Use]) {
   if witness.is_held or not calls.is_empty() { expect order == :run }
   expect (@fleet.status(which.name) == "held") == witness.is_held
 
-  if since is not none and now - witness.last_check_in <= 3h {
+  if since is not none and now - witness.last_check_in <= witness.agent.interval * 3 {
     witness.watched += now - witness.last_check_in
     if witness.order is :pause and witness.reported_paused and is_paused and not witness.is_held {
       if edit witness.pauses.last() is some(pause) { pause.push((witness.last_check_in, now)) }
@@ -177,15 +179,23 @@ fn Witness.is_off_for_a_trial(self) -> Bool {
   @agent.switch is :paused_until(_) and not @was_retired
 }
 
+// No agent checks in more often than fax's.
 fn Story.tick(edit self) {
-  @fleet.now += 3h
+  @fleet.now += @witnesses[Int(Which.fax)].agent.pace
+  now = @fleet.now
   for edit witness in @witnesses {
-    if witness.agent.switch is :paused_until(limit) and @fleet.now > limit {
-      witness.agent.resume(@fleet.now)
-    }
+    if witness.agent.switch is :paused_until(limit) and now > limit { witness.agent.resume(now) }
   }
 
-  for which in Which.all { @check_in_unless_silent(which) }
+  for which in Which.all {
+    witness = @witnesses[Int(which)]
+    if now - witness.last_check_in >= witness.agent.pace { @check_in_unless_silent(which) }
+  }
+}
+
+fn Story.wait_until(edit self, longest: Duration, is_over: fn(Story) -> Bool) {
+  give_up = @fleet.now + longest
+  while @fleet.now < give_up and not is_over(self) { @tick() }
 }
 
 fn Story.check_in_unless_silent(edit self, which: Which) {
@@ -197,23 +207,26 @@ fn Story.lift(edit self, which: Which) {
   @witnesses[Int(which)].is_held = false
 }
 
+fn Story.after_intervals(self, which: Which, n: Int) -> Moment {
+  @fleet.now + @witnesses[Int(which)].agent.interval * n
+}
+
 fn Story.play(edit self, step: Step) {
   match step {
-    :wait_days(days) => for _ in 0..Int(days) * 8 { @tick() }
-    :wait_for_pause(which) => for _ in 0..8 * 100 {
-      if @witnesses[Int(which)].order is :pause { break }
-      @tick()
-    }
-    :wait_for_job_in_pause(which) => for _ in 0..8 * 200 {
-      witness = @witnesses[Int(which)]
-      is_due = witness.jobs.any(job => job.runs_on(time.date(@fleet.now)))
-      if witness.jobs.is_empty() or (is_due and witness.order is :pause) { break }
-      @tick()
-    }
-    :go_silent(which, hours) => @witnesses[Int(which)].agent.silent_until = @fleet.now + 1h * hours
-    :lose_replies(which, hours) => @witnesses[Int(which)].agent.deaf_until = @fleet.now + 1h * hours
-    :fail_to_resume(which, hours) =>
-      @witnesses[Int(which)].agent.stuck_until = @fleet.now + 1h * hours
+    :wait(n) => @wait_until(@witnesses[Int(Which.fax)].agent.interval * 24 * n, _ => false)
+    :wait_for_pause(which) => @wait_until(24h * 100, story => {
+      witness = story.witnesses[Int(which)]
+      witness.order is :pause or witness.is_held
+    })
+    :wait_for_job_in_pause(which) => @wait_until(24h * 200, story => {
+      (witness, today) = (story.witnesses[Int(which)], time.date(story.fleet.now))
+      is_due = witness.order is :pause and witness.jobs.any(job => job.runs_on(today))
+      is_due or witness.jobs.is_empty() or witness.is_held
+    })
+    :go_silent(which, n) => @witnesses[Int(which)].agent.silent_until = @after_intervals(which, n)
+    :lose_replies(which, n) => @witnesses[Int(which)].agent.deaf_until = @after_intervals(which, n)
+    :fail_to_resume(which, n) =>
+      @witnesses[Int(which)].agent.stuck_until = @after_intervals(which, n)
     :restart_agent(which) => @witnesses[Int(which)].agent.since = none
     :resume_unasked(which) => @witnesses[Int(which)].agent.switch = :on
     :call(which, caller) => {
@@ -235,23 +248,30 @@ fn Story.play(edit self, step: Step) {
   }
 }
 
-// Whatever has happened, a service that nobody needs is retired in the end.
-fn tell(steps: [Step]) {
-  fleet = Fleet(["fax", "telex", "pager"])
+// These are for fax's agent. The other two are hourly, and check in as seldom as they may.
+fn Story.new(interval: Duration = 1h, pace: Duration = 3h) -> Story {
+  var fleet = Fleet(["fax", "telex", "pager"])
+  _ = fleet.state.services.update("fax", fax => { fax.check_in_seconds = interval.seconds() })
   fresh = Witness { agent: Agent { since: fleet.now }, last_check_in: fleet.now }
-  var story = Story { witnesses: List.filled(3, fresh), fleet }
-  for step in steps { story.play(step) }
+  fax = Witness { ..fresh, agent: Agent { ..fresh.agent, interval, pace } }
+  Story { witnesses: [fax, fresh, fresh], fleet }
+}
 
-  for which in Which.all { story.lift(which) }
-  for _ in 0..8 * 1_000 {
-    story.tick()
-    if story.witnesses.all(witness => witness.order is :retire) { break }
-  }
-
+// Whatever has happened, a service that nobody needs is retired in the end.
+fn Story.finish(edit self) {
+  for which in Which.all { @lift(which) }
+  @tick()
+  @wait_until(24h * 1_000, story => story.witnesses.all(witness => witness.order is :retire))
   for which in Which.all {
-    expect story.witnesses[Int(which)].order == :retire
-    expect story.fleet.state.retirements.has((which.name, 1))
+    expect @witnesses[Int(which)].order == :retire
+    expect @fleet.state.retirements.has((which.name, 1))
   }
+}
+
+fn tell(steps: [Step]) {
+  var story = Story()
+  for step in steps { story.play(step) }
+  story.finish()
 }
 
 type Steps = List<Step> where it.size <= 30
@@ -267,16 +287,8 @@ test "the rules hold when all three have one caller" {
 
 test "a rival waits for a service that stays off after its trial" {
   stuck = Step.fail_to_resume(:fax, 255)
-  mishap =
-    each(Step.wait_days(0), Step.object(:fax), Step.call(:fax, :cron), Step.go_silent(:fax, 255))
-  tell([
-    :call(:fax, :cron),
-    :call(:telex, :cron),
-    :wait_for_pause(:fax),
-    stuck,
-    mishap,
-    :wait_days(20),
-  ])
+  mishap = each(Step.wait(0), Step.object(:fax), Step.call(:fax, :cron), Step.go_silent(:fax, 255))
+  tell([:call(:fax, :cron), :call(:telex, :cron), :wait_for_pause(:fax), stuck, mishap, :wait(20)])
 }
 
 // Chance seldom hits the one day that matters. The story starts 122 days before July 1.
@@ -287,11 +299,33 @@ test "the rules hold when something goes wrong at the turn of the quarter" {
     Step.resume_unasked(:fax),
     Step.lose_replies(:fax, 6),
   )
-  tell([:wait_days(122), mishap])
+  tell([:wait(122), mishap])
 }
 
 test "the rules hold when something goes wrong on a job's day" {
   job = each(Job.weekly(6), Job.monthly(10), Job.quarterly(2, 15))
   mishap = each(Step.go_silent(:fax, 6), Step.restart_agent(:fax), Step.resume_unasked(:fax))
   tell([:send_old_logs(:fax, job), :wait_for_job_in_pause(:fax), mishap])
+}
+
+type FewSteps = List<Step> where it.size <= 8
+
+// A retirement takes too many check-ins at this pace to try in every story.
+test "the rules hold in any short story about a 60-second agent" (steps: FewSteps) {
+  set_time_limit(120s)
+  var story = Story(interval: 60s, pace: 180s)
+  story.play(:wait_for_pause(:fax))
+  for step in steps { story.play(step) }
+  story.play(:wait(255))
+}
+
+test "a 60-second agent's service is retired, later if it's silent for over three minutes" {
+  set_time_limit(120s)
+  (minutes, retired_on) = each((3, "2027-07-28"), (4, "2027-10-28"))
+  var story = Story(interval: 60s, pace: 60s)
+  story.wait_until(24h * 122, _ => false)
+  story.play(:go_silent(:fax, u8(minutes)))
+  story.finish()
+  retirement = story.fleet.state.retirements.get(("fax", 1)) else panic("it was retired")
+  expect "{time.date(retirement.retired_at)}" == retired_on
 }
