@@ -4,7 +4,7 @@ import server/access_test { Customer }
 import server/request_search
 import server/scenarios
 import ./first_release { with_old_retirement }
-import ./scene { log_in, sign_up, start_agent, status_of, successor, with_server }
+import ./scene { issue_key, log_in, sign_up, start_agent, status_of, successor, with_server }
 
 with scenarios
 
@@ -50,6 +50,30 @@ test "an objection that overlaps a check-in is obeyed by the next one" {
 
     expect objection.status() == 201
     expect agent.check_in().text_at("order") == "run"
+  })
+}
+
+// This starts from a retired service, so it's quick enough to try many more orders.
+test "an objection, a use and a check-in that overlap all restore a service" {
+  with_old_retirement(() => {
+    (sam, ann) = (successor(), sign_up("ann"))
+    agent = issue_key(sam, "telegraph").client
+    idle = `{"paused":true,"uses":[]}`
+    used = `{"paused":true,"uses":[{"caller":"billing","at":"2027-03-01T08:00:00Z"}]}`
+    expect agent.post("/check-in", idle).text_at("order") == "retire"
+    orders = simulate(only: [], () => {
+      tasks.map_index(3, i => {
+        if i == 0 {
+          expect ann.post("/services/telegraph/objections", "\{}").status() == 201
+        }
+
+        agent.post("/check-in", if i == 1 { used } else { idle }).text_at("order")
+      })
+    })
+
+    expect orders[0] == "run" and orders[1] == "run"
+    expect agent.post("/check-in", idle).text_at("order") == "run"
+    expect sam.get("/services/telegraph/holds").int_at("holds.size") == 2
   })
 }
 
