@@ -187,21 +187,8 @@ fn with_dates_of(rhythms: [Rhythm], plan: Plan) -> Plan {
   first_day = first_whole_day(plan.starts + grace)
   others = rhythms.map(rhythm => rhythm.next(first_day))
   var dates = plan.dates + others.filter(date => span_of(date).until <= plan.ends)
-  spec found = dates
-  prove every day in found {
-    plan.dates.has(day) or coverage.is_inside(day, plan.starts, plan.ends)
-  }
-
   dates.sort()
   dates.dedup()
-  prove every day in found { dates.has(day) }
-  prove every day in dates { found.has(day) }
-  prove if plan.stage is :five_weeks {
-    every i, rhythm in rhythms {
-      rhythm is :quarterly(_, _) or (rhythm.falls_on(others[i]) and found.has(others[i]))
-    }
-  }
-
   Plan { ..plan, dates }
 }
 

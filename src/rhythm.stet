@@ -71,8 +71,6 @@ proof fn one_day_nearer(rhythm: Rhythm, day: DayNumber) {
   require not rhythm.falls_on(day)
   claim if day < 2_932_896 and rhythm is not :quarterly(_, _) {
     rhythm.most_days_left(day + 1) < rhythm.most_days_left(day)
-  } by {
-    cases rhythm
   }
 
   day_after(day)
