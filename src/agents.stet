@@ -89,15 +89,17 @@ fn answer_check_in(edit state: State, name: Str, sent: CheckIn, now: Moment) -> 
     if use.caller is some(caller) { state.knows_caller(name, unicode.name_key(caller)) }
   }
 
-  // A service is only switched off in a phase that the store's rules have allowed, and is only
-  // paused for as long as its agent's silence would go unnoticed.
+  // The order matches the saved phase, which the store's rules are about. A pause that no objection
+  // could reach ends as soon as the agent counts as silent.
   claim state.services.row(name) is some(service)
     and (result.order is :pause) == (service.phase is :on_trial(_))
     and (result.order is :retire) == (service.phase is :retired)
     and if result.order is :pause { result.resume_after_seconds == 3 * service.check_in_seconds }
 
   claim before lifecycle.check_in(_, _, report, _) {
-    report.since == sent.since and report.is_paused == sent.paused
+    report.since == sent.since
+      and report.is_paused == sent.paused
+      and report.calls.size == sent.uses.size
   }
 
   order = lifecycle.check_in(edit state, name, sent.report(now), now)

@@ -39,11 +39,13 @@ fn is_complete(trial: Trial, was: Service, service: Service, now: Moment) -> Boo
 }
 
 // `owes_resume` is set by any order to switch off, and only cleared by a check-in that reports the
-// service running.
+// service running. Nothing but a check-in says whether it's paused.
 pub fn tracks_pause(before: Service?, service: Service, now: Moment) -> Bool {
+  is_check_in = service.watch.last_check_in == now
+  if service.is_paused != (before?.is_paused else false) and not is_check_in { return false }
   if service.owes_resume { return true }
   if service.phase is :on_trial(_) | :retired { return false }
-  before?.owes_resume != true or (service.watch.last_check_in == now and not service.is_paused)
+  before?.owes_resume != true or (is_check_in and not service.is_paused)
 }
 
 // None of the service's times has grown.

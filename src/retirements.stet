@@ -32,6 +32,7 @@ fn list(_: SignedIn<Text>, request: Request, wanted: Wanted) -> RetirementPage {
 }
 
 fn download(_: SignedIn<Text>, request: Request, name: Str, number: Int) -> Response {
+  claim if succeeds { http.text called }
   claim before http.text(_, body) {
     last saved_state.Database<State>.read<Text> returned saved and body == saved
   }

@@ -174,6 +174,12 @@ test "a service counts as paused until a check-in reports it running" {
   }) == if is_paused { rule } else { "none" }
 }
 
+test "only a check-in says that a service is paused" {
+  expect refusal(fleet_at("on_trial"), 1h, (state, _) => {
+    state.services.put("fax", Service { ..state.service("fax"), is_paused: true })
+  }) == "a pause counts until it's reported over"
+}
+
 // Records a use of fax, and leaves it with this phase and quiet time.
 fn record_use(edit state: State, now: Moment, take phase: Phase, quiet: Duration) {
   state.callers.insert(("fax", "cron"), Usage { first: now, last: now })
