@@ -77,20 +77,45 @@ has to resume the service by itself if it gets no further answer by then. After 
 stays off, and it can be restored for as long as the agent goes on checking in.
 
 ## What's proved, and what's tested
-Proved, taking the store's library and the machine's clock on trust:
-- A check-in's order is `run` if the service has a hold, or if the check-in reports a use. Only
-  whoever placed a hold, or the successor, can lift it.
-- Watched, quiet and paused time grow only by the time between two check-ins that are at most three
-  intervals apart, and paused time only if both said `paused`.
-- Two services with a recorded caller in common are never both on trial, and no caller is forgotten.
-- A service is retired only after 92 watched days, 14 quiet ones, and all four trials in order, each
-  paused for at least its length in the table above.
-- Each retirement saves a record of evidence, and neither that nor the history is ever rewritten.
+The numbers are those of the rules in NOTES.md.
 
-Checked on every change: no trial starts while a service that shares a caller is marked as not yet
-running again after its own. Keeping that mark is only tested.
+**1. Objections and claims.** Proved: one that's accepted is stored as that colleague's hold, and the
+change that stores it refuses only an unknown service. While there's a hold, the agent's answer is
+`run`. Only whoever placed a hold, or the successor, can lift it. Only tested: that they can, and that
+a repeated `idempotency-key` never gets an agent an old answer.
 
-Only tested: finding patterns, placing trials over the likely dates and watching all of those, that a
-missing `since` counts as silence, that reported callers and objections are recorded, that a use
-starts the trials over, what the evidence says, roles, the JSON, and surviving crashes. Nothing here
-can check that an agent tells the truth or obeys.
+**2. Silence.** Proved: watched, quiet and paused time grow only by the time between two check-ins
+that are at most three intervals apart, and paused time only if both said `paused`. None of them grows
+at a check-in whose `since` is missing, or is later than the last check-in. Only tested: that the
+history lists each silence.
+
+**3. Callers in common.** Proved: a caller that's reported is recorded, up to the limit of 2,000, and
+is never forgotten. Two services that share one are never both on trial. Nor does a trial start while
+such a service has yet to be reported running since it was last told to switch off, unless it's
+retired. Only tested: keeping apart two services of which one calls the other.
+
+**4. Uses.** Proved: a check-in that reports a use is answered `run`, and starts the quiet time and
+the trials over. If the service was on trial, retired, or still off after a trial, it then has a hold.
+Only tested: that the use gets a hold of its own if there's an objection already.
+
+**5. Trials.** Proved: a service is retired only after 92 watched days, 14 quiet ones, and all four
+trials in order, each paused for at least its length in the table above. A trial passes only if all of
+each likely date in its plan was paused and watched. The 7-day trial has such a date. The last has a
+quarter's last day, a quarter's first day, and a date for every pattern that's found for any caller.
+Only tested: recording the days of use, finding patterns in them, which days a pattern falls on, which
+pattern the shorter trials aim at, and the return of one-off uses.
+
+**6. Evidence.** Proved: the change that retires a service saves a record and a file of evidence.
+Neither those nor the history is ever rewritten, and a download's text is the saved file. Only tested:
+what the file says, and writing the files for the first release's retirements.
+
+The proofs take the machine's clock and the server library on trust. That library routes a request,
+signs its sender in, reads and writes the JSON, saves the change and sends the response, so roles,
+overlapping requests and surviving crashes are only tested. Two of the store's rules are also checked
+at run time, on every change: that a service with a hold is held, and that no trial starts while
+`paused_rival` finds one to wait for.
+
+A server that never retired anything would pass these proofs. That an unused service does get retired
+is tested, by stories of hourly and 60-second agents. The stories also have lost answers, services
+that are slow to resume, and old logs, and check whether two services are really off together. Nothing
+here can check that a real agent tells the truth or obeys.

@@ -1,9 +1,12 @@
 // Retires forgotten services through observation and progressively longer trial shutdowns.
 //
 // What must never happen (NOTES.md), and what stops it:
-// - A service is paused despite an objection, a claim or a call. See `lifecycle.check_in`'s claims.
+// - A service is paused despite an objection, a claim or a call. See the claims of
+//   `colleagues.place` and `agents.answer_check_in`, and `State.respects_holds`.
 // - Silence counts as evidence, or a trial is skipped. See progress.stet, which `State.rules` uses.
-// - Two services with a caller in common are on trial together. See `State.keeps_trials_apart`.
+// - A trial passes without its likely dates. See coverage.stet and `State.plans_for_patterns`.
+// - Two services with a caller in common are on trial together. See `State.keeps_trials_apart` and
+//   `State.starts_trials_apart`.
 // - A retirement has no evidence, or its evidence changes. See `State.rules`.
 
 import cores
