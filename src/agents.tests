@@ -1,4 +1,5 @@
 import server/scenarios { move_clock }
+import ./first_release { with_old_retirement }
 import ./scene { Seen, sign_up, start_agent, successor, with_server }
 
 with scenarios
@@ -75,6 +76,20 @@ test "a check-in has to list its uses, with times that make sense" {
     expect agent.client.post("/check-in", `{"paused":false}`).status() == 400
     expect agent.client.post("/check-in", `{"uses":[]}`).status() == 400
     expect agent.report([Seen { caller: "billing", at: "1969-12-31T23:59:59Z" }]).status() == 400
+  })
+}
+
+test "a use with a very long name, or from a clock that was reset, restores a service" {
+  use = each(
+    Seen { caller: "x".repeat(256), at: "2027-03-01T08:00:00Z" },
+    Seen { caller: "billing", at: "1970-01-01T00:00:05+01:00" },
+  )
+
+  with_old_retirement(() => {
+    var agent = scene.issue_key(successor(), "telegraph")
+    expect agent.check_in().text_at("order") == "retire"
+    reply = agent.report([use])
+    expect reply.status() == 200 and reply.text_at("order") == "run"
   })
 }
 
