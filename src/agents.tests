@@ -1,5 +1,6 @@
 import server/scenarios { move_clock }
 import ./first_release { with_old_retirement }
+import ./fleet { Fleet }
 import ./scene { Seen, sign_up, start_agent, successor, with_server }
 
 with scenarios
@@ -91,6 +92,26 @@ test "a use with a very long name, or from a clock that was reset, restores a se
     reply = agent.report([use])
     expect reply.status() == 200 and reply.text_at("order") == "run"
   })
+}
+
+// Any time that RFC 3339 can write, from the year 1 to the end of 9999.
+type WrittenSeconds = Int where -62_135_596_800 <= it <= 253_402_300_799
+
+// An agent doesn't choose who calls or what its clock says, and sends a refused use again for good.
+test "no caller's name and no time keeps a use from being recorded" (
+  name: Text?,
+  repeats: u8,
+  seconds: WrittenSeconds,
+) {
+  var fleet = Fleet(["fax"])
+  caller = name.map(part => part.repeat(repeats))
+  seen: List<Seen> = [Seen { caller, at: "{Moment.from_seconds(seconds)}" }]
+  sent = json.decode_strict<CheckIn>(json.object().put("paused", true).put("uses", seen).finish())
+  expect answer_check_in(edit fleet.state, "fax", sent, fleet.now).order == :run
+
+  [((_, kept), usage)] = fleet.state.callers.all().to_list() else panic("one use is recorded")
+  expect kept.size <= 255 and unicode.name_key(caller else "").starts_with(kept)
+  expect Moment.epoch() <= usage.last <= fleet.now
 }
 
 test "old logs that an agent sends show a pattern at once" {
