@@ -22,15 +22,15 @@
 ## Other rules
 - All dates are in UTC.
 - A service's name is 1 to 100 of a-z, 0-9, - and _. It can't be renamed or removed, and has one agent.
-- A description has up to 4,000 bytes, a note 2,000, a caller's name 255, and a check-in 1 MiB.
-- Callers' names are compared without case or outer whitespace. Uses with no caller are listed
-  together, and don't count as a caller in common.
+- A description has up to 4,000 bytes, a note 2,000, and a check-in 1 MiB.
+- Callers' names are compared without case or outer whitespace, and are cut to 255 bytes. Uses with no
+  caller are listed together, and don't count as a caller in common.
 - A service isn't on trial at the same time as one that calls it under its registered name.
 - 2,000 callers are kept for a service. Further ones are kept without a name, and it's then taken to
   share a caller with every other service.
 - The latest 1,000 days of use are kept for each caller. Uses within a day aren't counted.
-- A use dated in the future is taken as happening now, and one before 1970 is refused. An old one
-  counts as a use at the check-in that reports it.
+- A use dated in the future or before 1970 is taken as happening now. An old one counts as a use at
+  the check-in that reports it.
 - A weekly pattern takes four uses, a monthly one three, and a quarterly one two.
 - A trial that can't start within six hours of its time is planned again. A plan isn't moved earlier
   when another's is canceled.

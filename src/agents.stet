@@ -11,7 +11,7 @@ import server/verbs { Verbs }
 import ./lifecycle
 import ./service { Order }
 import ./state { State, database }
-import ./usage { CallerName, Use, unidentified }
+import ./usage { Use, max_name_bytes, unidentified }
 
 pub fn add_routes(edit router: http.Router<Text>) {
   router.write("POST /services/:name/agent-key", issue_key)
@@ -33,8 +33,8 @@ fn issue_key(by: MaybeStaff<Text>, request: Request, name: Str) -> Response {
   })
 }
 
-type UseTime = Moment where it >= Moment.epoch(), "can't be before 1970"
-data SentUse is Json { at: UseTime, caller: CallerName? }
+// Neither field has a limit, since refusing a use could leave its service off when it's needed.
+data SentUse is Json { at: Moment, caller: Text? }
 type SentUses = List<SentUse> where it.size <= 2_000
 
 // `uses` has no default, so that an agent which forgets it isn't taken to have seen none.
@@ -42,9 +42,9 @@ data CheckIn is Json { since: Moment?, paused: Bool, uses: SentUses }
 
 fn CheckIn.report(self, now: Moment) -> lifecycle.Report {
   calls = @uses.map(sent => Use {
-    caller: unicode.name_key(sent.caller else unidentified),
-    // An agent's clock may be fast. The use still happened, and no later than now.
-    at: min(sent.at, now),
+    caller: unicode.name_key(sent.caller else unidentified).first_bytes(max_name_bytes),
+    // An agent's clock may be fast, or have been reset. The use still happened.
+    at: if Moment.epoch() <= sent.at <= now { sent.at } else { now },
   })
 
   lifecycle.Report { since: @since, is_paused: @paused, calls }
@@ -86,7 +86,9 @@ fn answer_check_in(edit state: State, name: Str, sent: CheckIn, now: Moment) -> 
   claim if (old state).respects_holds() and (old state).has_hold(name) { result.order is :run }
   claim if not sent.uses.is_empty() { result.order is :run }
   claim every use in sent.uses {
-    if use.caller is some(caller) { state.knows_caller(name, unicode.name_key(caller)) }
+    if use.caller is some(caller) {
+      state.knows_caller(name, unicode.name_key(caller).first_bytes(255))
+    }
   }
 
   // The order matches the saved phase, which the store's rules are about. A pause that no objection

@@ -76,7 +76,7 @@ test "a check-in has to list its uses, with times that make sense" {
     var agent = start_agent(successor(), "fax")
     expect agent.client.post("/check-in", `{"paused":false}`).status() == 400
     expect agent.client.post("/check-in", `{"uses":[]}`).status() == 400
-    expect agent.report([Seen { caller: "billing", at: "1969-12-31T23:59:59Z" }]).status() == 400
+    expect agent.report([Seen { caller: "billing", at: "yesterday" }]).status() == 400
   })
 }
 

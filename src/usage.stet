@@ -4,7 +4,8 @@ import time { Date, DayNumber }
 import ./patterns
 import ./rhythm { Cadence }
 
-pub type CallerName = Text where it.size <= 255
+// Callers whose names only differ after this are taken for one, which keeps more trials apart.
+pub const max_name_bytes = 255
 
 // The name under which uses are kept when the agent couldn't tell who called.
 pub const unidentified = ""
