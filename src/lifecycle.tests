@@ -74,6 +74,16 @@ test "calls to a service that's still off after its trial place one hold" {
   expect fleet.state.holds.all().values().count(hold => hold.kind is :call) == 1
 }
 
+test "a call that comes just before the service is running again places a hold" {
+  var fleet = Fleet(["fax"])
+  fleet.run_until("fax", "on_trial")
+  fleet.run_until("fax", "scheduled")
+  calls: List<Use> = [Use { caller: "billing", at: fleet.now + 1s }]
+  fleet.now += 1h
+  _ = fleet.send("fax", Report { ..fleet.faithful_report("fax"), is_paused: false, calls })
+  expect fleet.status("fax") == "held"
+}
+
 test "a call places no hold if the service is off for some other reason" {
   var fleet = Fleet(["fax"])
   call_while_paused(edit fleet)
