@@ -47,7 +47,7 @@ pub fn check_in(edit state: State, name: Str, report: Report, now: Moment) -> Or
   }
 
   claim if not report.calls.is_empty()
-      and progress.was_off((old state).services.row(name), state.services.row(name)) {
+      and progress.may_have_been_off((old state).services.row(name)) {
     state.holds.count_in(:under(name)) > 0
   }
 

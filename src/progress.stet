@@ -60,10 +60,10 @@ pub fn is_back_at_start(service: Service) -> Bool {
   service.phase is :observing | :held and service.watch.quiet == 0s
 }
 
-// Whether the service was switched off on our orders right up to this change.
-pub fn was_off(before: Service?, after: Service?) -> Bool {
+// Whether the service may have been switched off on our orders at any time since its last check-in.
+pub fn may_have_been_off(before: Service?) -> Bool {
   was = before else return false
-  was.phase is :on_trial(_) | :retired or (was.owes_resume and after?.is_paused == true)
+  was.phase is :on_trial(_) | :retired or was.owes_resume
 }
 
 pub fn skips_no_step(before: Service?, service: Service, now: Moment) -> Bool {

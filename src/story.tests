@@ -82,11 +82,8 @@ fn Story.check_in(edit self, which: Which, calls: [Use]) {
   for call in calls {
     if call.caller != "" { witness.callers.add(call.caller) }
 
-    // A call counts as need if the service is off, or under an order that no objection has
-    // overtaken.
-    if is_paused or (witness.order is not :run and not witness.pauses.is_empty()) {
-      witness.is_held = true
-    }
+    // The call may have come at any time since the last check-in.
+    if is_paused or witness.reported_paused or witness.order is not :run { witness.is_held = true }
   }
 
   order = @fleet.send(which.name, Report { since, is_paused, calls })
