@@ -36,8 +36,8 @@
   when another's is canceled.
 - If an agent goes silent with its service paused, services that share a caller wait until it reports
   the service running. If it's gone for good, the successor issues a new key and checks in by hand.
-- After a trial ends, a use still places a hold if its check-in says that the service hasn't been
-  resumed yet. Uses place no second hold while the first is open.
+- A use places a hold from an order to switch off up to and including the check-in that reports the
+  service running, since it may have found it off. Uses place no second hold while the first is open.
 - A trial goes on if a service that's slow to resume only then turns out to share a caller with it, or
   if a retired one that does is being restored.
 - When its last hold is lifted, a service needs 14 more quiet days and starts at the first trial.

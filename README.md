@@ -96,8 +96,9 @@ such a service has yet to be reported running since it was last told to switch o
 retired. Only tested: keeping apart two services of which one calls the other.
 
 **4. Uses.** Proved: a check-in that reports a use is answered `run`, and starts the quiet time and
-the trials over. If the service was on trial, retired, or still off after a trial, it then has a hold.
-Only tested: that the use gets a hold of its own if there's an objection already.
+the trials over. If the service was on trial or retired, or no earlier check-in had reported it
+running since, it then has a hold. Only tested: that the use gets a hold of its own if there's an
+objection already.
 
 **5. Trials.** Proved: a service is retired only after 92 watched days, 14 quiet ones, and all four
 trials in order, each paused for at least its length in the table above. A trial passes only if all of

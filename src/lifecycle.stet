@@ -68,7 +68,7 @@ pub fn check_in(edit state: State, name: Str, report: Report, now: Moment) -> Or
   if report.calls.first() is some(call) {
     record_calls(edit state, name, report.calls)
     service.watch.quiet = 0s
-    was_off = service.was_off_until_now(report.is_paused)
+    was_off = service.may_miss_calls()
     service.phase = after_call(edit state, name, service.phase, was_off, call.caller, now)
   } else {
     service.phase = match service.phase {

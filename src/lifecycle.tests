@@ -40,6 +40,7 @@ test "a use between trials starts them over, after two quiet weeks" {
   var fleet = Fleet(["fax"])
   fleet.run_until("fax", "on_trial")
   fleet.run_until("fax", "scheduled")
+  fleet.tick()  // It's reported running.
   _ = fleet.call("fax", "billing")
   used_at = fleet.now
   fleet.run_until("fax", "scheduled")

@@ -72,8 +72,6 @@ pub fn Service.may_be_paused(self) -> Bool {
   @phase is :on_trial(_) or (@owes_resume and @phase is not :retired)
 }
 
-// Whether the uses in a check-in found the service switched off. A pause outlasts its trial if the
-// order to run was lost, or hasn't been carried out.
-pub fn Service.was_off_until_now(self, is_still_paused: Bool) -> Bool {
-  @phase.order() is not :run or (@owes_resume and is_still_paused)
-}
+// Whether the uses in its next check-in may have found the service switched off. A pause outlasts
+// its trial, and a check-in doesn't say when it ended.
+pub fn Service.may_miss_calls(self) -> Bool { @phase.order() is not :run or @owes_resume }

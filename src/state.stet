@@ -215,8 +215,7 @@ pub State is saved_state.Stored {
     proved require kept_use_starts_over
 
     need_holds = callers.all_changes(before.callers, ((name, _), _, _) => {
-      not progress.may_have_been_off(before.services.get(name))
-        or holds.count_under(name) > 0
+      not progress.may_have_been_off(before.services.get(name)) or holds.count_under(name) > 0
     })
 
     kept_need_holds = tx.keeps_rule("a use of a service that's off holds it", need_holds)
