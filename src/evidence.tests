@@ -1,5 +1,6 @@
 import ./dates { moment_at }
 import ./fleet { Fleet }
+import ./hold { Person }
 import ./lifecycle { Report }
 import ./usage { Use }
 
@@ -57,4 +58,31 @@ test "the file sets out the trials, the callers, the holds and the silences" {
       2027-07-28T01:00:00.000Z  Retired
 
     """
+}
+
+// Returns fax's file after this many objections, each with the longest note, and each lifted. It
+// goes around the Fleet, whose check of the rules is slow on so long a history.
+fn file_after_objections(count: Int) -> Text {
+  var fleet = Fleet(["fax"])
+  eve = Person { id: "eve", name: "eve" }
+  note = "{Char(u8(1))}".repeat(2_000)  // Each of these takes six bytes to quote.
+  hold = Hold { kind: :objection, by: eve, note, placed_at: fleet.now }
+  for _ in 0..count {
+    lifecycle.place_hold(edit fleet.state, "fax", "1", hold)
+    lifecycle.lift_hold(edit fleet.state, "fax", "1", eve, fleet.now)
+  }
+
+  for _ in 0..24 * 200 {
+    fleet.now += 1h
+    report = fleet.faithful_report("fax")
+    fleet.orders["fax"] = lifecycle.check_in(edit fleet.state, "fax", report, fleet.now)
+  }
+
+  fleet.state.evidence_files.get(("fax", 1)) else panic("it was retired")
+}
+
+const most_in_a_change = 64 << 20
+
+test "a file can be saved after a flood of objections" {
+  expect file_after_objections(3_000).size < most_in_a_change
 }
