@@ -37,8 +37,18 @@ pub fn Retirement.write_up(self, name: Str, history: [Entry]) -> Text {
   for caller in @callers { file.add(describe_caller(caller)) }
 
   file.add("\nHistory\n")
-  for entry in history { file.add(describe_entry(entry)) }
+  for line in history_lines(history) { file.add(line) }
   file
+}
+
+// A file is saved in the change that retires its service, which may write 64 MiB. Everything else
+// in it has a limit, but anyone can add to the history.
+const max_history_bytes = 8 << 20
+
+fn history_lines(history: [Entry]) -> List<Text> {
+  claim result.sum(line => line.size) <= max_history_bytes
+
+  history.map(entry => describe_entry(entry))
 }
 
 fn describe_time(time: Duration) -> Text { "{time / 24h}d {time / 1h % 24}h {time / 1m % 60}m" }
