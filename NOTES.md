@@ -42,8 +42,8 @@
   if a retired one that does is being restored.
 - When its last hold is lifted, a service needs 14 more quiet days and starts at the first trial.
 - Several people may claim one service. A member may place 1,000 holds a day.
-- A file of evidence is saved with its retirement, in a change of up to 64 MiB, which is over half a
-  million events of history. A service whose file wouldn't fit isn't retired.
+- A file of evidence has the latest 8 MiB of the history, which is some 80,000 ordinary events. It says
+  how many it leaves out, and those stay in `/history`.
 - The first release saved no such files, so they're written when the server next starts. That release
   can't open the data afterward.
 - A check-in ignores `idempotency-key`, so its order is always current.

@@ -108,8 +108,9 @@ Only tested: recording the days of use, finding patterns in them, which days a p
 pattern the shorter trials aim at, and the return of one-off uses.
 
 **6. Evidence.** Proved: the change that retires a service saves a record and a file of evidence.
-Neither those nor the history is ever rewritten, and a download's text is the saved file. Only tested:
-what the file says, and writing the files for the first release's retirements.
+Neither those nor the history is ever rewritten, and a download's text is the saved file. The events
+in a file take at most 8 MiB, however long the history is. Only tested: what the file says, and
+writing the files for the first release's retirements.
 
 The proofs take the machine's clock and the server library on trust. That library routes a request,
 signs its sender in, reads and writes the JSON, saves the change and sends the response, so roles,

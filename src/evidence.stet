@@ -1,6 +1,6 @@
 // What was known about a service when it was retired, and the file that sets it out.
 import json
-import ./history { Entry, Event, Inconclusive, Pass }
+import ./history { Entry, Event, History, Inconclusive, Pass }
 import ./hold { Hold }
 import ./plan { PlanSummary, Stage }
 import ./usage { CallerSummary }
@@ -16,7 +16,7 @@ pub data Retirement {
 }
 
 // Whatever a person or an agent wrote is quoted, so that it can't pass for a line of the file.
-pub fn Retirement.write_up(self, name: Str, history: [Entry]) -> Text {
+pub fn Retirement.write_up(self, name: Str, history: History) -> Text {
   var file = """
     Evidence for the retirement of {name}
 
@@ -28,27 +28,50 @@ pub fn Retirement.write_up(self, name: Str, history: [Entry]) -> Text {
     """
 
   file.add("\n\nTrials passed with no use and no objection\n")
-  for entry in history.filter(entry => entry.event is :trial_passed(_)).last_items(Stage.all.size) {
-    file.add(describe_entry(entry))
-  }
+  for entry in @trials_passed(name, history) { file.add(describe_entry(entry)) }
 
   file.add("\nKnown callers\n")
   if @callers.is_empty() { file.add("  No use was ever reported.\n") }
   for caller in @callers { file.add(describe_caller(caller)) }
 
   file.add("\nHistory\n")
-  for line in history_lines(history) { file.add(line) }
+  lines = @latest_history_lines(name, history)
+  if lines.size < @history_size {
+    left_out = (@history_size - lines.size).with_noun("earlier event", "earlier events")
+    file.add("  For lack of room, this leaves out {left_out}. See /services/{name}/history.\n")
+  }
+
+  for line in reverse lines { file.add(line) }
   file
+}
+
+fn Retirement.trials_passed(self, name: Str, history: History) -> List<Entry> {
+  var passes = List<Entry>()
+  for row in history.all().under(name).before((name, @history_size)).reversed() {
+    if row.value().event is :trial_passed(_) { passes.push(row.value()) }
+    if passes.size == Stage.all.size { break }
+  }
+
+  passes.reversed()
 }
 
 // A file is saved in the change that retires its service, which may write 64 MiB. Everything else
 // in it has a limit, but anyone can add to the history.
 const max_history_bytes = 8 << 20
 
-fn history_lines(history: [Entry]) -> List<Text> {
+// Returns as many as fit, latest first.
+fn Retirement.latest_history_lines(self, name: Str, history: History) -> List<Text> {
   claim result.sum(line => line.size) <= max_history_bytes
 
-  history.map(entry => describe_entry(entry))
+  var lines = List<Text>(), size = 0
+  for row in history.all().under(name).before((name, @history_size)).reversed() {
+    line = describe_entry(row.value())
+    size += line.size
+    if size > max_history_bytes { break }
+    lines.push(line)
+  }
+
+  lines
 }
 
 fn describe_time(time: Duration) -> Text { "{time / 24h}d {time / 1h % 24}h {time / 1m % 60}m" }

@@ -86,3 +86,19 @@ const most_in_a_change = 64 << 20
 test "a file can be saved after a flood of objections" {
   expect file_after_objections(3_000).size < most_in_a_change
 }
+
+// Each objection is two events of about 12 KB, and the trials and the retirement are 13 more.
+test "a file has the latest events that fit, and says how many it leaves out" {
+  objections = each(340, 400)
+  (summary, rest) = file_after_objections(objections).cut_text("\nHistory\n")
+  history = rest else panic("it has a history")
+  expect summary.count("Passed trial") == 4 and history.ends_with("Retired\n")
+  expect history.size > 8_200_000
+
+  left_out = 2 * objections + 13 - history.lines().count(line => line.starts_with("  2027-"))
+  if objections == 340 {
+    expect left_out == 0 and not history.contains("leaves out")
+  } else {
+    expect history.starts_with("  For lack of room, this leaves out {left_out} earlier events.")
+  }
+}

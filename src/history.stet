@@ -1,9 +1,13 @@
 // What has happened to a service.
 import json { Json }
+import server/store
 import ./hold { Hold, Person }
 import ./plan { PlanSummary }
 import ./trial { Setback }
 import ./watch { Span }
+
+// By service and position.
+pub type History = store.Table<(Text, Int), Entry>
 
 pub data Entry is Json { at: Moment, event: Event }
 

@@ -4,7 +4,7 @@ import server/store
 import ./accounts { successor_role }
 import ./coverage
 import ./evidence { Retirement }
-import ./history { Entry, Event }
+import ./history { Entry, Event, History }
 import ./hold { Hold }
 import ./patterns
 import ./plan { Plan }
@@ -17,7 +17,7 @@ pub type State {
   pub services: store.Table<Text, Service> = store.Table(),       // by name
   pub callers: store.Table<(Text, Text), Usage> = store.Table(),  // by service and caller
   pub holds: store.Table<(Text, Text), Hold> = store.Table(),     // by service and id
-  pub history: store.Table<(Text, Int), Entry> = store.Table(),   // by service and position
+  pub history: History = store.Table(),
 
   // By service and number, from 1. A service that's restored may be retired again.
   pub retirements: store.Table<(Text, Int), Retirement> = store.Table(),
@@ -45,8 +45,7 @@ pub fn State.note(edit self, name: Str, now: Moment, take event: Event) {
 
 pub fn State.write_evidence_file(edit self, name: Str, number: Int) {
   retirement = @retirements.get((name, number)) else panic("the retirement is on record")
-  history = @history.all().under(name).limit(retirement.history_size).values()
-  @evidence_files.insert((name, number), retirement.write_up(name, history))
+  @evidence_files.insert((name, number), retirement.write_up(name, @history))
 }
 
 pub spec fn State.has_on_trial(self, name: Str) -> Bool {
