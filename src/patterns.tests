@@ -48,6 +48,11 @@ test "a job that moves off weekends is found on its usual day" {
     == [:monthly(1)]
 }
 
+test "a job on the 30th isn't taken for one at the month's end" {
+  expect rhythms_in(days_at("2026-09-30 2026-10-30 2026-11-30")) == [:monthly(30)]
+  expect rhythms_in(days_at("2026-03-30 2026-06-30 2026-09-30")) == [:quarterly(3, 30)]
+}
+
 test "a job twice a month is two patterns" {
   days = days_of([:monthly(1), :monthly(15)], day_at("2026-04-01"), 180)
   expect rhythms_in(days) == [:monthly(15), :monthly(1)]
