@@ -24,7 +24,27 @@ test "a year of any one rhythm gives just that rhythm" (rhythm: Rhythm, from: u1
 
   // Day 30 can't be told from the month's end if those months all have 30 days or fewer.
   expect found.patterns[0].rhythm.cadence() == rhythm.cadence()
-  expect days.all(day => found.patterns[0].rhythm.next(day) - day <= 1)
+  expect days.all(day => found.patterns[0].rhythm.falls_on(day))
+}
+
+// Four years take in every run of month lengths, with and without a leap day.
+test "a job's first few runs give a pattern that falls on every one of them" {
+  day = each(1..32)
+  (job, fewest) = each(
+    (Rhythm.monthly(day), 3),
+    (Rhythm.quarterly(1, day), 2),
+    (Rhythm.quarterly(2, day), 2),
+    (Rhythm.quarterly(3, day), 2),
+  )
+
+  runs = days_of([job], day_at("2026-01-01"), 4 * 365)
+  for count in fewest..fewest + 4 {
+    for first in 0..=runs.size - count {
+      seen = runs[first..first + count]
+      [found] = rhythms_in(seen) else panic("there's one pattern")
+      expect found.cadence() == job.cadence() and seen.all(run => found.falls_on(run))
+    }
+  }
 }
 
 test "one caller's three jobs are told apart" {
