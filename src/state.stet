@@ -4,7 +4,7 @@ import server/store
 import ./accounts { successor_role }
 import ./coverage
 import ./evidence { Retirement }
-import ./history { Entry, Event, History }
+import ./history { Entry, Event }
 import ./hold { Hold }
 import ./patterns
 import ./plan { Plan }
@@ -17,7 +17,7 @@ pub type State {
   pub services: store.Table<Text, Service> = store.Table(),       // by name
   pub callers: store.Table<(Text, Text), Usage> = store.Table(),  // by service and caller
   pub holds: store.Table<(Text, Text), Hold> = store.Table(),     // by service and id
-  pub history: History = store.Table(),
+  pub history: store.Table<(Text, Int), Entry> = store.Table(),   // by service and position
 
   // By service and number, from 1. A service that's restored may be retired again.
   pub retirements: store.Table<(Text, Int), Retirement> = store.Table(),
