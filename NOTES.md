@@ -31,7 +31,8 @@
 - The latest 1,000 days of use are kept for each caller. Uses within a day aren't counted.
 - A use dated in the future or before 1970 is taken as happening now. An old one counts as a use at
   the check-in that reports it.
-- A weekly pattern takes four uses, a monthly one three, and a quarterly one two.
+- A weekly pattern takes four uses, a monthly one three, and a quarterly one two. Its day is the one
+  that fits most of its latest 12 uses.
 - A trial that can't start within six hours of its time is planned again. A plan isn't moved earlier
   when another's is canceled.
 - If an agent goes silent with its service paused, services that share a caller wait until it reports

@@ -51,7 +51,7 @@ fn explain(days: [DayNumber], cadence: Cadence, edit patterns: List<Pattern>) ->
     }
 
     for i in chain { is_explained[i] = true }
-    rhythm = commonest(chain.map(i => Rhythm.through(days[i], cadence)))
+    rhythm = best_fit(chain.first_items(runs_to_fit).map(i => days[i]), cadence)
     if patterns.find_where(known => known.rhythm == rhythm) is some(known) {
       patterns[known].times_seen += chain.size
     } else {
@@ -100,13 +100,13 @@ fn earlier_use(
   none
 }
 
-// A tie goes to the one that comes first.
-fn commonest(rhythms: [Rhythm]) -> Rhythm {
-  var counts = Map<Rhythm, Int>(), best = rhythms[0]
-  for rhythm in rhythms { counts.increment(rhythm) }
-  for rhythm, count in counts {
-    if count > counts[best] { best = rhythm }
-  }
+// A rhythm is fitted to a chain's latest runs, since the work grows faster than their number.
+const runs_to_fit = 12
 
-  best
+// Of the rhythms that these days suggest, returns the one that falls on most of them. A month's
+// last day may fit several. A tie goes to the one that's suggested first.
+fn best_fit(days: [DayNumber], cadence: Cadence) -> Rhythm {
+  suggested = Set.of(days.map(day => Rhythm.through(day, cadence))).keys()
+  suggested.min_by(rhythm => days.count(day => not rhythm.falls_on(day)))
+    else panic("a chain has days")
 }
