@@ -1,5 +1,6 @@
 // How one change may move a service toward retirement. These are the store's rules, which check
 // what lifecycle.stet does, and so they share none of its decisions.
+import ./plan { Stage }
 import ./service { Service }
 import ./trial { Trial }
 
@@ -32,10 +33,19 @@ pub fn counts_no_silence(before: Service?, service: Service, now: Moment) -> Boo
     and time_paused(service) <= time_paused(was) + most_paused(was, service, now)
 }
 
+// These are README.md's lengths. The planner has its own, so that a slip there can't loosen the
+// rule.
+table least_pause(stage: Stage) -> Duration {
+  :one_hour   => 1h
+  :two_days   => 24h * 2
+  :one_week   => 24h * 7
+  :five_weeks => 24h * 35
+}
+
 fn is_complete(trial: Trial, was: Service, service: Service, now: Moment) -> Bool {
   paused = trial.paused + most_paused(was, service, now)
   now >= trial.plan.ends
-    and paused >= max(trial.plan.stage.length, trial.plan.ends - trial.plan.starts)
+    and paused >= max(least_pause(trial.plan.stage), trial.plan.ends - trial.plan.starts)
 }
 
 // `owes_resume` is set by any order to switch off, and only cleared by a check-in that reports the
