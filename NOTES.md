@@ -8,6 +8,19 @@
 - **Does a person approve a retirement?** No. It follows the last trial, and stays reversible.
 - **Should the last trial always take in a quarter's turn?** It does, so services that all share one
   caller are retired at about one a quarter.
+- **Should a plan move up when those ahead of it are canceled?** It doesn't. Of 12 services with one
+  caller, the last waited 21 months more though all the others were held or retired. Objecting and
+  lifting the objection plans it afresh, but from the first trial.
+- **Should the 92 watched days take in every day of a quarter?** They're only added up. A quarterly job
+  that runs while the agent is silent goes unseen, and its service may be retired before it runs again.
+- **Should a yearly job keep a service?** It doesn't, even if old logs show it. The service is retired
+  between two runs, and the next one fails and restores it.
+- **Should a use that's reported late be judged by its own time?** It's judged by its check-in. So one
+  that failed in a trial, but is sent after the service was reported running, starts the trials over
+  and places no hold. And an old log that's sent during a trial places one, in its caller's name.
+- **Should a trial stop when a service with a caller in common turns out to be off?** It goes on, if
+  the other is slow to resume and only then shows that caller, or is being restored after retirement.
+  The caller then misses both until the other is running.
 
 ## Rules that must always hold
 1. Once I object to a service or claim it, its agent is told to run it at its next check-in, and at
@@ -29,18 +42,16 @@
 - 2,000 callers are kept for a service. Further ones are kept without a name, and it's then taken to
   share a caller with every other service.
 - The latest 1,000 days of use are kept for each caller. Uses within a day aren't counted.
-- A use dated in the future or before 1970 is taken as happening now. An old one counts as a use at
-  the check-in that reports it.
+- A use dated in the future or before 1970 is taken as happening now.
 - A weekly pattern takes four uses, a monthly one three, and a quarterly one two. Its day is the one
   that fits most of its latest 12 uses.
-- A trial that can't start within six hours of its time is planned again. A plan isn't moved earlier
-  when another's is canceled.
+- Patterns are found for each caller. Four or more of its jobs in a month may be missed or mixed up,
+  and a job every two weeks shows as two monthly ones.
+- A trial that can't start within six hours of its time is planned again.
 - If an agent goes silent with its service paused, services that share a caller wait until it reports
   the service running. If it's gone for good, the successor issues a new key and checks in by hand.
 - A use places a hold from an order to switch off up to and including the check-in that reports the
   service running, since it may have found it off. Uses place no second hold while the first is open.
-- A trial goes on if a service that's slow to resume only then turns out to share a caller with it, or
-  if a retired one that does is being restored.
 - When its last hold is lifted, a service needs 14 more quiet days and starts at the first trial.
 - Several people may claim one service. A member may place 1,000 holds a day.
 - A file of evidence has the latest 8 MiB of the history, which is some 80,000 ordinary events. It says

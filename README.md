@@ -45,8 +45,9 @@ announced at least two days ahead, in the service's `trial`.
 Only time that the agent watched with the service paused counts. A trial runs up to 12 hours over to
 make up the rest. If that isn't enough, or any part of a likely date was missed, it's planned again.
 
-Any use starts the trials over. An objection, a claim, or a use while the service is switched off
-also places a *hold*, which keeps it running until the hold is lifted. That restores a retired one too.
+Any use starts the trials over. An objection or a claim also places a *hold*, which keeps the service
+running until the hold is lifted, and restores a retired one. A use places a hold too, if it's reported
+while the service is switched off, or in the first check-in that says it's running again.
 
 ## Routes
 | Route | Who | What |
@@ -57,7 +58,7 @@ also places a *hold*, which keeps it running until the hold is lifted. That rest
 | `POST /check-in` | Agent | See below |
 | `GET /services`, `/services/:name` | Colleague | `status` is `observing`, `scheduled`, `on_trial`, `held` or `retired` |
 | `GET /services/:name/callers`, `/holds`, `/history` | Colleague | Callers with their patterns, open holds, and events |
-| `POST /services/:name/objections`, `/claims` | Colleague | Places a hold, with an optional `note` |
+| `POST /services/:name/objections`, `/claims` | Colleague | Places a hold. Send `{}`, or a `note` |
 | `DELETE /services/:name/holds/:id` | Whoever placed it, or the successor | Lifts it |
 | `GET /retirements` | Colleague | Each retirement, with the path of its evidence |
 | `GET /services/:name/evidence/:number` | Colleague | The file of evidence, as text |
@@ -96,9 +97,9 @@ such a service has yet to be reported running since it was last told to switch o
 retired. Only tested: keeping apart two services of which one calls the other.
 
 **4. Uses.** Proved: a check-in that reports a use is answered `run`, and starts the quiet time and
-the trials over. If the service was on trial or retired, or no earlier check-in had reported it
-running since, it then has a hold. Only tested: that the use gets a hold of its own if there's an
-objection already.
+the trials over. If the service was told to switch off, and no earlier check-in has reported it
+running again, it then has a hold. Only tested: that the use gets a hold of its own if there's an
+objection already, and that no caller's name or time gets a check-in refused.
 
 **5. Trials.** Proved: a service is retired only after 92 watched days, 14 quiet ones, and all four
 trials in order, each paused for at least its length in the table above. A trial passes only if all of
@@ -108,9 +109,9 @@ Only tested: recording the days of use, finding patterns in them, which days a p
 pattern the shorter trials aim at, and the return of one-off uses.
 
 **6. Evidence.** Proved: the change that retires a service saves a record and a file of evidence.
-Neither those nor the history is ever rewritten, and a download's text is the saved file. The events
-in a file take at most 8 MiB, however long the history is. Only tested: what the file says, and
-writing the files for the first release's retirements.
+Neither those nor the history is ever rewritten, and a download's text is the saved file. At most
+8 MiB of history is picked for a file. Only tested: what the file says, that all of it is small enough
+to save, and writing the files for the first release's retirements.
 
 The proofs take the machine's clock and the server library on trust. That library routes a request,
 signs its sender in, reads and writes the JSON, saves the change and sends the response, so roles,
