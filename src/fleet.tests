@@ -9,7 +9,12 @@ import ./service { Order, Service }
 import ./state { State }
 import ./usage { Use }
 
-pub data Fleet { state: State = State {}, now: Moment, orders: Map<Text, Order> = Map() }
+pub data Fleet {
+  state: State = State {},
+  now: Moment,
+  pace: Duration = 1h,  // how often its agents check in
+  orders: Map<Text, Order> = Map(),
+}
 
 // Starts with services that have been watched for all but the last hour of their observation.
 pub fn Fleet.new(names: [Str]) -> Fleet {
@@ -19,6 +24,17 @@ pub fn Fleet.new(names: [Str]) -> Fleet {
     added.watch.watched = 24h * 92 - 1h
     added.watch.quiet = added.watch.watched
     fleet.state.services.insert(name, added)
+    _ = fleet.check_in(name)
+  }
+
+  fleet
+}
+
+// Starts with services that have just been registered, whose agents check in as seldom as they may.
+pub fn Fleet.registered(names: [Str]) -> Fleet {
+  var fleet = Fleet { now: moment_at("2027-01-07T09:00:00Z"), pace: 3h }
+  for name in names {
+    fleet.state.services.insert(name, Service { description: "", check_in_seconds: 3_600 })
     _ = fleet.check_in(name)
   }
 
@@ -47,14 +63,23 @@ pub fn Fleet.faithful_report(self, name: Str) -> Report {
 
 pub fn Fleet.check_in(edit self, name: Str) -> Order { @send(name, @faithful_report(name)) }
 
-pub fn Fleet.call(edit self, name: Str, caller: Str) -> Order {
-  @send(name, Report { ..@faithful_report(name), calls: [Use { caller, at: @now }] })
+pub fn Fleet.report(edit self, name: Str, take calls: List<Use>) -> Order {
+  @send(name, Report { ..@faithful_report(name), calls })
 }
 
-// Lets an hour pass, after which every agent checks in.
+pub fn Fleet.call(edit self, name: Str, caller: Str) -> Order {
+  @report(name, [Use { caller, at: @now }])
+}
+
+// Lets time pass until every agent has checked in once more.
 pub fn Fleet.tick(edit self) {
-  @now += 1h
+  @now += @pace
   for name in @orders.keys() { _ = @check_in(name) }
+}
+
+pub fn Fleet.run_for(edit self, time: Duration) {
+  until = @now + time
+  while @now < until { @tick() }
 }
 
 pub fn Fleet.run_until(edit self, name: Str, status: Str) {
