@@ -10,6 +10,9 @@ import ./usage { Use }
 type Which = fax | telex | pager
 type Caller = billing | cron | nobody
 
+// Where a use is dated, in relation to a switch-off.
+type Dating = just_before | at_start | midway | at_end | just_after
+
 type Step =
   | wait(u8)  // for 24 times this many of fax's intervals, which are days if it's hourly
   | wait_for_pause(Which)
@@ -20,6 +23,7 @@ type Step =
   | restart_agent(Which)
   | resume_unasked(Which)
   | call(Which, Caller)
+  | report_late(Which, u8, Dating)  // The number picks one of its switch-offs.
   | send_old_logs(Which, Job)
   | object(Which)
   | lift(Which)
@@ -66,6 +70,22 @@ data Witness {
   watched: Duration = 24h * 92 - 1h,
   // For each pause since the service was last needed, the stretches that were watched.
   pauses: List<List<(Moment, Moment)>> = [],
+  switch_offs: List<(Moment, Moment)> = [],  // the first and the latest check-in of each
+  is_in_switch_off: Bool = false,
+}
+
+fn Witness.was_off_at(self, at: Moment) -> Bool {
+  @switch_offs.any(((from, until)) => from <= at <= until)
+}
+
+fn Witness.follow_switch_off(edit self, is_paused: Bool, order: Order, now: Moment) {
+  if @is_in_switch_off {
+    @switch_offs[@switch_offs.size - 1].1 = now
+    if order is :run and not is_paused { @is_in_switch_off = false }
+  } else if order is not :run {
+    @switch_offs.push((now, now))
+    @is_in_switch_off = true
+  }
 }
 
 data Story { fleet: Fleet, witnesses: List<Witness> }
@@ -84,6 +104,7 @@ fn Story.check_in(edit self, which: Which, calls: [Use]) {
 
     // The call may have come at any time since the last check-in.
     if is_paused or witness.reported_paused or witness.order is not :run { witness.is_held = true }
+    if witness.was_off_at(call.at) { witness.is_held = true }
   }
 
   order = @fleet.send(which.name, Report { since, is_paused, calls })
@@ -113,6 +134,7 @@ fn Story.check_in(edit self, which: Which, calls: [Use]) {
   if witness.agent.switch is :on and order is not :retire { witness.was_retired = false }
   if not calls.is_empty() { witness.pauses.clear() }
 
+  witness.follow_switch_off(is_paused, order, now)
   witness.order = order
   witness.last_check_in = now
   witness.reported_paused = is_paused
@@ -204,6 +226,22 @@ fn Story.lift(edit self, which: Which) {
   @witnesses[Int(which)].is_held = false
 }
 
+fn Story.report_late(edit self, which: Which, n: Int, dating: Dating) {
+  switch_offs = @witnesses[Int(which)].switch_offs
+  if switch_offs.is_empty() { return }
+  (from, until) = switch_offs[n % switch_offs.size]
+  at = match dating {
+    :just_before => from - 1ms
+    :at_start => from
+    :midway => from + (until - from) / 2
+    :at_end => until
+    :just_after => until + 1ms
+  }
+
+  @tick()
+  @check_in(which, [Use { caller: "", at }])
+}
+
 fn Story.after_intervals(self, which: Which, n: Int) -> Moment {
   @fleet.now + @witnesses[Int(which)].agent.interval * n
 }
@@ -231,6 +269,7 @@ fn Story.play(edit self, step: Step) {
         Use { caller: if caller is :nobody { "" } else { caller.name }, at: @fleet.now },
       ])
     }
+    :report_late(which, n, dating) => @report_late(which, n, dating)
     :send_old_logs(which, job) => {
       @witnesses[Int(which)].jobs.push(job)
       @check_in(which, job.old_logs(@fleet.now))
@@ -286,6 +325,21 @@ test "a rival waits for a service that stays off after its trial" {
   stuck = Step.fail_to_resume(:fax, 255)
   mishap = each(Step.wait(0), Step.object(:fax), Step.call(:fax, :cron), Step.go_silent(:fax, 255))
   tell([:call(:fax, :cron), :call(:telex, :cron), :wait_for_pause(:fax), stuck, mishap, :wait(20)])
+}
+
+test "the rules hold however late a use is reported" {
+  set_time_limit(120s)
+  var story = Story()
+  while story.fleet.status("fax") != "retired" {
+    story.play(:wait(2))
+    for n in 0..story.witnesses[Int(Which.fax)].switch_offs.size {
+      for dating in Dating.all {
+        var branch = copy story
+        late = Step.report_late(:fax, u8(n), dating)
+        for step in [late, :lift(:fax), late] { branch.play(step) }
+      }
+    }
+  }
 }
 
 // Chance seldom hits the one day that matters. The story starts 122 days before July 1.
