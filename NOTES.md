@@ -15,9 +15,6 @@
   that runs while the agent is silent goes unseen, and its service may be retired before it runs again.
 - **Should a yearly job keep a service?** It doesn't, even if old logs show it. The service is retired
   between two runs, and the next one fails and restores it.
-- **Should a use that's reported late be judged by its own time?** It's judged by its check-in. So one
-  that failed in a trial, but is sent after the service was reported running, starts the trials over
-  and places no hold. And an old log that's sent during a trial places one, in its caller's name.
 - **Should a trial stop when a service with a caller in common turns out to be off?** It goes on, if
   the other is slow to resume and only then shows that caller, or is being restored after retirement.
   The caller then misses both until the other is running.
@@ -31,6 +28,7 @@
 5. No service is retired until it has been observed, and has then passed every trial, each longer
    than the last, including the dates when rare use is likeliest.
 6. Every retirement has a file of evidence, which never changes afterward.
+7. If my call is dated within a switch-off, the service is held, however late the call is reported.
 
 ## Other rules
 - All dates are in UTC.
@@ -50,8 +48,13 @@
 - A trial that can't start within six hours of its time is planned again.
 - If an agent goes silent with its service paused, services that share a caller wait until it reports
   the service running. If it's gone for good, the successor issues a new key and checks in by hand.
-- A use places a hold from an order to switch off up to and including the check-in that reports the
-  service running, since it may have found it off. Uses place no second hold while the first is open.
+- Uses place no second hold while the first is open. Once it's lifted, the same use places another if
+  it's sent again.
+- A hold's note names the check-in's first use that's dated within a switch-off: "Called by payroll
+  while switched off." If there's none, it names the first use: "A use by payroll on 2024-01-31 was
+  reported during a switch-off."
+- Earlier releases kept no switch-offs. One that was open at the upgrade counts from the start of its
+  latest trial, and those that were over don't count.
 - When its last hold is lifted, a service needs 14 more quiet days and starts at the first trial.
 - Several people may claim one service. A member may place 1,000 holds a day.
 - A file of evidence has the latest 8 MiB of the history, which is some 80,000 ordinary events. It says

@@ -47,7 +47,9 @@ make up the rest. If that isn't enough, or any part of a likely date was missed,
 
 Any use starts the trials over. An objection or a claim also places a *hold*, which keeps the service
 running until the hold is lifted, and restores a retired one. A use places a hold too, if it's reported
-while the service is switched off, or in the first check-in that says it's running again.
+during a *switch-off*, or is dated within one, however late it's reported. A switch-off lasts from the
+check-in that's answered `pause` or `retire` to the one that reports the service running and is
+answered `run`, both included.
 
 ## Routes
 | Route | Who | What |
@@ -112,6 +114,11 @@ pattern the shorter trials aim at, and the return of one-off uses.
 Neither those nor the history is ever rewritten, and a download's text is the saved file. At most
 8 MiB of history is picked for a file. Only tested: what the file says, that all of it is small enough
 to save, and writing the files for the first release's retirements.
+
+**7. Late calls.** Proved: each switch-off that this release begins is recorded, with the times of the
+check-ins at its ends, and stays on record. A check-in with a use that's dated within one leaves the
+service held, with a hold. Only tested: the hold's note, that other late uses place no hold, and
+dating a switch-off that an earlier release left open.
 
 The proofs take the machine's clock and the server library on trust. That library routes a request,
 signs its sender in, reads and writes the JSON, saves the change and sends the response, so roles,

@@ -91,6 +91,12 @@ fn answer_check_in(edit state: State, name: Str, sent: CheckIn, now: Moment) -> 
     }
   }
 
+  claim every use in sent.uses {
+    if Moment.epoch() <= use.at <= now and (old state).was_off_at(name, use.at) {
+      state.is_held(name)
+    }
+  }
+
   // The order matches the saved phase, which the store's rules are about. A pause that no objection
   // could reach ends as soon as the agent counts as silent.
   claim state.services.row(name) is some(service)

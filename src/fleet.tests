@@ -108,3 +108,19 @@ pub fn Fleet.lift_holds(edit self, name: Str) {
     @expect_rules_kept(before)
   }
 }
+
+// Drops what the releases that kept no switch-offs didn't save.
+pub fn Fleet.save_as_earlier_release(edit self) {
+  @state.switch_offs.clear()
+  for (name, saved) in @state.services.all().to_list() {
+    Service { description, check_in_seconds, watch, phase, is_paused, owes_resume, .. } = saved
+    @state.services.put(name, Service {
+      description,
+      check_in_seconds,
+      watch,
+      phase,
+      is_paused,
+      owes_resume,
+    })
+  }
+}

@@ -1,4 +1,5 @@
 // What check-ins and holds do to a service.
+import time
 import ./coverage
 import ./evidence { Retirement }
 import ./history { Inconclusive, Lifting, Pass }
@@ -8,6 +9,7 @@ import ./progress
 import ./rivals
 import ./service { Order, Phase, Service }
 import ./state { State }
+import ./switch_offs
 import ./trial { Setback, Trial }
 import ./usage { Usage, Use, unidentified }
 
@@ -20,6 +22,10 @@ pub fn check_in(edit state: State, name: Str, report: Report, now: Moment) -> Or
   // A use counts even if it's been reported before, and so changes no caller's row.
   claim if not report.calls.is_empty() {
     result is :run and state.services.row(name) is some(used) and progress.is_back_at_start(used)
+  }
+
+  claim every call in report.calls {
+    if (old state).was_off_at(name, call.at) { state.is_held(name) }
   }
 
   claim every call in report.calls { state.knows_caller(name, call.caller) }
@@ -58,6 +64,7 @@ pub fn check_in(edit state: State, name: Str, report: Report, now: Moment) -> Or
     and result == after.phase.order()
 
   var service = state.service(name)
+  switch_offs.fill_in_from_history(edit service, name, state.history)
   last = service.watch.last_check_in else now
   vouched = service.watch.vouched_time(report.since, now, service.silence_limit())
   paused = if service.is_paused and report.is_paused { vouched } else { none }
@@ -65,11 +72,11 @@ pub fn check_in(edit state: State, name: Str, report: Report, now: Moment) -> Or
     state.note(name, now, :agent_was_silent(silence))
   }
 
-  if report.calls.first() is some(call) {
+  if not report.calls.is_empty() {
     record_calls(edit state, name, report.calls)
     service.watch.quiet = 0s
-    was_off = service.may_miss_calls()
-    service.phase = after_call(edit state, name, service.phase, was_off, call.caller, now)
+    reason = reason_to_hold(state, name, service, report.calls)
+    service.phase = after_call(edit state, name, service.phase, reason, now)
   } else {
     service.phase = match service.phase {
       :observing if service.is_ready_for_trials() => schedule(edit state, name, :one_hour, now)
@@ -80,8 +87,7 @@ pub fn check_in(edit state: State, name: Str, report: Report, now: Moment) -> Or
   }
 
   order = service.phase.order()
-  service.is_paused = report.is_paused
-  service.owes_resume = order is not :run or (service.owes_resume and report.is_paused)
+  switch_offs.record(edit state, name, edit service, report.is_paused, now)
   state.services.put(name, service)
   prove every one: Text {
     every other: Text {
@@ -199,20 +205,24 @@ fn try_again(edit state: State, name: Str, outcome: Inconclusive, now: Moment) -
   schedule(edit state, name, outcome.trial.stage, now)
 }
 
+// Returns the note for a hold, if one of these uses may have found the service switched off.
+fn reason_to_hold(state: State, name: Str, service: Service, calls: [Use]) -> Text? {
+  if switch_offs.first_missed(state, name, service.off_since, calls) is some(missed) {
+    return "Called by {missed.who()} while switched off."
+  }
+
+  if not service.may_miss_calls() { return none }
+  first = try calls.first()
+  "A use by {first.who()} on {time.date(first.at)} was reported during a switch-off."
+}
+
 // Any use starts the trials over. If it found the service switched off, someone needed it, and so
 // it's held until the successor has looked into that.
-fn after_call(
-  edit state: State,
-  name: Str,
-  phase: Phase,
-  was_off: Bool,
-  caller: Str,
-  now: Moment,
-) -> Phase {
+fn after_call(edit state: State, name: Str, phase: Phase, reason: Text?, now: Moment) -> Phase {
   claim result is :observing | :held
-  claim if was_off { state.holds.count_in(:under(name)) > 0 }
+  claim if reason is not none { state.holds.count_in(:under(name)) > 0 }
 
-  if not was_off {
+  note = reason else {
     note_interruption(edit state, name, phase, now)
     return if phase is :held { :held } else { :observing }
   }
@@ -222,8 +232,7 @@ fn after_call(
     return :held
   }
 
-  who = if caller == unidentified { "an unidentified caller" } else { caller }
-  hold = Hold { kind: :call, by: none, note: "Called by {who} while switched off.", placed_at: now }
+  hold = Hold { kind: :call, by: none, note, placed_at: now }
   add_hold(edit state, name, phase, "call-{state.history.count_under(name)}", hold)
   :held
 }

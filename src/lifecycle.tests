@@ -41,6 +41,7 @@ test "a use between trials starts them over, after two quiet weeks" {
   fleet.run_until("fax", "on_trial")
   fleet.run_until("fax", "scheduled")
   fleet.tick()  // It's reported running.
+  fleet.now += 1s
   _ = fleet.call("fax", "billing")
   used_at = fleet.now
   fleet.run_until("fax", "scheduled")

@@ -3,6 +3,7 @@
 import ./plan { Stage }
 import ./service { Service }
 import ./trial { Trial }
+import ./watch { Span }
 
 // The most time that a change made at `now` may count: the time since the last check-in, if this
 // is the next one and the agent hasn't missed three.
@@ -56,6 +57,13 @@ pub fn tracks_pause(before: Service?, service: Service, now: Moment) -> Bool {
   if service.owes_resume { return true }
   if service.phase is :on_trial(_) | :retired { return false }
   before?.owes_resume != true or (is_check_in and not service.is_paused)
+}
+
+// A switch-off is dated as it begins, keeps that date, and is `added` to the record as it ends.
+pub fn records_switch_off(before: Service?, service: Service, added: Span?, now: Moment) -> Bool {
+  if before?.owes_resume != true { return not service.owes_resume or service.off_since == now }
+  from = before?.off_since else return true  // An earlier release began it.
+  if service.owes_resume { service.off_since == from } else { added == Span { from, until: now } }
 }
 
 // None of the service's times has grown.

@@ -54,6 +54,7 @@ pub data Service {
   phase: Phase = :observing,
   is_paused: Bool = false,    // as its agent last reported
   owes_resume: Bool = false,  // from an order to switch it off until it's seen running again
+  off_since: Moment? = none,  // when that order was given
 }
 
 // An agent is silent once it has missed three check-ins.

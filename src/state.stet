@@ -12,6 +12,7 @@ import ./progress
 import ./rivals
 import ./service { Service }
 import ./usage { Usage }
+import ./watch { Span }
 
 pub type State {
   pub services: store.Table<Text, Service> = store.Table(),       // by name
@@ -24,6 +25,9 @@ pub type State {
 
   // Each retirement's file, as it was written then, so that new wording never alters an old one.
   pub evidence_files: store.Table<(Text, Int), Text> = store.Table(),
+
+  // The switch-offs that have ended, by service and position.
+  pub switch_offs: store.Table<(Text, Int), Span> = store.Table(),
 }
 
 pub State is store.Tables
@@ -57,6 +61,13 @@ pub spec fn State.awaits_resume(self, name: Str) -> Bool {
   @services.row(name) is some(service) and service.owes_resume and service.phase is not :retired
 }
 
+pub spec fn State.was_off_at(self, name: Str, at: Moment) -> Bool {
+  (@services.row(name) is some(service) and service.off_since is some(from) and from <= at)
+    or any n: Int {
+      @switch_offs.row((name, n)) is some(span) and span.from <= at <= span.until
+    }
+}
+
 // The caller is on record, or else the service has so many that it may have any.
 pub spec fn State.knows_caller(self, name: Str, caller: Str) -> Bool {
   @callers.row((name, caller)) is not none or @callers.count_in(:under(name)) >= 2_000
@@ -70,6 +81,10 @@ pub spec fn State.share_a_caller(self, one: Str, other: Str) -> Bool {
 
 pub spec fn State.has_hold(self, name: Str) -> Bool {
   any id: Text { @holds.row((name, id)) is not none }
+}
+
+pub spec fn State.is_held(self, name: Str) -> Bool {
+  @services.row(name)?.phase == :held and @holds.count_in(:under(name)) > 0
 }
 
 // A service that has a hold is held.
@@ -136,7 +151,7 @@ pub State is saved_state.Stored {
 
   fn rules(before: State, after: State, edit tx: Tx) {
     // A new table won't compile until it's listed here.
-    State { services, callers, holds, history, retirements, evidence_files } = after
+    State { services, callers, holds, history, retirements, evidence_files, switch_offs } = after
 
     none_removed = services.all_changes(before.services, (_, _, service) => service is not none)
     kept_none_removed = tx.keeps_rule("a service is never forgotten again", none_removed)
@@ -198,6 +213,14 @@ pub State is saved_state.Stored {
 
     kept_pause_tracked = tx.keeps_rule("a pause counts until it's reported over", pause_tracked)
     proved require kept_pause_tracked
+
+    offs_recorded = services.all_changes(before.services, (name, was, service) => {
+      added = switch_offs.get((name, before.switch_offs.count_under(name)))
+      progress.records_switch_off(was, service else return true, added, tx.now)
+    }) and switch_offs.all_old_rows(before.switch_offs, _ => false)
+
+    kept_offs_recorded = tx.keeps_rule("every switch-off stays on record", offs_recorded)
+    proved require kept_offs_recorded
 
     // This asks the code that decides. `starts_trials_apart`, below, is proved without it.
     starts_apart = services.all_changes(before.services, (name, was, service) => {

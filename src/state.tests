@@ -34,6 +34,7 @@ fn plan_of(state: State, name: Str) -> Plan {
 fn start_trial(edit state: State, name: Str, now: Moment) {
   phase: Phase = :on_trial(Trial { plan: plan_of(state, name) })
   var service = Service { ..state.service(name), phase, owes_resume: true }
+  if service.off_since is none { service.off_since = now }
   service.watch.last_check_in = now
   state.services.put(name, service)
 }
@@ -170,8 +171,30 @@ test "a service counts as paused until a check-in reports it running" {
   is_paused = each(true, false)
   expect refusal(fleet, 1h, (state, now) => {
     count(edit state, now, "watched", 1h)
+    end_switch_off(edit state, now)
     unmark(edit state, is_paused)
   }) == if is_paused { rule } else { "none" }
+}
+
+fn end_switch_off(edit state: State, until: Moment) {
+  from = state.service("fax").off_since else panic("it isn't off")
+  state.switch_offs.insert(("fax", 0), Span { from, until })
+}
+
+test "a switch-off can't be redated, cut short or left off the record" {
+  var fleet = fleet_at("on_trial")
+  rule = "every switch-off stays on record"
+  expect refusal(fleet, 1h, (state, now) => {
+    state.services.put("fax", Service { ..state.service("fax"), off_since: now })
+  }) == rule
+
+  fleet.object("fax")
+  is_recorded = each(true, false)
+  expect refusal(fleet, 1h, (state, now) => {
+    count(edit state, now, "watched", 1h)
+    if is_recorded { end_switch_off(edit state, now - 1ms) }
+    unmark(edit state, is_paused: false)
+  }) == rule
 }
 
 test "only a check-in says that a service is paused" {
@@ -242,6 +265,8 @@ test "nothing on record is removed" {
     == "a service is never forgotten again"
   expect refusal(fleet, 0s, (state, _) => state.callers.remove(("fax", "billing")))
     == "a known caller stays known"
+  expect refusal(fleet, 0s, (state, _) => state.switch_offs.remove(("fax", 0)))
+    == "every switch-off stays on record"
   expect refusal(fleet, 0s, (state, _) => state.history.remove(("fax", 0)))
     == "history is never rewritten"
   expect refusal(fleet, 0s, (state, _) => state.retirements.remove(("fax", 1)))

@@ -86,3 +86,17 @@ test "a hold's note only blames a caller whose use is dated within a switch-off"
   expect fleet.report("fax", calls) == :run
   expect notes(fleet) == [note]
 }
+
+test "a switch-off that an earlier release left open counts from the start of its trial" {
+  var fleet = Fleet(["fax"])
+  for _ in 0..3 { _ = next_switch_off(edit fleet) }
+  fleet.run_until("fax", "on_trial")
+  from = fleet.now
+  fleet.run_for(24h * each(1, 40))
+  fleet.save_as_earlier_release()
+  _ = fleet.report("fax", [
+    Use { caller: "audit", at: from - 1s },
+    Use { caller: "payroll", at: from },
+  ])
+  expect notes(fleet) == [called]
+}

@@ -12,6 +12,10 @@ pub const unidentified = ""
 
 pub data Use { caller: Text, at: Moment }
 
+pub fn Use.who(self) -> Str {
+  if @caller == unidentified { "an unidentified caller" } else { @caller }
+}
+
 pub const max_days = 1_000
 
 // `days` has the latest days with a use, in order. Uses aren't counted, so an agent that gets no
