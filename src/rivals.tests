@@ -1,5 +1,7 @@
+import ./dates { moment_at }
 import ./fleet { Fleet }
 import ./lifecycle { Report }
+import ./plan { Stage }
 import ./usage { Use }
 
 // Returns two services that have each been used once, by these callers.
@@ -70,4 +72,81 @@ test "past 2,000 callers, a new one still restores the service, and it has every
   expect fleet.call("fax", "cron") == :run
   expect not fleet.state.callers.has(("fax", "cron")) and fleet.state.callers.has(("fax", ""))
   expect are_rivals(fleet.state, "fax", "telex") and are_rivals(fleet.state, "telex", "fax")
+}
+
+fn old_use(caller: Str) -> Use { Use { caller, at: moment_at("2026-06-30T12:00:00Z") } }
+
+// Runs until a day into this trial of telex.
+fn run_into_trial(edit fleet: Fleet, stage: Stage) {
+  while fleet.state.service("telex").phase.plan()?.stage != stage { fleet.tick() }
+  fleet.run_until("telex", "on_trial")
+  fleet.run_for(24h)
+}
+
+// A minute later, fax says that it's still off, and is told to run.
+fn stay_off(edit fleet: Fleet, take calls: List<Use> = []) {
+  fleet.now += 1m
+  expect fleet.send("fax", Report { ..fleet.faithful_report("fax"), is_paused: true, calls })
+    == :run
+}
+
+fn expect_stopped_for_fax(fleet: Fleet, stage: Stage) {
+  latest = fleet.state.history.all().under("telex").reversed().limit(2).values()
+  :trial_inconclusive(outcome) = latest[1].event else panic("it wasn't given up")
+  expect outcome.why == :rival_still_paused and outcome.waited_for == "fax"
+  expect fleet.state.service("telex").phase is :scheduled(again) and again.stage == stage
+  expect fleet.state.holds.count_under("telex") == 0
+}
+
+test "a trial stops when a service that's stuck off turns out to share its caller" {
+  var fleet = Fleet.registered(["fax", "telex"])
+  _ = fleet.report("telex", [old_use("payroll")])
+  run_into_trial(edit fleet, :one_week)
+  expect fleet.status("fax") == "on_trial"
+  fleet.object("fax")
+  stay_off(edit fleet)
+  stay_off(edit fleet, [Use { caller: "payroll", at: fleet.now }])
+  expect fleet.check_in("telex") == :run
+  expect_stopped_for_fax(fleet, :one_week)
+}
+
+fn fleet_used_by_cron(names: [Str]) -> Fleet {
+  var fleet = Fleet.registered(names)
+  for name in names { _ = fleet.report(name, [old_use("cron")]) }
+  fleet
+}
+
+test "a retired rival that's restored only stops a trial if it's slow to resume" {
+  var fleet = fleet_used_by_cron(["fax", "telex"])
+  run_into_trial(edit fleet, :five_weeks)
+  expect fleet.status("fax") == "retired"
+  fleet.object("fax")
+  stay_off(edit fleet)
+  expect fleet.check_in("telex") == :pause
+  if each(true, false) {
+    fleet.tick()
+    expect fleet.check_in("telex") == :pause
+  } else {
+    stay_off(edit fleet)
+    expect fleet.check_in("telex") == :run
+    expect_stopped_for_fax(fleet, :five_weeks)
+  }
+}
+
+test "a stuck rival stops a trial that would have passed, but a use or a hold comes first" {
+  var fleet = fleet_used_by_cron(["fax", "telex"])
+  run_into_trial(edit fleet, :five_weeks)
+  fleet.run_for(24h * 34)
+  fleet.object("fax")
+  for _ in 0..2 { stay_off(edit fleet) }
+  fleet.now += 178m
+
+  var resumed = copy fleet, used = copy fleet, held = copy fleet
+  _ = resumed.check_in("fax")
+  expect resumed.check_in("telex") == :retire
+  expect used.call("telex", "cron") == :run and used.status("telex") == "held"
+  held.object("telex")
+  expect held.check_in("telex") == :run and held.status("telex") == "held"
+  expect fleet.check_in("telex") == :run
+  expect_stopped_for_fax(fleet, :five_weeks)
 }
