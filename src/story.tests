@@ -14,6 +14,7 @@ type Caller = billing | cron | nobody
 type Dating = just_before | at_start | midway | at_end | just_after
 
 type Step =
+  | tick
   | wait(u8)  // for 24 times this many of fax's intervals, which are days if it's hourly
   | wait_for_pause(Which)
   | wait_for_job_in_pause(Which)
@@ -72,6 +73,7 @@ data Witness {
   pauses: List<List<(Moment, Moment)>> = [],
   switch_offs: List<(Moment, Moment)> = [],  // the first and the latest check-in of each
   is_in_switch_off: Bool = false,
+  is_stuck: Bool = false,
 }
 
 fn Witness.was_off_at(self, at: Moment) -> Bool {
@@ -79,6 +81,9 @@ fn Witness.was_off_at(self, at: Moment) -> Bool {
 }
 
 fn Witness.follow_switch_off(edit self, is_paused: Bool, order: Order, now: Moment) {
+  if @is_in_switch_off and is_paused and @order is :run { @is_stuck = true }
+  if not is_paused or order is not :run { @is_stuck = false }
+
   if @is_in_switch_off {
     @switch_offs[@switch_offs.size - 1].1 = now
     if order is :run and not is_paused { @is_in_switch_off = false }
@@ -97,6 +102,7 @@ fn Story.rivals_of(self, which: Which) -> List<Which> {
 
 fn Story.check_in(edit self, which: Which, calls: [Use]) {
   (now, rivals) = (@fleet.now, @rivals_of(which))
+  has_stuck_rival = rivals.any(rival => @witnesses[Int(rival)].is_stuck)
   edit witness = @witnesses[Int(which)]
   (since, is_paused) = (witness.agent.since, witness.agent.switch is not :on)
   for call in calls {
@@ -110,6 +116,12 @@ fn Story.check_in(edit self, which: Which, calls: [Use]) {
   order = @fleet.send(which.name, Report { since, is_paused, calls })
   if witness.is_held or not calls.is_empty() { expect order == :run }
   expect (@fleet.status(which.name) == "held") == witness.is_held
+
+  // A stuck rival stops a trial, and no other rival does.
+  if has_stuck_rival { expect order != :pause }
+  if witness.order is :pause and order is not :pause and not witness.is_held {
+    expect was_stopped_for_rival(@fleet, which) == has_stuck_rival
+  }
 
   if since is not none and now - witness.last_check_in <= witness.agent.interval * 3 {
     witness.watched += now - witness.last_check_in
@@ -140,6 +152,12 @@ fn Story.check_in(edit self, which: Which, calls: [Use]) {
   witness.reported_paused = is_paused
   witness.agent.hear(order, now)
   @expect_apart()
+}
+
+// A trial's outcome is followed by one more event, which is the next plan or the retirement.
+fn was_stopped_for_rival(fleet: Fleet, which: Which) -> Bool {
+  latest = fleet.state.history.all().under(which.name).reversed().limit(2).values()
+  latest[1].event is :trial_inconclusive(outcome) and outcome.why is :rival_still_paused
 }
 
 // The dates that were paused and watched from midnight to midnight.
@@ -248,6 +266,7 @@ fn Story.after_intervals(self, which: Which, n: Int) -> Moment {
 
 fn Story.play(edit self, step: Step) {
   match step {
+    :tick => @tick()
     :wait(n) => @wait_until(@witnesses[Int(Which.fax)].agent.interval * 24 * n, _ => false)
     :wait_for_pause(which) => @wait_until(24h * 100, story => {
       witness = story.witnesses[Int(which)]
@@ -340,6 +359,35 @@ test "the rules hold however late a use is reported" {
       }
     }
   }
+}
+
+fn Story.play_every_sequence(self, steps: [Step], length: Int) {
+  if length == 0 { return }
+  for step in steps {
+    var branch = copy self
+    branch.play(step)
+    branch.play_every_sequence(steps, length - 1)
+  }
+}
+
+// If they share a caller from the start, fax is retired by then. Otherwise it's on trial too.
+test "the rules hold however a service comes back during another's last trial" {
+  set_time_limit(120s)
+  var story = Story()
+  story.play(:call(:fax, each(Caller.cron, Caller.billing)))
+  story.play(:call(:telex, :cron))
+  story.wait_until(24h * 400, told => {
+    told.fleet.state.service("telex").phase is :on_trial(trial) and trial.paused >= 831h
+  })
+
+  steps: List<Step> = [
+    :tick,
+    :object(:fax),
+    :call(:fax, :cron),
+    :fail_to_resume(:fax, 7),
+    :lift(:fax),
+  ]
+  story.play_every_sequence(steps, 5)
 }
 
 // Chance seldom hits the one day that matters. The story starts 122 days before July 1.
