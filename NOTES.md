@@ -15,9 +15,6 @@
   that runs while the agent is silent goes unseen, and its service may be retired before it runs again.
 - **Should a yearly job keep a service?** It doesn't, even if old logs show it. The service is retired
   between two runs, and the next one fails and restores it.
-- **Should a trial stop when a service with a caller in common turns out to be off?** It goes on, if
-  the other is slow to resume and only then shows that caller, or is being restored after retirement.
-  The caller then misses both until the other is running.
 
 ## Rules that must always hold
 1. Once I object to a service or claim it, its agent is told to run it at its next check-in, and at
@@ -29,6 +26,7 @@
    than the last, including the dates when rare use is likeliest.
 6. Every retirement has a file of evidence, which never changes afterward.
 7. If my call is dated within a switch-off, the service is held, however late the call is reported.
+8. No agent is told to pause while a service with a known caller in common is stuck off.
 
 ## Other rules
 - All dates are in UTC.
@@ -48,13 +46,16 @@
 - A trial that can't start within six hours of its time is planned again.
 - If an agent goes silent with its service paused, services that share a caller wait until it reports
   the service running. If it's gone for good, the successor issues a new key and checks in by hand.
+- A stuck service stops a trial even if it would have passed at that check-in, though a use or a hold
+  comes first. The history gives `rival_still_paused`, with the stuck service in `waited_for`.
 - Uses place no second hold while the first is open. Once it's lifted, the same use places another if
   it's sent again.
 - A hold's note names the check-in's first use that's dated within a switch-off: "Called by payroll
   while switched off." If there's none, it names the first use: "A use by payroll on 2024-01-31 was
   reported during a switch-off."
 - Earlier releases kept no switch-offs. One that was open at the upgrade counts from the start of its
-  latest trial, and those that were over don't count.
+  latest trial, and those that were over don't count. A service that was already stuck then is known
+  to be from its next check-in.
 - When its last hold is lifted, a service needs 14 more quiet days and starts at the first trial.
 - Several people may claim one service. A member may place 1,000 holds a day.
 - A file of evidence has the latest 8 MiB of the history, which is some 80,000 ordinary events. It says

@@ -51,6 +51,11 @@ during a *switch-off*, or is dated within one, however late it's reported. A swi
 check-in that's answered `pause` or `retire` to the one that reports the service running and is
 answered `run`, both included.
 
+Services are *related* if they have a known caller in common, or one calls the other. Their trials are
+kept apart. A service in a switch-off is *stuck* if it says `paused` though its last answer was `run`,
+until it reports running or is told to switch off again. Meanwhile, a related service on trial is told
+to run at its next check-in, and that trial is planned again.
+
 ## Routes
 | Route | Who | What |
 |-|-|-|
@@ -119,6 +124,11 @@ to save, and writing the files for the first release's retirements.
 check-ins at its ends, and stays on record. A check-in with a use that's dated within one leaves the
 service held, with a hold. Only tested: the hold's note, that other late uses place no hold, and
 dating a switch-off that an earlier release left open.
+
+**8. Stuck services.** Proved: a service is marked as stuck just when its check-ins show that it is,
+and no agent is answered `pause` while one with a known caller in common is. Only tested: the same for
+two services of which one calls the other, how the stopped trial is recorded, that it can't pass, that
+no other trial is stopped, and the first check-in of a switch-off that an earlier release left open.
 
 The proofs take the machine's clock and the server library on trust. That library routes a request,
 signs its sender in, reads and writes the JSON, saves the change and sends the response, so roles,

@@ -36,6 +36,7 @@ pub fn check_in(edit state: State, name: Str, report: Report, now: Moment) -> Or
 
   claim if (old state).keeps_trials_apart() { state.keeps_trials_apart() }
   claim state.starts_trials_apart(old state)
+  claim if result is :pause { not state.has_stuck_rival(name) }
   claim if (old state).plans_for_patterns() { state.plans_for_patterns() }
 
   // The store can't see `since`, by which the agent says that it has missed nothing.
@@ -45,6 +46,10 @@ pub fn check_in(edit state: State, name: Str, report: Report, now: Moment) -> Or
         and was.watch.last_check_in is some(last)
         and since <= last) {
     progress.counts_nothing(was, after)
+  }
+
+  claim if (old state).services.row(name) is some(was) and state.services.row(name) is some(after) {
+    progress.settles_stuck(was, after) and after.is_stuck == state.has_stuck(name)
   }
 
   // The store's rules ask the same of every change. Stating them here keeps their proofs short.
@@ -168,6 +173,16 @@ fn go_on(
   claim paused is not none
     or coverage.has_no_date_between((old trial).plan, last, now)
     or (result is :scheduled(again) and again.stage == (old trial).plan.stage)
+
+  if rivals.stuck_rival(state, name) is some(rival) {
+    outcome = Inconclusive {
+      trial: trial.plan.summary(),
+      why: :rival_still_paused,
+      waited_for: rival,
+    }
+
+    return try_again(edit state, name, outcome, now)
+  }
 
   match trial.record(last, now, paused) {
     :undecided => :on_trial(trial)

@@ -66,6 +66,21 @@ pub fn records_switch_off(before: Service?, service: Service, added: Span?, now:
   if service.owes_resume { service.off_since == from } else { added == Span { from, until: now } }
 }
 
+// After a check-in, a service is stuck if it's still in a switch-off, says that it's paused, and
+// has been answered `run` twice in a row.
+pub fn settles_stuck(was: Service, service: Service) -> Bool {
+  is_told_to_run = service.phase is not :on_trial(_) and service.phase is not :retired
+  if service.was_told_to_run != is_told_to_run { return false }
+  if was.owes_resume and was.off_since is none { return true }  // An earlier release answered it.
+  service.is_stuck
+    == (was.owes_resume and service.is_paused and was.was_told_to_run and is_told_to_run)
+}
+
+pub fn tracks_stuck(was: Service, service: Service, now: Moment) -> Bool {
+  (service.is_stuck == was.is_stuck and service.was_told_to_run == was.was_told_to_run)
+    or (service.watch.last_check_in == now and settles_stuck(was, service))
+}
+
 // None of the service's times has grown.
 pub spec fn counts_nothing(was: Service, service: Service) -> Bool {
   service.watch.watched == was.watch.watched

@@ -48,3 +48,16 @@ pub fn paused_rival(state: State, name: Str) -> Text? {
 
   none
 }
+
+// A rival may get stuck off after a trial has started, or only then show the caller that they
+// share.
+pub fn stuck_rival(state: State, name: Str) -> Text? {
+  claim if result is some(other) { state.services.row(other)?.is_stuck == true }
+  claim if result is none { not state.has_stuck_rival(name) }
+
+  for other in state.services.all_with_key(it => it.is_stuck, true).keys() {
+    if are_rivals(state, name, other) { return other }
+  }
+
+  none
+}

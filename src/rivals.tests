@@ -2,6 +2,7 @@ import ./dates { moment_at }
 import ./fleet { Fleet }
 import ./lifecycle { Report }
 import ./plan { Stage }
+import ./service { Order }
 import ./usage { Use }
 
 // Returns two services that have each been used once, by these callers.
@@ -149,4 +150,34 @@ test "a stuck rival stops a trial that would have passed, but a use or a hold co
   expect held.check_in("telex") == :run and held.status("telex") == "held"
   expect fleet.check_in("telex") == :run
   expect_stopped_for_fax(fleet, :five_weeks)
+}
+
+test "a stuck service stops a trial if one of them calls the other, and not if they're unrelated" {
+  (caller, order) = each(("telex", Order.run), ("audit", Order.pause), ("", Order.pause))
+  var fleet = fleet_called_by("billing", "")
+  run_into_trial(edit fleet, :one_week)
+  stay_off(edit fleet, [Use { caller, at: fleet.now }])
+  expect fleet.check_in("telex") == :pause
+  stay_off(edit fleet)
+  expect fleet.check_in("telex") == order
+}
+
+test "a rival that's off for some other reason stops no trial" {
+  var fleet = fleet_called_by("cron", "cron")
+  fleet.object("fax")
+  run_into_trial(edit fleet, :one_week)
+  for _ in 0..2 { stay_off(edit fleet) }
+  expect fleet.check_in("telex") == :pause
+}
+
+test "a rival gets stuck at the same check-in, wherever an earlier release left off" {
+  var fleet = fleet_called_by("cron", "cron")
+  run_into_trial(edit fleet, :five_weeks)
+  (is_called, upgrade_before) = (each(true, false), each(0, 1))
+  if not is_called { fleet.object("fax") }
+  for i, order in [Order.pause, Order.run] {
+    if i == upgrade_before { fleet.save_as_earlier_release() }
+    stay_off(edit fleet, if is_called { [old_use("cron")] } else { [] })
+    expect fleet.check_in("telex") == order
+  }
 }

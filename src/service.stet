@@ -1,4 +1,5 @@
 // A service that may be retired.
+import server/store
 import ./plan { Plan }
 import ./trial { Trial }
 import ./watch { Watch }
@@ -52,9 +53,18 @@ pub data Service {
   check_in_seconds: CheckInSeconds,
   watch: Watch = Watch {},
   phase: Phase = :observing,
-  is_paused: Bool = false,    // as its agent last reported
-  owes_resume: Bool = false,  // from an order to switch it off until it's seen running again
-  off_since: Moment? = none,  // when that order was given
+  is_paused: Bool = false,        // as its agent last reported
+  owes_resume: Bool = false,      // from an order to switch it off until it's seen running again
+  off_since: Moment? = none,      // when that order was given
+  was_told_to_run: Bool = false,  // at its last check-in, whatever its phase has become since
+  is_stuck: Bool = false,         // It has stayed off after an order to run.
+}
+
+// Every check-in of a trial looks for stuck services, so it shouldn't have to read all the others.
+pub data ServiceIndexes { is_stuck: store.Index<Bool> }
+
+pub ServiceIndexes is store.Indexes<Text, Service> {
+  fn add_keys(edit self, _name: Text, service: Service) { @is_stuck.add(service.is_stuck) }
 }
 
 // An agent is silent once it has missed three check-ins.

@@ -10,12 +10,14 @@ import ./patterns
 import ./plan { Plan }
 import ./progress
 import ./rivals
-import ./service { Service }
+import ./service { Service, ServiceIndexes }
 import ./usage { Usage }
 import ./watch { Span }
 
 pub type State {
-  pub services: store.Table<Text, Service> = store.Table(),       // by name
+  // By name.
+  pub services: store.Table<Text, Service, store.InMemory, ServiceIndexes> = store.Table(),
+
   pub callers: store.Table<(Text, Text), Usage> = store.Table(),  // by service and caller
   pub holds: store.Table<(Text, Text), Hold> = store.Table(),     // by service and id
   pub history: store.Table<(Text, Int), Entry> = store.Table(),   // by service and position
@@ -61,6 +63,10 @@ pub spec fn State.awaits_resume(self, name: Str) -> Bool {
   @services.row(name) is some(service) and service.owes_resume and service.phase is not :retired
 }
 
+pub spec fn State.has_stuck(self, name: Str) -> Bool {
+  @awaits_resume(name) and @services.row(name)?.is_stuck == true
+}
+
 pub spec fn State.was_off_at(self, name: Str, at: Moment) -> Bool {
   (@services.row(name) is some(service) and service.off_since is some(from) and from <= at)
     or any n: Int {
@@ -76,6 +82,12 @@ pub spec fn State.knows_caller(self, name: Str, caller: Str) -> Bool {
 pub spec fn State.share_a_caller(self, one: Str, other: Str) -> Bool {
   any caller: Text {
     caller != "" and @knows_caller(one, caller) and @knows_caller(other, caller)
+  }
+}
+
+pub spec fn State.has_stuck_rival(self, name: Str) -> Bool {
+  any other: Text {
+    other != name and @has_stuck(other) and @share_a_caller(name, other)
   }
 }
 
@@ -221,6 +233,14 @@ pub State is saved_state.Stored {
 
     kept_offs_recorded = tx.keeps_rule("every switch-off stays on record", offs_recorded)
     proved require kept_offs_recorded
+
+    stuck_tracked = services.all_changes(before.services, (_, was, service) => {
+      progress.tracks_stuck(was else return true, service else return true, tx.now)
+    })
+
+    kept_stuck_tracked =
+      tx.keeps_rule("only its check-ins say if a service is stuck", stuck_tracked)
+    proved require kept_stuck_tracked
 
     // This asks the code that decides. `starts_trials_apart`, below, is proved without it.
     starts_apart = services.all_changes(before.services, (name, was, service) => {

@@ -2,6 +2,7 @@
 // would notice if a rule were weakened or removed.
 import ./dates { day_at, moment_at }
 import ./fleet { Fleet }
+import ./lifecycle { Report }
 import ./plan { Plan, Stage }
 import ./service { Phase }
 import ./trial { Trial }
@@ -201,6 +202,18 @@ test "only a check-in says that a service is paused" {
   expect refusal(fleet_at("on_trial"), 1h, (state, _) => {
     state.services.put("fax", Service { ..state.service("fax"), is_paused: true })
   }) == "a pause counts until it's reported over"
+}
+
+test "a service is stuck for as long as its check-ins say so" {
+  var fleet = fleet_at("on_trial")
+  fleet.object("fax")
+  for _ in 0..2 {
+    _ = fleet.send("fax", Report { ..fleet.faithful_report("fax"), is_paused: true })
+  }
+
+  expect refusal(fleet, each(0s, 1h), (state, _) => {
+    state.services.put("fax", Service { ..state.service("fax"), is_stuck: false })
+  }) == "only its check-ins say if a service is stuck"
 }
 
 // Records a use of fax, and leaves it with this phase and quiet time.

@@ -9,8 +9,12 @@ import ./watch { Span }
 
 // Records what a check-in said, and its answer, which is the order of the service's new phase.
 pub fn record(edit state: State, name: Str, edit service: Service, is_paused: Bool, now: Moment) {
+  is_told_to_run = service.phase.order() is :run
+  service.is_stuck =
+    service.owes_resume and service.was_told_to_run and is_paused and is_told_to_run
+  service.was_told_to_run = is_told_to_run
   service.is_paused = is_paused
-  if service.phase.order() is not :run {
+  if not is_told_to_run {
     if not service.owes_resume { service.off_since = now }
     service.owes_resume = true
   } else if not is_paused {
@@ -33,15 +37,25 @@ pub fn first_missed(state: State, name: Str, off_since: Moment?, calls: [Use]) -
   })
 }
 
-// Earlier releases didn't save when a switch-off began, so one that they left open is taken to have
-// begun with the latest trial.
+// Earlier releases saved neither the start of a switch-off nor the agent's last answer. One that
+// they left open is taken to have begun with the latest trial. The walk goes backward, so the
+// answer is settled by the first hold or plan after that, which is what ended the trial or the
+// retirement.
 pub fn fill_in_from_history(edit service: Service, name: Str, history: History) {
   if not service.owes_resume or service.off_since is not none { return }
   for row in history.all().under(name).reversed() {
     entry = row.value()
-    if entry.event is :trial_started(_) {
-      service.off_since = entry.at
-      return
+    match entry.event {
+      :trial_started(_) => {
+        service.off_since = entry.at
+        return
+      }
+      :trial_scheduled(_) => service.was_told_to_run = true
+      :hold_placed(hold) => {
+        has_checked_in_since = service.watch.last_check_in is some(last) and last > entry.at
+        service.was_told_to_run = hold.kind is :call or has_checked_in_since
+      }
+      else => {}
     }
   }
 }
