@@ -1,3 +1,4 @@
+import time
 import ./dates { moment_at }
 import ./fleet { Fleet }
 import ./lifecycle { Report }
@@ -179,5 +180,57 @@ test "a rival gets stuck at the same check-in, wherever an earlier release left 
     if i == upgrade_before { fleet.save_as_earlier_release() }
     stay_off(edit fleet, if is_called { [old_use("cron")] } else { [] })
     expect fleet.check_in("telex") == order
+  }
+}
+
+fn planned(fleet: Fleet, name: Str) -> Text {
+  :scheduled(plan) = fleet.state.service(name).phase else panic("it isn't scheduled")
+  "{plan.stage.name} from {time.date(plan.starts)} to {time.date(plan.ends)}"
+}
+
+const in_june = "five_weeks from 2027-06-23 to 2027-07-28"
+const in_september = "five_weeks from 2027-09-23 to 2027-10-28"
+
+// Returns services with one caller, as they are on this date.
+fn queue_on(date: Str, names: [Str]) -> Fleet {
+  var fleet = fleet_used_by_cron(names)
+  fleet.run_for(moment_at("{date}T09:00:00Z") - fleet.now)
+  fleet
+}
+
+test "a plan moves up when a rival is held or used, and its history gains one event" {
+  var fleet = queue_on(each("2027-06-10", "2027-06-20"), ["fax", "telex"])
+  expect planned(fleet, "fax") == in_june and planned(fleet, "telex") == in_september
+  events = fleet.state.history.count_under("telex")
+  if each(true, false) { fleet.object("fax") } else { _ = fleet.call("fax", "cron") }
+  fleet.run_for(24h)
+  expect planned(fleet, "telex") == in_june
+
+  fleet.run_for(moment_at("2027-06-22T21:00:00Z") - fleet.now)
+  expect fleet.state.history.count_under("telex") == events + 1
+  expect fleet.state.history.get(("telex", events))?.event is some(:trial_scheduled(_))
+  fleet.run_until("telex", "retired")
+  expect "{time.date(fleet.now)}" == "2027-07-28"
+}
+
+test "a plan stays where it is if moving would give too little notice" {
+  var fleet = queue_on("2027-06-22", ["fax", "telex"])
+  events = fleet.state.history.count_under("telex")
+  fleet.object("fax")
+  fleet.run_for(24h * 7)
+  expect planned(fleet, "telex") == in_september
+  expect fleet.state.history.count_under("telex") == events
+}
+
+test "one rival takes the time that's given up, and the next takes the time that this leaves" {
+  var fleet = queue_on("2027-08-10", ["fax", "telex", "pager"])
+  expect planned(fleet, "fax") == in_september
+  in_december = planned(fleet, "telex")
+  fleet.object("fax")
+  first = each("telex", "pager")
+  _ = fleet.check_in(first)
+  fleet.run_for(24h)
+  for name in ["telex", "pager"] {
+    expect planned(fleet, name) == if name == first { in_september } else { in_december }
   }
 }
