@@ -4,8 +4,10 @@ import time
 import ./fleet { Fleet }
 import ./jobs { Job }
 import ./lifecycle { Report }
+import ./plan { Outlook, Plan }
 import ./service { Order }
 import ./usage { Use }
+import ./watch { Span }
 
 type Which = fax | telex | pager
 type Caller = billing | cron | nobody
@@ -74,6 +76,7 @@ data Witness {
   switch_offs: List<(Moment, Moment)> = [],  // the first and the latest check-in of each
   is_in_switch_off: Bool = false,
   is_stuck: Bool = false,
+  taken: List<Span> = [],  // what its rivals had reserved at its last check-in
 }
 
 fn Witness.was_off_at(self, at: Moment) -> Bool {
@@ -103,6 +106,8 @@ fn Story.rivals_of(self, which: Which) -> List<Which> {
 fn Story.check_in(edit self, which: Which, calls: [Use]) {
   (now, rivals) = (@fleet.now, @rivals_of(which))
   has_stuck_rival = rivals.any(rival => @witnesses[Int(rival)].is_stuck)
+  (phase, events) =
+    (@fleet.state.service(which.name).phase, @fleet.state.history.count_under(which.name))
   edit witness = @witnesses[Int(which)]
   (since, is_paused) = (witness.agent.since, witness.agent.switch is not :on)
   for call in calls {
@@ -152,6 +157,35 @@ fn Story.check_in(edit self, which: Which, calls: [Use]) {
   witness.reported_paused = is_paused
   witness.agent.hear(order, now)
   @expect_apart()
+  if phase is :scheduled(earlier) and now < earlier.starts {
+    @expect_earliest(which, rivals, earlier, events)
+  }
+}
+
+// A plan that's waiting only moves up, into time that's free, and does so as soon as there is any.
+// `events` is the size of the history before this check-in.
+fn Story.expect_earliest(edit self, which: Which, rivals: [Which], earlier: Plan, events: Int) {
+  :scheduled(current) = @fleet.state.service(which.name).phase else return
+  taken = rivals.filter_map(rival => @fleet.state.service(rival.name).phase.plan()?.reserved())
+  added = @fleet.state.history.all().under(which.name).from((which.name, events)).values()
+  expect added.count(entry => entry.event is not :agent_was_silent(_))
+    == if current == earlier { 0 } else { 1 }
+  if current != earlier {
+    expect current.stage == earlier.stage and @fleet.now + 48h <= current.starts < earlier.starts
+    expect current.ends - current.starts >= earlier.ends - earlier.starts
+    expect not taken.any(span => span.overlaps(current.reserved()))
+  }
+
+  // Planning is slow, and time alone never makes room.
+  if replace(edit @witnesses[Int(which)].taken, taken) == taken { return }
+  var outlook = Outlook {}
+  for usage in @fleet.state.callers.all().under(which.name).values() {
+    outlook.add_caller(usage.days)
+  }
+
+  fresh = plan.choose(current.stage, outlook, @fleet.now + 48h, taken)
+  needed = Span { from: fresh.starts, until: fresh.starts + (earlier.deadline() - earlier.starts) }
+  expect current.starts <= fresh.starts or taken.any(span => span.overlaps(needed))
 }
 
 // A trial's outcome is followed by one more event, which is the next plan or the retirement.
@@ -388,6 +422,21 @@ test "the rules hold however a service comes back during another's last trial" {
     :lift(:fax),
   ]
   story.play_every_sequence(steps, 5)
+}
+
+test "the rules hold whenever a rival gives up its time, and however it does" {
+  set_time_limit(120s)
+  var story = Story()
+  for which in Which.all { story.play(:send_old_logs(which, :quarterly(2, 20))) }
+  for _ in 0..25 {
+    story.play(:wait(9))
+    for which in Which.all {
+      for mishap in [Step.object(which), :call(which, :nobody), :go_silent(which, 60)] {
+        var branch = copy story
+        for step in [mishap, :wait(3)] { branch.play(step) }
+      }
+    }
+  }
 }
 
 // Chance seldom hits the one day that matters. The story starts 122 days before July 1.
