@@ -8,9 +8,6 @@
 - **Does a person approve a retirement?** No. It follows the last trial, and stays reversible.
 - **Should the last trial always take in a quarter's turn?** It does, so services that all share one
   caller are retired at about one a quarter.
-- **Should a plan move up when those ahead of it are canceled?** It doesn't. Of 12 services with one
-  caller, the last waited 21 months more though all the others were held or retired. Objecting and
-  lifting the objection plans it afresh, but from the first trial.
 - **Should the 92 watched days take in every day of a quarter?** They're only added up. A quarterly job
   that runs while the agent is silent goes unseen, and its service may be retired before it runs again.
 - **Should a yearly job keep a service?** It doesn't, even if old logs show it. The service is retired
@@ -27,6 +24,7 @@
 6. Every retirement has a file of evidence, which never changes afterward.
 7. If my call is dated within a switch-off, the service is held, however late the call is reported.
 8. No agent is told to pause while a service with a known caller in common is stuck off.
+9. Moving a plan never shortens a trial, skips one, or gives less than two days' notice.
 
 ## Other rules
 - All dates are in UTC.
@@ -44,7 +42,11 @@
 - Patterns are found for each caller. Four or more of its jobs in a month may be missed or mixed up,
   and a job every two weeks shows as two monthly ones.
 - A trial that can't start within six hours of its time is planned again.
-- If an agent goes silent with its service paused, services that share a caller wait until it reports
+- A move adds one `trial_scheduled` to the history. If several services could take the time, the first
+  to check in does. A plan that an earlier release left waiting moves at its next check-in, if it can.
+- The last trial's length depends on which of its likely dates comes first. One that moves up keeps at
+  least the length that it had, even where a fresh plan would be shorter, and needs room for all of it.
+ with its service paused, services that share a caller wait until it reports
   the service running. If it's gone for good, the successor issues a new key and checks in by hand.
 - A stuck service stops a trial even if it would have passed at that check-in, though a use or a hold
   comes first. The history gives `rival_still_paused`, with the stuck service in `waited_for`.

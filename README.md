@@ -56,6 +56,10 @@ kept apart. A service in a switch-off is *stuck* if it says `paused` though its 
 until it reports running or is told to switch off again. Meanwhile, a related service on trial is told
 to run at its next check-in, and that trial is planned again.
 
+When a related service gives up time that it had reserved, a `scheduled` service that could now start
+sooner gets the earliest plan for the same stage, at its next check-in. That plan has two days' notice
+and its likely dates like any other, and displaces nobody's. A trial under way never moves.
+
 ## Routes
 | Route | Who | What |
 |-|-|-|
@@ -130,13 +134,19 @@ and no agent is answered `pause` while one with a known caller in common is. Onl
 two services of which one calls the other, how the stopped trial is recorded, that it can't pass, that
 no other trial is stopped, and the first check-in of a switch-off that an earlier release left open.
 
+**9. Moving plans.** Proved: every new plan gives two days' notice. One that replaces a plan that
+wasn't due yet is for the same stage, starts no later and is no shorter, and rule 5 holds for it too.
+Only tested: that a plan does move up, to the earliest time, that it displaces nobody's, and what the
+history gains.
+
 The proofs take the machine's clock and the server library on trust. That library routes a request,
 signs its sender in, reads and writes the JSON, saves the change and sends the response, so roles,
-overlapping requests and surviving crashes are only tested. Two of the store's rules are also checked
-at run time, on every change: that a service with a hold is held, and that no trial starts while
-`paused_rival` finds one to wait for.
+overlapping requests and surviving crashes are only tested. Three of the store's rules are also checked
+at run time, on every change: that a service with a hold is held, that no trial starts while
+`paused_rival` finds one to wait for, and that a plan that's given up is noted for related services.
 
 A server that never retired anything would pass these proofs. That an unused service does get retired
 is tested, by stories of hourly and 60-second agents. The stories also have lost answers, services
-that are slow to resume, and old logs, and check whether two services are really off together. Nothing
-here can check that a real agent tells the truth or obeys.
+that are slow to resume, old logs and late calls. They check whether two services are really off
+together, and whether a plan could start sooner. Nothing here can check that a real agent tells the
+truth or obeys.

@@ -112,6 +112,7 @@ pub fn Fleet.lift_holds(edit self, name: Str) {
 // Drops what the releases that kept no switch-offs didn't save.
 pub fn Fleet.save_as_earlier_release(edit self) {
   @state.switch_offs.clear()
+  @state.dropped_plans.clear()
   for (name, saved) in @state.services.all().to_list() {
     Service { description, check_in_seconds, watch, phase, is_paused, owes_resume, .. } = saved
     @state.services.put(name, Service {

@@ -86,12 +86,16 @@ pub fn check_in(edit state: State, name: Str, report: Report, now: Moment) -> Or
     service.phase = match service.phase {
       :observing if service.is_ready_for_trials() => schedule(edit state, name, :one_hour, now)
       :scheduled(planned) if now >= planned.starts => start(edit state, name, planned, now)
+      :scheduled(planned) if rivals.may_have_freed_time(state, name, service.drops_seen) => {
+        move_up(edit state, name, planned, now)
+      }
       :on_trial(trial) => go_on(edit state, name, service, copy trial, last, now, paused)
       else => service.phase
     }
   }
 
   order = service.phase.order()
+  service.drops_seen = state.dropped_plans.size()
   switch_offs.record(edit state, name, edit service, report.is_paused, now)
   state.services.put(name, service)
   prove every one: Text {
@@ -116,6 +120,25 @@ fn schedule(edit state: State, name: Str, stage: Stage, now: Moment) -> Phase {
 
   outlook = outlook_for(state, name)
   chosen = plan.choose(stage, outlook, now + notice, rivals.reserved_times(state, name))
+  state.note(name, now, :trial_scheduled(chosen.summary()))
+  :scheduled(chosen)
+}
+
+// The last trial's length depends on which of its dates comes first, so a sooner one may have to be
+// stretched to be as long as the one that it replaces.
+fn move_up(edit state: State, name: Str, planned: Plan, now: Moment) -> Phase {
+  claim result is :scheduled(made) and (made == planned or (old state).has_patterns_in(name, made))
+
+  (outlook, taken) = (outlook_for(state, name), rivals.reserved_times(state, name))
+  chosen = plan.choose(
+    planned.stage,
+    outlook,
+    now + notice,
+    taken,
+    at_least: planned.ends - planned.starts,
+  )
+  if chosen.starts >= planned.starts { return :scheduled(planned) }
+  state.note_dropped_plan(name)
   state.note(name, now, :trial_scheduled(chosen.summary()))
   :scheduled(chosen)
 }
@@ -217,6 +240,7 @@ fn retire(edit state: State, name: Str, service: Service, now: Moment) -> Phase 
 
 fn try_again(edit state: State, name: Str, outcome: Inconclusive, now: Moment) -> Phase {
   state.note(name, now, :trial_inconclusive(outcome))
+  state.note_dropped_plan(name)
   schedule(edit state, name, outcome.trial.stage, now)
 }
 
@@ -253,7 +277,11 @@ fn after_call(edit state: State, name: Str, phase: Phase, reason: Text?, now: Mo
 }
 
 fn note_interruption(edit state: State, name: Str, phase: Phase, now: Moment) {
-  if phase.plan() is some(planned) { state.note(name, now, :trial_canceled(planned.summary())) }
+  if phase.plan() is some(planned) {
+    state.note(name, now, :trial_canceled(planned.summary()))
+    state.note_dropped_plan(name)
+  }
+
   if phase is :retired { state.note(name, now, :restored) }
 }
 

@@ -117,8 +117,16 @@ fn Outlook.aims(self, stage: Stage) -> List<Rhythm> {
   }
 }
 
-// Returns the first plan that starts no sooner than `earliest` and keeps clear of `taken`.
-pub fn choose(stage: Stage, outlook: Outlook, earliest: Moment, taken: [Span]) -> Plan {
+// Returns the first plan that starts no sooner than `earliest`, keeps clear of `taken` and lasts
+// for `at_least` this long.
+pub fn choose(
+  stage: Stage,
+  outlook: Outlook,
+  earliest: Moment,
+  taken: [Span],
+  at_least: Duration = 0s,
+) -> Plan {
+  claim result.starts >= earliest and result.ends >= result.starts + at_least
   claim result.stage == stage and coverage.has_likely_dates(result)
   claim if stage is :five_weeks {
     every rhythm: Rhythm {
@@ -128,7 +136,8 @@ pub fn choose(stage: Stage, outlook: Outlook, earliest: Moment, taken: [Span]) -
 
   var from = earliest
   loop {
-    plan = first_from(from, stage, outlook)
+    first = first_from(from, stage, outlook)
+    plan = Plan { ..first, ends: max(first.ends, first.starts + at_least) }
     clash = taken.first_where(span => span.overlaps(plan.reserved())) else return plan
     from = clash.until
   }

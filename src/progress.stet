@@ -122,3 +122,16 @@ pub fn skips_no_step(before: Service?, service: Service, now: Moment) -> Bool {
     else => false
   }
 }
+
+// Every new plan gives two days' notice. If it replaces one that wasn't due yet, it's no later and
+// no shorter.
+pub fn plans_fairly(before: Service?, service: Service, now: Moment) -> Bool {
+  :scheduled(plan) = service.phase else return true
+  if before?.phase is some(:scheduled(earlier)) {
+    if plan == earlier { return true }
+    is_shorter = plan.ends - plan.starts < earlier.ends - earlier.starts
+    if now < earlier.starts and (plan.starts > earlier.starts or is_shorter) { return false }
+  }
+
+  plan.starts >= now + 24h * 2
+}

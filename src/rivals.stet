@@ -32,6 +32,13 @@ pub fn reserved_times(state: State, name: Str) -> List<Span> {
   spans
 }
 
+// Whether a rival has given up a plan, after the first `drops_seen` that anyone did. That's none
+// for a plan from an earlier release, which didn't count them.
+pub fn may_have_freed_time(state: State, name: Str, drops_seen: Int?) -> Bool {
+  others = state.dropped_plans.all().from(drops_seen else return true).values()
+  Set.of(others).any(other => are_rivals(state, name, other))
+}
+
 // Plans keep rivals apart only while all goes to plan, so this is asked as each trial starts.
 pub fn paused_rival(state: State, name: Str) -> Text? {
   claim if result is none {

@@ -234,3 +234,23 @@ test "one rival takes the time that's given up, and the next takes the time that
     expect planned(fleet, name) == if name == first { in_september } else { in_december }
   }
 }
+
+test "a plan that an earlier release left waiting moves up" {
+  var fleet = queue_on("2027-06-10", ["fax", "telex"])
+  fleet.object("fax")
+  fleet.save_as_earlier_release()
+  fleet.tick()
+  expect planned(fleet, "telex") == in_june
+}
+
+// A fresh plan from August 13 would end on October 9.
+test "a last trial that moves up keeps its length" {
+  var fleet = Fleet.registered(["fax", "telex"])
+  _ = fleet.report("fax", [Use { caller: "audit", at: moment_at("2026-11-10T12:00:00Z") }])
+  _ = fleet.report("telex", [Use { caller: "audit", at: moment_at("2026-11-20T12:00:00Z") }])
+  fleet.run_for(moment_at("2027-07-10T09:00:00Z") - fleet.now)
+  expect planned(fleet, "telex") == "five_weeks from 2027-09-23 to 2027-11-28"
+  fleet.object("fax")
+  fleet.tick()
+  expect planned(fleet, "telex") == "five_weeks from 2027-08-13 to 2027-10-18"
+}

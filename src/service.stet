@@ -58,6 +58,7 @@ pub data Service {
   off_since: Moment? = none,      // when that order was given
   was_told_to_run: Bool = false,  // at its last check-in, whatever its phase has become since
   is_stuck: Bool = false,         // It has stayed off after an order to run.
+  drops_seen: Int? = none,        // how many of the State's `dropped_plans` its plan allows for
 }
 
 // Every check-in of a trial looks for stuck services, so it shouldn't have to read all the others.

@@ -30,6 +30,10 @@ pub type State {
 
   // The switch-offs that have ended, by service and position.
   pub switch_offs: store.Table<(Text, Int), Span> = store.Table(),
+
+  // By position, the service of each plan that was given up before its end. Planning is slow, so a
+  // waiting service only looks for a sooner time once a rival has been added here.
+  pub dropped_plans: store.Table<Int, Text> = store.Table(),
 }
 
 pub State is store.Tables
@@ -47,6 +51,10 @@ pub fn State.has_most_callers(self, name: Str) -> Bool { @callers.count_under(na
 
 pub fn State.note(edit self, name: Str, now: Moment, take event: Event) {
   @history.insert((name, @history.count_under(name)), Entry { at: now, event })
+}
+
+pub fn State.note_dropped_plan(edit self, name: Str) {
+  @dropped_plans.insert(@dropped_plans.size(), name)
 }
 
 pub fn State.write_evidence_file(edit self, name: Str, number: Int) {
@@ -163,7 +171,16 @@ pub State is saved_state.Stored {
 
   fn rules(before: State, after: State, edit tx: Tx) {
     // A new table won't compile until it's listed here.
-    State { services, callers, holds, history, retirements, evidence_files, switch_offs } = after
+    State {
+      services,
+      callers,
+      holds,
+      history,
+      retirements,
+      evidence_files,
+      switch_offs,
+      dropped_plans,
+    } = after
 
     none_removed = services.all_changes(before.services, (_, _, service) => service is not none)
     kept_none_removed = tx.keeps_rule("a service is never forgotten again", none_removed)
@@ -218,6 +235,13 @@ pub State is saved_state.Stored {
 
     kept_dates_watched = tx.keeps_rule("no part of a likely date is missed", dates_watched)
     proved require kept_dates_watched
+
+    notice_given = services.all_changes(before.services, (_, was, service) => {
+      progress.plans_fairly(was, service else return true, tx.now)
+    })
+
+    kept_notice_given = tx.keeps_rule("a plan gives notice, and only moves up whole", notice_given)
+    proved require kept_notice_given
 
     pause_tracked = services.all_changes(before.services, (_, was, service) => {
       progress.tracks_pause(was, service else return true, tx.now)
@@ -282,8 +306,18 @@ pub State is saved_state.Stored {
     kept_evidence_fixed = tx.keeps_rule("evidence is never rewritten", evidence_fixed)
     proved require kept_evidence_fixed
 
+    drops_noted = services.all_changes(before.services, (name, was, service) => {
+      plan = was?.phase.plan() else return true
+      service?.phase.plan() == plan
+        or tx.now >= plan.ends
+        or dropped_plans.get(before.dropped_plans.size()) == name
+    })
+
+    tx.guard_rule("rivals hear of a plan that's given up", drops_noted)
+
     if not tx.skips_proof {
       proved require if before.respects_holds() { after.respects_holds() }
+      proved require if before.respects_holds() { drops_noted }
       proved require if before.keeps_trials_apart() { after.keeps_trials_apart() }
       proved require after.starts_trials_apart(before)
       proved require if before.plans_for_patterns() { after.plans_for_patterns() }

@@ -95,9 +95,14 @@ fn fleet_before(stage: Stage) -> Fleet {
   fleet
 }
 
+fn replan(edit state: State, take plan: Plan) {
+  state.note_dropped_plan("fax")
+  set_phase(edit state, "fax", :scheduled(plan))
+}
+
 fn refusal_of_dates(fleet: Fleet, written: Str) -> Text {
   plan = Plan { ..plan_of(fleet.state, "fax"), dates: written.words().map(date => day_at(date)) }
-  refusal(fleet, 0s, (state, _) => set_phase(edit state, "fax", :scheduled(plan)))
+  refusal(fleet, 0s, (state, _) => replan(edit state, plan))
 }
 
 test "a plan can't leave out its likely dates, or have one outside it" {
@@ -110,6 +115,23 @@ test "a plan can't leave out its likely dates, or have one outside it" {
   for dates in ["2027-06-30 2027-07-02", "2027-06-29 2027-07-01"] {
     expect refusal_of_dates(last, dates) == rule
   }
+}
+
+test "a plan can't be put off, shortened, or moved with less than two days' notice" {
+  var fleet = fleet_before(:one_hour)
+  waiting = Plan { stage: :one_hour, starts: fleet.now + 72h, ends: fleet.now + 74h, dates: [] }
+  set_phase(edit fleet.state, "fax", :scheduled(waiting))
+  (notice, length, is_fair) =
+    each((48h, 2h, true), (48h - 1ms, 2h, false), (48h, 1h, false), (73h, 2h, false))
+  expect refusal(fleet, 0s, (state, now) => {
+    replan(edit state, Plan { ..waiting, starts: now + notice, ends: now + notice + length })
+  }) == if is_fair { "none" } else { "a plan gives notice, and only moves up whole" }
+}
+
+test "a plan can't be given up unnoticed" {
+  expect refusal(fleet_at(each("scheduled", "on_trial")), 0s, (state, _) => {
+    set_phase(edit state, "fax", :observing)
+  }) == "rivals hear of a plan that's given up"
 }
 
 test "a trial can't start too late for its dates" {
@@ -221,6 +243,7 @@ fn record_use(edit state: State, now: Moment, take phase: Phase, quiet: Duration
   state.callers.insert(("fax", "cron"), Usage { first: now, last: now })
   var service = Service { ..state.service("fax"), phase }
   service.watch.quiet = quiet
+  state.note_dropped_plan("fax")
   state.services.put("fax", service)
 }
 
