@@ -1,17 +1,7 @@
 # Notes
 
 ## Open questions about the spec
-- **Who is a colleague?** Nobody knows beforehand who will need a service, so anyone who can reach
-  the server may sign up, read the inventory and object. Run it on an internal network.
-- **Does a call to a paused service mean that someone needs it?** We take it so. Agents therefore
-  have to leave health checks out of their reports.
-- **Does a person approve a retirement?** No. It follows the last trial, and stays reversible.
-- **Should the last trial always take in a quarter's turn?** It does, so services that all share one
-  caller are retired at about one a quarter.
-- **Should the 92 watched days take in every day of a quarter?** They're only added up. A quarterly job
-  that runs while the agent is silent goes unseen, and its service may be retired before it runs again.
-- **Should a yearly job keep a service?** It doesn't, even if old logs show it. The service is retired
-  between two runs, and the next one fails and restores it.
+None.
 
 ## Rules that must always hold
 1. Once I object to a service or claim it, its agent is told to run it at its next check-in, and at
@@ -32,7 +22,7 @@
 - A description has up to 4,000 bytes, a note 2,000, and a check-in 1 MiB.
 - Callers' names are compared without case or outer whitespace, and are cut to 255 bytes. Uses with no
   caller are listed together, and don't count as a caller in common.
-- A service isn't on trial at the same time as one that calls it under its registered name.
+- One service is taken to call another if its registered name is among the other's callers.
 - 2,000 callers are kept for a service. Further ones are kept without a name, and it's then taken to
   share a caller with every other service.
 - The latest 1,000 days of use are kept for each caller. Uses within a day aren't counted.

@@ -45,6 +45,9 @@ announced at least two days ahead, in the service's `trial`.
 Only time that the agent watched with the service paused counts. A trial runs up to 12 hours over to
 make up the rest. If that isn't enough, or any part of a likely date was missed, it's planned again.
 
+The last trial always takes in a quarter's turn, so services that share a caller are retired at about
+one a quarter. Retirement follows that trial, and needs no approval.
+
 Any use starts the trials over. An objection or a claim also places a *hold*, which keeps the service
 running until the hold is lifted, and restores a retired one. A use places a hold too, if it's reported
 during a *switch-off*, or is dated within one, however late it's reported. A switch-off lasts from the
@@ -59,6 +62,12 @@ to run at its next check-in, and that trial is planned again.
 When a related service gives up time that it had reserved, a `scheduled` service that could now start
 sooner gets the earliest plan for the same stage, at its next check-in. That plan has two days' notice
 and its likely dates like any other, and displaces nobody's. A trial under way never moves.
+
+Two kinds of job can be missed. Such a job's service may be retired, and then its next call fails and
+restores it.
+- The 92 watched days are only added up, so a quarterly job that runs while the agent is silent goes
+  unseen.
+- Yearly jobs aren't recognized, even if old logs show them.
 
 ## Routes
 | Route | Who | What |
@@ -81,6 +90,7 @@ Every `check_in_seconds`, it posts these. It's silent once three intervals pass 
 - `uses`: up to 2,000 uses, including attempts on a paused service, but not health checks. Each has
   `at`, and `caller` if it's known. One for each caller and day is enough. Send them until you get a 200.
   A check-in of over 1 MiB gets a 413, so then send fewer at once. A name's first 255 bytes are enough.
+  Any call to a paused service is taken to show that it's needed.
 - `paused`: whether the service is switched off now.
 - `since`: the `checked_in_at` of its last answer, which vouches that it has missed nothing since. It
   leaves this out after a restart, or whenever it may have missed a use.
