@@ -36,7 +36,7 @@ None.
   to check in does. A plan that an earlier release left waiting moves at its next check-in, if it can.
 - The last trial's length depends on which of its likely dates comes first. One that moves up keeps at
   least the length that it had, even where a fresh plan would be shorter, and needs room for all of it.
- with its service paused, services that share a caller wait until it reports
+- If an agent goes silent with its service paused, services that share a caller wait until it reports
   the service running. If it's gone for good, the successor issues a new key and checks in by hand.
 - A stuck service stops a trial even if it would have passed at that check-in, though a use or a hold
   comes first. The history gives `rival_still_paused`, with the stuck service in `waited_for`.
@@ -52,6 +52,6 @@ None.
 - Several people may claim one service. A member may place 1,000 holds a day.
 - A file of evidence has the latest 8 MiB of the history, which is some 80,000 ordinary events. It says
   how many it leaves out, and those stay in `/history`.
-- The first release saved no such files, so they're written when the server next starts. That release
-  can't open the data afterward.
+- The first release saved no such files, so they're written when the server next starts.
+- No earlier release can open the data once this one has used it, so back it up before upgrading.
 - A check-in ignores `idempotency-key`, so its order is always current.
