@@ -90,7 +90,8 @@ Every `check_in_seconds`, it posts these. It's silent once three intervals pass 
 - `uses`: up to 2,000 uses, including attempts on a paused service, but not health checks. Each has
   `at`, and `caller` if it's known. One for each caller and day is enough. Send them until you get a 200.
   A check-in of over 1 MiB gets a 413, so then send fewer at once. A name's first 255 bytes are enough.
-  Any call to a paused service is taken to show that it's needed.
+  Any call to a paused service is taken to show that it's needed, so send such a call even if its
+  caller has another use that day.
 - `paused`: whether the service is switched off now.
 - `since`: the `checked_in_at` of its last answer, which vouches that it has missed nothing since. It
   leaves this out after a restart, or whenever it may have missed a use.
