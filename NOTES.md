@@ -15,6 +15,9 @@ None.
 7. If my call is dated within a switch-off, the service is held, however late the call is reported.
 8. No agent is told to pause while a service with a known caller in common is stuck off.
 9. Moving a plan never shortens a trial, skips one, or gives less than two days' notice.
+10. No service is told to switch off while it has an open expected use.
+11. An expected use never counts as missed unless all of its date was watched.
+12. Only I or the successor can remove an expected use that I added.
 
 ## Other rules
 - All dates are in UTC.
@@ -49,7 +52,16 @@ None.
   latest trial, and those that were over don't count. A service that was already stuck then is known
   to be from its next check-in.
 - When its last hold is lifted, a service needs 14 more quiet days and starts at the first trial.
-- Several people may claim one service. A member may place 1,000 holds a day.
+- Several people may claim one service, or expect a use on one date. A member may add 1,000 holds and
+  expected uses a day, in all.
+- A use closes a colleague's entry even if it's dated before the entry was added, so long as it's
+  reported afterward. The hold names the check-in's first use that's within any such entry's window.
+- A pattern's entry keeps its `id` when it moves for being unwatched, and when a use leaves its date
+  as it was. Callers past the first 2,000 share the unidentified caller's entries.
+- In a window, the time before an agent's first check-in is unwatched, and so is any that the clock
+  was set back over.
+- An expected use's events have the entry's fields, with the date that it had until then. Only
+  `expected_use_removed` has them under `expected_use`, since its `by` is whoever removed it.
 - A file of evidence has the latest 8 MiB of the history, which is some 80,000 ordinary events. It says
   how many it leaves out, and those stay in `/history`.
 - The first release saved no such files, so they're written when the server next starts.
