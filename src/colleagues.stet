@@ -1,23 +1,30 @@
-// The routes by which colleagues object to a retirement, or claim a service.
+// The routes by which colleagues object to a retirement, claim a service, or expect a use of it.
 import error
 import json { Json }
+import time { Date }
 import server/http { Created, Reply, Request, Response, SignedIn }
 import server/rate
 import server/saved_state { Tx }
 import server/verbs { Verbs }
+import ./expectations
+import ./expected_use { Addition, ExpectedUse, ExpectedUseSummary }
 import ./hold { Hold, Kind, Note, Person }
 import ./inventory { Wanted }
 import ./lifecycle
 import ./state { State, database }
+import ./usage { day_of }
 
 pub fn add_routes(edit router: http.Router<Text>) {
   router.write("POST /services/:name/objections", object)
   router.write("POST /services/:name/claims", claim_ownership)
   router.read("GET /services/:name/holds", list)
   router.write("DELETE /services/:name/holds/:id", lift)
+  router.write("POST /services/:name/expected-uses", add_expected_use)
+  router.read("GET /services/:name/expected-uses", list_expected_uses)
+  router.write("DELETE /services/:name/expected-uses/:id", remove_expected_use)
 }
 
-// Each hold stays in the history for good, so one member can't add them without end.
+// Holds and expected uses stay in the history for good, so one member can't add them without end.
 const holds_per_member = rate.Rate { name: "holds", n: 1_000, per: 24h }
 
 data NewHold is Json { note: Note = "" }
@@ -87,6 +94,67 @@ fn lift(caller: SignedIn<Text>, request: Request, name: Str, id: Str) -> Respons
     }
 
     lifecycle.lift_hold(edit state, name, id, person_in(tx), tx.now)
+    http.empty(204)
+  })
+}
+
+const most_days_ahead = 400
+
+data NewExpectedUse is Json { date: Date, note: Note = "" }
+
+fn add_expected_use(
+  caller: SignedIn<Text>,
+  request: Request,
+  name: Str,
+  new: NewExpectedUse,
+) -> Response {
+  date = new.date.day_number()
+  is_in_range = 1 <= date - day_of(Clock.now()) <= most_days_ahead
+
+  // As with a hold, a bad body doesn't count toward the limit.
+  if is_in_range { rate.enforce(holds_per_member, caller.id) }
+  database.write(request, caller, (state, tx) => {
+    // It's only refused here, so that a retry on a later day gets its first answer.
+    if not is_in_range {
+      fail error.bad_request("the date must be 1 to {most_days_ahead} days after today")
+    }
+
+    if error.found(state.services.get(name)).phase is :retired {
+      fail error.conflict("the service is retired, and an objection restores it", code: "retired")
+    }
+
+    tx.allow_when_full()
+    id = tx.new_id()
+    added = Addition { by: person_in(tx), note: new.note, added_at: tx.now }
+    entry = ExpectedUse { date, source: :colleague(added) }
+    lifecycle.expect_use(edit state, name, id, entry, tx.now)
+    http.json_of(201, entry.summary(id))
+  })
+}
+
+data ExpectedUsePage is Json { expected_uses: List<ExpectedUseSummary>, next: Text? }
+
+fn list_expected_uses(
+  _: SignedIn<Text>,
+  request: Request,
+  name: Str,
+  wanted: Wanted,
+) -> ExpectedUsePage {
+  database.read(request, state => {
+    if not state.services.has(name) { fail error.not_found() }
+    rows = state.expected_uses.all().under(name)
+    page = rows.page(wanted.from, wanted.limit, ((_, id), entry) => entry.summary(id))
+    ExpectedUsePage { expected_uses: page.items, next: page.next }
+  })
+}
+
+fn remove_expected_use(caller: SignedIn<Text>, request: Request, name: Str, id: Str) -> Response {
+  database.write(request, caller, (state, tx) => {
+    if not error.found(state.expected_uses.get((name, id))).may_be_removed_by(tx.user_id, tx.role) {
+      fail error.forbidden("only whoever added an expected use, or the successor, can remove it")
+    }
+
+    expectations.remove(edit state, name, id, person_in(tx), tx.now)
     http.empty(204)
   })
 }

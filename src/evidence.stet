@@ -1,5 +1,6 @@
 // What was known about a service when it was retired, and the file that sets it out.
 import json
+import ./expected_use { ExpectedUseSummary }
 import ./history { Entry, Event, History, Inconclusive, Pass }
 import ./hold { Hold }
 import ./plan { PlanSummary, Stage }
@@ -104,7 +105,16 @@ fn describe_event(event: Event) -> Text {
     :trial_canceled(trial) => "Canceled {describe_stage(trial)}"
     :retired => "Retired"
     :restored => "Restored"
+    :expected_use_added(entry) => "Added {describe_expected_use(entry)}"
+    :expected_use_removed(removal) =>
+      "{json.quote(removal.by.name)} removed {describe_expected_use(removal.expected_use)}"
   }
+}
+
+fn describe_expected_use(entry: ExpectedUseSummary) -> Text {
+  by = if entry.by is some(person) { " by {json.quote(person.name)}" } else { "" }
+  note = if entry.note is some(text) { ": {json.quote(text)}" } else { "" }
+  "a use expected on {entry.date}{by}{note}"
 }
 
 fn describe_hold(hold: Hold) -> Text {

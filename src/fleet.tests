@@ -1,8 +1,11 @@
 // Plays agents and colleagues against a plain State, so that a test can take years. Every change
 // has to pass the State's rules.
+import time { DayNumber }
 import server/saved_state
 import ./accounts { successor_role }
 import ./dates { moment_at }
+import ./expectations
+import ./expected_use { Addition, ExpectedUse }
 import ./hold { Hold, Person }
 import ./lifecycle { Report }
 import ./service { Order, Service }
@@ -105,6 +108,21 @@ pub fn Fleet.lift_holds(edit self, name: Str) {
   for (_, id) in @state.holds.all().under(name).keys() {
     before = copy @state
     lifecycle.lift_hold(edit @state, name, id, ann(), @now)
+    @expect_rules_kept(before)
+  }
+}
+
+pub fn Fleet.expect_use(edit self, name: Str, date: DayNumber) {
+  before = copy @state
+  entry = ExpectedUse { date, source: :colleague(Addition { by: ann(), note: "", added_at: @now }) }
+  lifecycle.expect_use(edit @state, name, "{@state.history.size()}", entry, @now)
+  @expect_rules_kept(before)
+}
+
+pub fn Fleet.remove_expected_uses(edit self, name: Str) {
+  for (_, id) in @state.expected_uses.all().under(name).keys() {
+    before = copy @state
+    expectations.remove(edit @state, name, id, ann(), @now)
     @expect_rules_kept(before)
   }
 }

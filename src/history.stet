@@ -1,6 +1,7 @@
 // What has happened to a service.
 import json { Json }
 import server/store
+import ./expected_use { ExpectedUseSummary }
 import ./hold { Hold, Person }
 import ./plan { PlanSummary }
 import ./trial { Setback }
@@ -24,9 +25,12 @@ pub type Event =
   | trial_canceled(PlanSummary)
   | retired
   | restored
+  | expected_use_added(ExpectedUseSummary)
+  | expected_use_removed(Removal)
 
 pub Event is Json { tag = :member("type") }
 
 pub data Lifting { hold: Hold, by: Person }
+pub data Removal { expected_use: ExpectedUseSummary, by: Person }
 pub data Pass { trial: PlanSummary, paused_seconds: Int }
 pub data Inconclusive { trial: PlanSummary, why: Setback, waited_for: Text? = none }

@@ -3,10 +3,11 @@ import error
 import json { Json }
 import server/http { Created, Reply, Request, Response, SignedIn, Staff }
 import server/verbs { Verbs }
+import ./expectations
 import ./history { Entry }
 import ./plan { PlanSummary }
 import ./service { CheckInSeconds, Description, Name, Service }
-import ./state { database }
+import ./state { State, database }
 import ./usage { CallerSummary }
 
 pub fn add_routes(edit router: http.Router<Text>) {
@@ -32,7 +33,7 @@ fn register(successor: Staff<Text>, request: Request, new: NewService) -> Respon
     service = Service { description: new.description, check_in_seconds: new.check_in_seconds }
     state.services.insert(new.name, service)
     state.note(new.name, tx.now, :registered)
-    Created(view(new.name, service, tx.now)).respond()
+    Created(view(state, new.name, service, tx.now)).respond()
   })
 }
 
@@ -41,6 +42,7 @@ data ServiceView is Json {
   description: Text,
   status: Text,
   trial: PlanSummary?,
+  waiting_until: Moment?,
   paused: Bool,
   check_in_seconds: Int,
   last_check_in: Moment?,
@@ -49,12 +51,13 @@ data ServiceView is Json {
   quiet_seconds: Int,
 }
 
-fn view(name: Str, service: Service, now: Moment) -> ServiceView {
+fn view(state: State, name: Str, service: Service, now: Moment) -> ServiceView {
   ServiceView {
     name,
     description: service.description,
     status: service.phase.status(),
     trial: service.phase.plan()?.summary(),
+    waiting_until: expectations.waiting_until(state, name),
     paused: service.is_paused,
     check_in_seconds: service.check_in_seconds,
     last_check_in: service.watch.last_check_in,
@@ -66,7 +69,7 @@ fn view(name: Str, service: Service, now: Moment) -> ServiceView {
 
 fn show(_: SignedIn<Text>, request: Request, name: Str) -> ServiceView {
   now = Clock.now()
-  database.read(request, state => view(name, error.found(state.services.get(name)), now))
+  database.read(request, state => view(state, name, error.found(state.services.get(name)), now))
 }
 
 pub type PageSize = Int where 1 <= it <= 200
@@ -78,7 +81,7 @@ fn list(_: SignedIn<Text>, request: Request, wanted: Wanted) -> ServicePage {
   now = Clock.now()
   database.read(request, state => {
     rows = state.services.all()
-    page = rows.page(wanted.from, wanted.limit, (name, service) => view(name, service, now))
+    page = rows.page(wanted.from, wanted.limit, (name, service) => view(state, name, service, now))
     ServicePage { services: page.items, next: page.next }
   })
 }

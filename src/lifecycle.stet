@@ -1,7 +1,8 @@
-// What check-ins and holds do to a service.
+// What check-ins, holds and expected uses do to a service.
 import time
 import ./coverage
 import ./evidence { Retirement }
+import ./expected_use { ExpectedUse }
 import ./history { Inconclusive, Lifting, Pass }
 import ./hold { Hold, Person }
 import ./plan { Outlook, Plan, Stage }
@@ -84,7 +85,10 @@ pub fn check_in(edit state: State, name: Str, report: Report, now: Moment) -> Or
     service.phase = after_call(edit state, name, service.phase, reason, now)
   } else {
     service.phase = match service.phase {
-      :observing if service.is_ready_for_trials() => schedule(edit state, name, :one_hour, now)
+      :observing
+          if service.is_ready_for_trials() and state.expected_uses.count_under(name) == 0 => {
+        schedule(edit state, name, :one_hour, now)
+      }
       :scheduled(planned) if now >= planned.starts => start(edit state, name, planned, now)
       :scheduled(planned) if rivals.may_have_freed_time(state, name, service.drops_seen) => {
         move_up(edit state, name, planned, now)
@@ -331,5 +335,17 @@ pub fn lift_hold(edit state: State, name: Str, id: Str, by: Person, now: Moment)
   var service = state.service(name)
   service.phase = :observing
   service.watch.quiet = 0s
+  state.services.put(name, service)
+}
+
+// Unlike a hold, this costs the service none of its quiet time.
+pub fn expect_use(edit state: State, name: Str, id: Str, entry: ExpectedUse, now: Moment) {
+  require state.service(name).phase is not :retired
+
+  var service = state.service(name)
+  state.expected_uses.insert((name, id), entry)
+  state.note(name, now, :expected_use_added(entry.summary(id)))
+  note_interruption(edit state, name, service.phase, now)
+  if service.phase is not :held { service.phase = :observing }
   state.services.put(name, service)
 }

@@ -15,6 +15,7 @@ fn set_up_customer(name: Str) -> Customer {
   _ = agent.report_call(name)
   _ = colleague.post("/services/{name}/claims", `{"note":"mine"}`)
   _ = colleague.post("/services/{name}/objections", `{"note":"needed"}`)
+  _ = colleague.post("/services/{name}/expected-uses", `{"date":"2027-05-31","note":"audit"}`)
   _ = colleague.get("/services/telegraph/evidence/1")
   Customer {
     people: [colleague, agent.client],

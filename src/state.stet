@@ -4,6 +4,7 @@ import server/store
 import ./accounts { successor_role }
 import ./coverage
 import ./evidence { Retirement }
+import ./expected_use { ExpectedUse, ExpectedUseIndexes }
 import ./history { Entry, Event }
 import ./hold { Hold }
 import ./patterns
@@ -34,6 +35,10 @@ pub type State {
   // By position, the service of each plan that was given up before its end. Planning is slow, so a
   // waiting service only looks for a sooner time once a rival has been added here.
   pub dropped_plans: store.Table<Int, Text> = store.Table(),
+
+  // The open ones, by service and id.
+  pub expected_uses: store.Table<(Text, Text), ExpectedUse, store.InMemory, ExpectedUseIndexes> =
+    store.Table(),
 }
 
 pub State is store.Tables
@@ -180,6 +185,7 @@ pub State is saved_state.Stored {
       evidence_files,
       switch_offs,
       dropped_plans,
+      expected_uses,
     } = after
 
     none_removed = services.all_changes(before.services, (_, _, service) => service is not none)
@@ -207,6 +213,15 @@ pub State is saved_state.Stored {
     kept_only_own_lifted =
       tx.keeps_rule("only whoever placed a hold, or the successor, lifts it", only_own_lifted)
     proved require kept_only_own_lifted
+
+    uses_awaited = expected_uses.all_changes(before.expected_uses, ((name, _), _, entry) => {
+      entry is none or is_waiting(services.get(name))
+    })
+      and services.all_changes(before.services, (name, _, service) => {
+        is_waiting(service) or expected_uses.count_under(name) == 0
+      })
+
+    tx.guard_rule("a service waits for its expected uses", uses_awaited)
 
     no_silence_counted = services.all_changes(before.services, (_, was, service) => {
       progress.counts_no_silence(was, service else return true, tx.now)
@@ -326,3 +341,5 @@ pub State is saved_state.Stored {
 }
 
 fn is_on_trial(service: Service?) -> Bool { service?.phase is some(:on_trial(_)) }
+
+fn is_waiting(service: Service?) -> Bool { service?.phase is some(:observing | :held) }

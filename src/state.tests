@@ -1,7 +1,9 @@
 // These tests break each rule in `State.rules` on purpose. The routes never do, so nothing else
 // would notice if a rule were weakened or removed.
 import ./dates { day_at, moment_at }
+import ./expected_use { Addition }
 import ./fleet { Fleet }
+import ./hold { Person }
 import ./lifecycle { Report }
 import ./plan { Plan, Stage }
 import ./service { Phase }
@@ -50,6 +52,20 @@ test "a hold is respected, and isn't lifted by just anyone" {
 
   expect refusal(held, 0s, (state, _) => state.holds.clear())
     == "only whoever placed a hold, or the successor, lifts it"
+}
+
+test "a service with an expected use can't have a plan, a trial or a retirement" {
+  var fleet = fleet_at(each("scheduled", "on_trial", "retired"))
+  (phase, rule) = (fleet.state.service("fax").phase, "a service waits for its expected uses")
+  date = day_at("2028-01-31")
+  expect refusal(fleet, 0s, (state, now) => {
+    added = Addition { by: Person { id: "bo", name: "bo" }, note: "", added_at: now }
+    state.expected_uses.insert(("fax", "1"), ExpectedUse { date, source: :colleague(added) })
+  }) == rule
+
+  fleet = fleet_at("observing")
+  fleet.expect_use("fax", date)
+  expect refusal(fleet, 0s, (state, _) => set_phase(edit state, "fax", phase)) == rule
 }
 
 // Has fax check in, and adds to one of its counts.

@@ -1,0 +1,56 @@
+import json
+import ./dates { day_at, moment_at }
+import ./fleet { Fleet }
+import ./usage { Use }
+
+// Takes a time such as "2027-01-07 09:00".
+fn at(text: Str) -> Moment { moment_at("{text.replace(" ", "T")}:00Z") }
+
+fn run_to(edit fleet: Fleet, text: Str) { fleet.run_for(at(text) - fleet.now) }
+
+fn use_on(date: Str, caller: Str) -> Use { Use { caller, at: at("{date} 12:00") } }
+
+fn planned(fleet: Fleet, name: Str) -> Text {
+  :scheduled(plan) = fleet.state.service(name).phase else return fleet.status(name)
+  "{plan.stage.name} from {plan.starts}".replace("T", " ").trim_suffix(":00.000Z")
+}
+
+// The types of fax's events from this time on.
+fn events_from(fleet: Fleet, text: Str) -> List<Text> {
+  entries = fleet.state.history.all().under("fax").values().filter(entry => entry.at >= at(text))
+  entries.map(entry => json.parse(json.encode(entry.event)).at("type").text())
+}
+
+test "a colleague's date cancels a plan and frees its time, and the trials later start over" {
+  var fleet = Fleet.registered(["fax", "telex"])
+  for name in ["fax", "telex"] { _ = fleet.report(name, [use_on("2026-06-30", "cron")]) }
+  run_to(edit fleet, "2027-06-10 09:00")
+  expect planned(fleet, "fax") == "five_weeks from 2027-06-23 00:00"
+  expect planned(fleet, "telex") == "five_weeks from 2027-09-23 00:00"
+
+  fleet.expect_use("fax", day_at("2028-01-31"))
+  expect waiting_until(fleet.state, "fax") == at("2028-02-08 00:00")
+  expect waiting_until(fleet.state, "telex") == none
+  fleet.run_for(24h)
+  expect fleet.status("fax") == "observing"
+  expect events_from(fleet, "2027-06-10 09:00") == ["expected_use_added", "trial_canceled"]
+  expect planned(fleet, "telex") == "five_weeks from 2027-06-23 00:00"
+
+  fleet.remove_expected_uses("fax")
+  fleet.tick()
+  expect planned(fleet, "fax") == "one_hour from 2027-06-13 12:00"
+}
+
+test "holds and expected uses don't affect each other" {
+  var fleet = Fleet(["fax"])
+  fleet.object("fax")
+  for date in ["2027-12-01", "2027-11-01"] { fleet.expect_use("fax", day_at(date)) }
+  var removed = copy fleet
+  removed.remove_expected_uses("fax")
+  expect removed.status("fax") == "held"
+
+  fleet.lift_holds("fax")
+  fleet.run_for(24h * 20)
+  expect fleet.status("fax") == "observing"
+  expect waiting_until(fleet.state, "fax") == at("2027-12-09 00:00")
+}
