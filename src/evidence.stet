@@ -108,6 +108,7 @@ fn describe_event(event: Event) -> Text {
     :expected_use_added(entry) => "Added {describe_expected_use(entry)}"
     :expected_use_removed(removal) =>
       "{json.quote(removal.by.name)} removed {describe_expected_use(removal.expected_use)}"
+    :expected_use_came(entry) => "A call came for {describe_expected_use(entry)}"
   }
 }
 

@@ -54,3 +54,60 @@ test "holds and expected uses don't affect each other" {
   expect fleet.status("fax") == "observing"
   expect waiting_until(fleet.state, "fax") == at("2027-12-09 00:00")
 }
+
+// Ann expects a use on May 31.
+fn awaiting_audit() -> Fleet {
+  var fleet = Fleet.registered(["fax"])
+  fleet.expect_use("fax", day_at("2027-05-31"))
+  fleet
+}
+
+fn open_dates(fleet: Fleet) -> List<Text> {
+  fleet.state.expected_uses.all().under("fax").map(row => "{row.value().summary("").date}").sorted()
+}
+
+fn notes(fleet: Fleet) -> List<Text> { fleet.state.holds.all().map(row => row.value().note) }
+
+test "a use within a colleague's window closes the entry and holds the service" {
+  var fleet = awaiting_audit()
+  (from, until) = (at("2027-05-24 00:00"), at("2027-06-08 00:00"))
+  (when, date) = each((from, "2027-05-24"), (until - 1ms, "2027-06-07"))
+  fleet.now = from - 1s
+  _ = fleet.call("fax", "auditors")
+  expect fleet.status("fax") == "observing" and open_dates(fleet) == ["2027-05-31"]
+
+  fleet.now = when
+  _ = fleet.call("fax", "auditors")
+  expect fleet.status("fax") == "held" and open_dates(fleet).is_empty()
+  expect notes(fleet) == ["Used by auditors on {date}, as expected."]
+  expect events_from(fleet, "2027-05-24 00:00").count(event => event == "expected_use_came") == 1
+}
+
+test "one hold names the first use in any window, and a second entry closes under it" {
+  var fleet = Fleet(["fax", "telex"])
+  for date in ["2027-03-02", "2027-03-02", "2027-03-20", "2027-04-20"] {
+    for name in ["fax", "telex"] { fleet.expect_use(name, day_at(date)) }
+  }
+
+  fleet.object("fax")
+  fleet.now = at("2027-03-21 00:00")
+  _ = fleet.report("fax", [
+    use_on("2027-03-11", "cron"),
+    use_on("2027-03-20", ""),
+    use_on("2027-02-25", "auditors"),
+  ])
+
+  expect open_dates(fleet) == ["2027-04-20"]
+  fleet.now = at("2027-04-20 00:00")
+  _ = fleet.call("fax", "auditors")
+  expect open_dates(fleet).is_empty() and fleet.state.expected_uses.count_under("telex") == 4
+  expect notes(fleet) == ["", "Used by an unidentified caller on 2027-03-20, as expected."]
+}
+
+test "a switch-off's note wins over an expected use's" {
+  var fleet = Fleet(["fax"])
+  fleet.run_until("fax", "on_trial")
+  fleet.expect_use("fax", day_at("2027-03-05"))
+  _ = fleet.call("fax", "auditors")
+  expect notes(fleet) == ["Called by auditors while switched off."] and open_dates(fleet).is_empty()
+}

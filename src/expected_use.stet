@@ -13,14 +13,22 @@ pub type Source = colleague(Addition)
 
 pub data Addition { by: Person, note: Note, added_at: Moment }
 
-// By service and date, so that a list of services doesn't have to read their entries.
-pub data ExpectedUseIndexes { date: store.Index<(Text, Int)> }
-
-pub ExpectedUseIndexes is store.Indexes<(Text, Text), ExpectedUse> {
-  fn add_keys(edit self, key: (Text, Text), entry: ExpectedUse) { @date.add((key.0, entry.date)) }
+// Each is by service and date, so that check-ins and lists only read the entries that they need.
+pub data ExpectedUseIndexes {
+  date: store.Index<(Text, Int)>,
+  from_colleague: store.Index<(Text, Int)>,
 }
 
-const days_either_side = 7
+pub ExpectedUseIndexes is store.Indexes<(Text, Text), ExpectedUse> {
+  fn add_keys(edit self, key: (Text, Text), entry: ExpectedUse) {
+    @date.add((key.0, entry.date))
+    match entry.source {
+      :colleague(_) => @from_colleague.add((key.0, entry.date))
+    }
+  }
+}
+
+pub const days_either_side = 7
 
 pub fn window_of(date: DayNumber) -> Span {
   (day, margin) = (span_of(date), 24h * days_either_side)

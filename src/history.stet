@@ -27,6 +27,7 @@ pub type Event =
   | restored
   | expected_use_added(ExpectedUseSummary)
   | expected_use_removed(Removal)
+  | expected_use_came(ExpectedUseSummary)
 
 pub Event is Json { tag = :member("type") }
 

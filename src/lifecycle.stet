@@ -2,6 +2,7 @@
 import time
 import ./coverage
 import ./evidence { Retirement }
+import ./expectations
 import ./expected_use { ExpectedUse }
 import ./history { Inconclusive, Lifting, Pass }
 import ./hold { Hold, Person }
@@ -81,7 +82,9 @@ pub fn check_in(edit state: State, name: Str, report: Report, now: Moment) -> Or
   if not report.calls.is_empty() {
     record_calls(edit state, name, report.calls)
     service.watch.quiet = 0s
+    expected = expectations.close_those_that_came(edit state, name, report.calls, now)
     reason = reason_to_hold(state, name, service, report.calls)
+      else expected.map(call => "Used by {call.who()} on {time.date(call.at)}, as expected.")
     service.phase = after_call(edit state, name, service.phase, reason, now)
   } else {
     service.phase = match service.phase {
@@ -259,8 +262,8 @@ fn reason_to_hold(state: State, name: Str, service: Service, calls: [Use]) -> Te
   "A use by {first.who()} on {time.date(first.at)} was reported during a switch-off."
 }
 
-// Any use starts the trials over. If it found the service switched off, someone needed it, and so
-// it's held until the successor has looked into that.
+// Any use starts the trials over. If it found the service switched off, or a colleague expected it,
+// someone needed it, and so it's held until the successor has looked into that.
 fn after_call(edit state: State, name: Str, phase: Phase, reason: Text?, now: Moment) -> Phase {
   claim result is :observing | :held
   claim if reason is not none { state.holds.count_in(:under(name)) > 0 }
