@@ -109,6 +109,9 @@ fn describe_event(event: Event) -> Text {
     :expected_use_removed(removal) =>
       "{json.quote(removal.by.name)} removed {describe_expected_use(removal.expected_use)}"
     :expected_use_came(entry) => "A call came for {describe_expected_use(entry)}"
+    :expected_use_missed(entry) => "No call came for {describe_expected_use(entry)}"
+    :expected_use_unwatched(entry) =>
+      "Watched too little to rule out {describe_expected_use(entry)}"
   }
 }
 

@@ -1,9 +1,11 @@
 // Keeps track of the expected uses that each service is waiting for.
-import ./expected_use { days_either_side, window_of }
+import ./expected_use { ExpectedUse, days_either_side, window_of }
 import ./history { Removal }
 import ./hold { Person }
+import ./silences
 import ./state { State }
 import ./usage { Use, day_of }
+import ./watch { Watch }
 
 // When the service's latest open window ends, or ended.
 pub fn waiting_until(state: State, name: Str) -> Moment? {
@@ -36,4 +38,29 @@ pub fn close_those_that_came(edit state: State, name: Str, calls: [Use], now: Mo
   }
 
   first
+}
+
+// Settles the entries whose windows are over. `watch` has to include this check-in.
+pub fn settle(edit state: State, name: Str, watch: Watch, now: Moment) {
+  unsettled = state.expected_uses.all_by(it => it.unsettled).under(name)
+  due = unsettled.before((name, day_of(now) - days_either_side)).to_list()
+  earliest = due.map(((_, entry)) => entry.date).min() else return
+  unwatched = silences.after(state, name, watch, window_of(earliest).from)
+  for ((_, id), entry) in due {
+    if entry.was_watched(unwatched) {
+      state.expected_uses.remove((name, id))
+      state.note(name, now, :expected_use_missed(entry.summary(id)))
+    } else {
+      state.expected_uses.put((name, id), after_unwatched(entry))
+      state.note(name, now, :expected_use_unwatched(entry.summary(id)))
+    }
+  }
+}
+
+fn after_unwatched(take entry: ExpectedUse) -> ExpectedUse {
+  match edit entry.source {
+    :colleague(added) => added.is_unwatched = true
+  }
+
+  entry
 }

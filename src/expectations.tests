@@ -1,6 +1,7 @@
 import json
 import ./dates { day_at, moment_at }
 import ./fleet { Fleet }
+import ./service { Service }
 import ./usage { Use }
 
 // Takes a time such as "2027-01-07 09:00".
@@ -110,4 +111,92 @@ test "a switch-off's note wins over an expected use's" {
   fleet.expect_use("fax", day_at("2027-03-05"))
   _ = fleet.call("fax", "auditors")
   expect notes(fleet) == ["Called by auditors while switched off."] and open_dates(fleet).is_empty()
+}
+
+test "a colleague's date is missed as its window ends, and that check-in plans a trial" {
+  var fleet = awaiting_audit()
+  run_to(edit fleet, "2027-05-24 00:00")
+  _ = fleet.report("fax", [Use { caller: "auditors", at: fleet.now - 1s }])
+  run_to(edit fleet, "2027-06-07 21:00")
+  fleet.now += 3h - 1ms
+  _ = fleet.check_in("fax")
+  expect events_from(fleet, "2027-01-08 00:00").is_empty()
+
+  fleet.now += 1ms
+  _ = fleet.check_in("fax")
+  expect events_from(fleet, "2027-06-08 00:00") == ["expected_use_missed", "trial_scheduled"]
+  expect planned(fleet, "fax") == "one_hour from 2027-06-10 00:00"
+}
+
+test "the check-in at a window's end has its uses dealt with first" {
+  var fleet = awaiting_audit()
+  run_to(edit fleet, "2027-06-07 21:00")
+  fleet.now += 3h
+  (ago, event) = each((1ms, "expected_use_came"), (0s, "expected_use_missed"))
+  _ = fleet.report("fax", [Use { caller: "auditors", at: fleet.now - ago }])
+  expect events_from(fleet, "2027-06-08 00:00")[0] == event
+}
+
+// Fax's agent checks in at both of these times, and not between them.
+fn go_silent(edit fleet: Fleet, from: Str, until: Str) {
+  run_to(edit fleet, from)
+  fleet.now = at(until)
+  _ = fleet.check_in("fax")
+}
+
+test "a colleague's date that wasn't watched stays open, until it's removed or a late use closes it" {
+  var fleet = awaiting_audit()
+  go_silent(edit fleet, "2027-05-30 21:00", "2027-06-01 00:00")
+  run_to(edit fleet, "2027-06-08 00:00")
+  expect json.encode(fleet.state.expected_uses.all().values()[0].summary("1"))
+    == `{"id":"1","date":"2027-05-31","by":{"id":"ann","name":"ann"},"note":"","unwatched":true}`
+
+  run_to(edit fleet, "2027-12-01 00:00")
+  expect events_from(fleet, "2027-06-02 00:00") == ["expected_use_unwatched"]
+  expect fleet.status("fax") == "observing"
+  expect waiting_until(fleet.state, "fax") == at("2027-06-08 00:00")
+
+  var used = copy fleet
+  _ = used.report("fax", [use_on("2027-05-31", "auditors")])
+  expect used.status("fax") == "held" and open_dates(used).is_empty()
+
+  fleet.remove_expected_uses("fax")
+  fleet.tick()
+  expect planned(fleet, "fax") == "one_hour from 2027-12-03 03:00"
+}
+
+test "a silence counts though it lasts until the check-in that settles the entry" {
+  var fleet = awaiting_audit()
+  go_silent(edit fleet, "2027-06-07 09:00", "2027-06-08 00:00")
+  expect events_from(fleet, "2027-06-08 00:00") == ["expected_use_unwatched"]
+}
+
+test "the time before an agent's first check-in wasn't watched" {
+  var fleet = Fleet.registered([])
+  fleet.state.services.insert("fax", Service { description: "", check_in_seconds: 3_600 })
+  fleet.expect_use("fax", day_at("2027-01-20"))
+  (first, outcome) =
+    each(("13 12:00", "missed"), ("13 15:00", "unwatched"), ("28 00:00", "unwatched"))
+  fleet.now = at("2027-01-{first}")
+  _ = fleet.check_in("fax")
+  run_to(edit fleet, "2027-01-28 00:00")
+  expect events_from(fleet, "2027-01-28 00:00") == ["expected_use_{outcome}"]
+}
+
+test "silence before a colleague added the date is ignored" {
+  var fleet = Fleet.registered(["fax"])
+  fleet.now = at("2027-01-10 00:00")
+  fleet.expect_use("fax", day_at("2027-01-11"))
+  (silent_for, outcome) = each((12h, "missed"), (12h + 1ms, "unwatched"))
+  fleet.now += silent_for
+  _ = fleet.check_in("fax")
+  run_to(edit fleet, "2027-01-19 00:00")
+  expect events_from(fleet, "2027-01-19 00:00") == ["expected_use_{outcome}"]
+}
+
+test "a date on which the clock was set back wasn't watched" {
+  var fleet = awaiting_audit()
+  go_silent(edit fleet, "2027-05-31 12:00", "2027-05-31 09:00")
+  run_to(edit fleet, "2027-06-08 00:00")
+  expect events_from(fleet, "2027-06-08 00:00") == ["expected_use_unwatched"]
 }

@@ -11,17 +11,24 @@ pub data ExpectedUse { date: DayNumber, source: Source }
 
 pub type Source = colleague(Addition)
 
-pub data Addition { by: Person, note: Note, added_at: Moment }
+pub data Addition {
+  by: Person,
+  note: Note,
+  added_at: Moment,
+  is_unwatched: Bool = false,  // Its window is over, and a person has to decide.
+}
 
 // Each is by service and date, so that check-ins and lists only read the entries that they need.
 pub data ExpectedUseIndexes {
   date: store.Index<(Text, Int)>,
   from_colleague: store.Index<(Text, Int)>,
+  unsettled: store.Index<(Text, Int)>,
 }
 
 pub ExpectedUseIndexes is store.Indexes<(Text, Text), ExpectedUse> {
   fn add_keys(edit self, key: (Text, Text), entry: ExpectedUse) {
     @date.add((key.0, entry.date))
+    if not entry.is_unwatched() { @unsettled.add((key.0, entry.date)) }
     match entry.source {
       :colleague(_) => @from_colleague.add((key.0, entry.date))
     }
@@ -35,6 +42,25 @@ pub fn window_of(date: DayNumber) -> Span {
   Span { from: day.from - margin, until: day.until + margin }
 }
 
+const most_unwatched = 12h
+
+// Whether the agent watched enough of the window to tell that no call came.
+pub fn ExpectedUse.was_watched(self, silences: [Span]) -> Bool {
+  var window = window_of(@date)
+  match @source {
+    :colleague(added) => window.from = max(window.from, added.added_at)
+  }
+
+  silences.all(silence => silence.time_within(span_of(@date)) == 0s)
+    and silences.sum(silence => silence.time_within(window)) <= most_unwatched
+}
+
+fn ExpectedUse.is_unwatched(self) -> Bool {
+  match @source {
+    :colleague(added) => added.is_unwatched
+  }
+}
+
 pub fn ExpectedUse.may_be_removed_by(self, member_id: Str, role: Int) -> Bool {
   role >= successor_role or match @source {
     :colleague(added) => added.by.id == member_id
@@ -42,11 +68,23 @@ pub fn ExpectedUse.may_be_removed_by(self, member_id: Str, role: Int) -> Bool {
 }
 
 // An entry as it's listed, and as the history keeps it.
-pub data ExpectedUseSummary is Json { id: Text, date: Date, by: Person? = none, note: Text? = none }
+pub data ExpectedUseSummary is Json {
+  id: Text,
+  date: Date,
+  by: Person? = none,
+  note: Text? = none,
+  unwatched: Bool? = none,
+}
 
 pub fn ExpectedUse.summary(self, id: Str) -> ExpectedUseSummary {
   date = Date.from_day_number(@date)
   match @source {
-    :colleague(added) => ExpectedUseSummary { id, date, by: added.by, note: added.note }
+    :colleague(added) => ExpectedUseSummary {
+      id,
+      date,
+      by: added.by,
+      note: added.note,
+      unwatched: if added.is_unwatched { true } else { none },
+    }
   }
 }

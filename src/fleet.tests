@@ -131,6 +131,8 @@ pub fn Fleet.remove_expected_uses(edit self, name: Str) {
 pub fn Fleet.save_as_earlier_release(edit self) {
   @state.switch_offs.clear()
   @state.dropped_plans.clear()
+  @state.expected_uses.clear()
+  @state.silences.clear()
   for (name, saved) in @state.services.all().to_list() {
     Service { description, check_in_seconds, watch, phase, is_paused, owes_resume, .. } = saved
     @state.services.put(name, Service {

@@ -28,6 +28,8 @@ pub type Event =
   | expected_use_added(ExpectedUseSummary)
   | expected_use_removed(Removal)
   | expected_use_came(ExpectedUseSummary)
+  | expected_use_missed(ExpectedUseSummary)
+  | expected_use_unwatched(ExpectedUseSummary)
 
 pub Event is Json { tag = :member("type") }
 

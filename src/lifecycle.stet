@@ -10,10 +10,12 @@ import ./plan { Outlook, Plan, Stage }
 import ./progress
 import ./rivals
 import ./service { Order, Phase, Service }
+import ./silences
 import ./state { State }
 import ./switch_offs
 import ./trial { Setback, Trial }
 import ./usage { Usage, Use, unidentified }
+import ./watch { Span }
 
 // How long colleagues can see a trial coming before it starts.
 const notice = 48h
@@ -75,8 +77,13 @@ pub fn check_in(edit state: State, name: Str, report: Report, now: Moment) -> Or
   last = service.watch.last_check_in else now
   vouched = service.watch.vouched_time(report.since, now, service.silence_limit())
   paused = if service.is_paused and report.is_paused { vouched } else { none }
+  if service.watch.last_check_in is none {
+    silences.add(edit state, name, Span { from: Moment.epoch(), until: now })
+  }
+
   if service.watch.record(vouched, now) is some(silence) {
     state.note(name, now, :agent_was_silent(silence))
+    silences.add(edit state, name, silence)
   }
 
   if not report.calls.is_empty() {
@@ -86,7 +93,10 @@ pub fn check_in(edit state: State, name: Str, report: Report, now: Moment) -> Or
     reason = reason_to_hold(state, name, service, report.calls)
       else expected.map(call => "Used by {call.who()} on {time.date(call.at)}, as expected.")
     service.phase = after_call(edit state, name, service.phase, reason, now)
-  } else {
+  }
+
+  expectations.settle(edit state, name, service.watch, now)
+  if report.calls.is_empty() {
     service.phase = match service.phase {
       :observing
           if service.is_ready_for_trials() and state.expected_uses.count_under(name) == 0 => {

@@ -3,7 +3,7 @@
 import ./plan { Stage }
 import ./service { Service }
 import ./trial { Trial }
-import ./watch { Span }
+import ./watch { Span, Watch }
 
 // The most time that a change made at `now` may count: the time since the last check-in, if this
 // is the next one and the agent hasn't missed three.
@@ -32,6 +32,20 @@ pub fn counts_no_silence(before: Service?, service: Service, now: Moment) -> Boo
   service.watch.watched <= was.watch.watched + most
     and service.watch.quiet <= was.watch.quiet + most
     and time_paused(service) <= time_paused(was) + most_paused(was, service, now)
+}
+
+// Time that a check-in doesn't count as watched is part of a break, which is `added` to the record
+// as it ends. So is all the time before the first check-in.
+pub fn records_silence(before: Service?, service: Service, added: Span?, now: Moment) -> Bool {
+  (was, watch) = (before?.watch else Watch {}, service.watch)
+  if watch.last_check_in == was.last_check_in and watch.broken_since == was.broken_since {
+    return true
+  }
+
+  last = was.last_check_in else return added == Span { from: Moment.epoch(), until: now }
+  if watch.broken_since is some(from) { return from == (was.broken_since else last) }
+  watch.watched == was.watched + (now - last)
+    and added == was.broken_since.map(from => Span { from, until: last })
 }
 
 // These are README.md's lengths. The planner has its own, so that a slip there can't loosen the

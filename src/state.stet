@@ -39,6 +39,10 @@ pub type State {
   // The open ones, by service and id.
   pub expected_uses: store.Table<(Text, Text), ExpectedUse, store.InMemory, ExpectedUseIndexes> =
     store.Table(),
+
+  // The silences that have ended, by service and position. The first is the time before its agent's
+  // first check-in. Earlier releases kept none, but those are older than any expected use.
+  pub silences: store.Table<(Text, Int), Span> = store.Table(),
 }
 
 pub State is store.Tables
@@ -186,6 +190,7 @@ pub State is saved_state.Stored {
       switch_offs,
       dropped_plans,
       expected_uses,
+      silences,
     } = after
 
     none_removed = services.all_changes(before.services, (_, _, service) => service is not none)
@@ -229,6 +234,14 @@ pub State is saved_state.Stored {
 
     kept_no_silence_counted = tx.keeps_rule("silence is never counted", no_silence_counted)
     proved require kept_no_silence_counted
+
+    silences_recorded = services.all_changes(before.services, (name, was, service) => {
+      added = silences.get((name, before.silences.count_under(name)))
+      progress.records_silence(was, service else return true, added, tx.now)
+    }) and silences.all_old_rows(before.silences, _ => false)
+
+    kept_silences_recorded = tx.keeps_rule("every silence stays on record", silences_recorded)
+    proved require kept_silences_recorded
 
     no_step_skipped = services.all_changes(before.services, (_, was, service) => {
       progress.skips_no_step(was, service else return true, tx.now)

@@ -38,7 +38,7 @@ fn start_trial(edit state: State, name: Str, now: Moment) {
   phase: Phase = :on_trial(Trial { plan: plan_of(state, name) })
   var service = Service { ..state.service(name), phase, owes_resume: true }
   if service.off_since is none { service.off_since = now }
-  service.watch.last_check_in = now
+  _ = service.watch.record(none, now)
   state.services.put(name, service)
 }
 
@@ -71,7 +71,7 @@ test "a service with an expected use can't have a plan, a trial or a retirement"
 // Has fax check in, and adds to one of its counts.
 fn count(edit state: State, now: Moment, which: Str, time: Duration) {
   var service = state.service("fax")
-  service.watch.last_check_in = now
+  _ = service.watch.record(none, now)
   if which == "watched" { service.watch.watched += time }
   if which == "quiet" { service.watch.quiet += time }
   if which == "paused" and edit service.phase is :on_trial(trial) { trial.paused += time }
@@ -85,6 +85,24 @@ test "no more is counted than the time between two prompt check-ins" {
   expect refusal(fleet, 3h, (state, now) => count(edit state, now, which, 3h)) == "none"
   expect refusal(fleet, 1h, (state, now) => count(edit state, now, which, 61m)) == rule
   expect refusal(fleet, 3h + 1ms, (state, now) => count(edit state, now, which, 1ms)) == rule
+}
+
+test "a silence can't be left off the record" {
+  var fleet = fleet_at("observing")
+  rule = "every silence stays on record"
+  expect refusal(fleet, 5h, (state, now) => {
+    _ = state.services.update("fax", fax => { fax.watch.last_check_in = now })
+  }) == rule
+
+  fleet.now += 5h
+  fleet.tick()
+  broken_since = each(none, some(fleet.now))
+  expect refusal(fleet, 0s, (state, _) => {
+    _ = state.services.update("fax", fax => { fax.watch.broken_since = broken_since })
+  }) == rule
+
+  fleet.tick()
+  expect refusal(fleet, 0s, (state, _) => state.silences.remove(("fax", 1))) == rule
 }
 
 test "the last check-in can't be redated" {

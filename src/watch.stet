@@ -6,6 +6,12 @@ pub data Span is Json { from: Moment, until: Moment }
 
 pub fn Span.overlaps(self, other: Span) -> Bool { @from < other.until and other.from < @until }
 
+// This span's ends may be in either order, since the clock may have been set back.
+pub fn Span.time_within(self, other: Span) -> Duration {
+  (from, until) = (min(@from, @until), max(@from, @until))
+  max(min(until, other.until) - max(from, other.from), 0s)
+}
+
 pub type Elapsed = Duration where it >= 0s
 
 pub data Watch {
@@ -44,6 +50,11 @@ pub fn Watch.record(edit self, vouched: Duration?, now: Moment) -> Span? {
   @watched += time
   @quiet += time
   Span { from: try @broken_since.take(), until: last }
+}
+
+// The break in the watch that has lasted until the latest check-in, if any.
+pub fn Watch.open_break(self) -> Span? {
+  Span { from: try @broken_since, until: try @last_check_in }
 }
 
 pub fn Watch.is_silent(self, now: Moment, limit: Duration) -> Bool {
