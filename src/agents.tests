@@ -1,4 +1,4 @@
-import server/scenarios { move_clock }
+import server/scenarios { kill, move_clock, start }
 import ./first_release { with_old_retirement }
 import ./fleet { Fleet }
 import ./scene { Seen, sign_up, start_agent, successor, with_server }
@@ -122,5 +122,25 @@ test "old logs that an agent sends show a pattern at once" {
     _ = agent.report(dates.map(date => Seen { caller: "payroll", at: "{date}T22:00:00Z" }))
     expect sam.get("/services/fax/callers").json_at("callers.0.patterns")
       == `[{"cadence":"monthly","when":"the last day of each month","times_seen":3,"last_seen":"2027-02-28"}]`
+  })
+}
+
+test "a pattern's expected use outlasts a restart, and only the successor removes it" {
+  with_server(() => {
+    (sam, ann, path) = (successor(), sign_up("ann"), "/services/fax/expected-uses")
+    var agent = start_agent(sam, "fax")
+    months: List<Text> = ["2026-12", "2027-01", "2027-02"]
+    _ = agent.report(months.map(month => Seen { caller: "payroll", at: "{month}-25T21:00:00Z" }))
+    kill()
+    start([])
+    expect ann.get("/services/fax").text_at("waiting_until") == "2027-04-02T00:00:00.000Z"
+    expect ann.get(path).json_at("expected_uses")
+      == `[{"id":"pattern-1","date":"2027-03-25","caller":"payroll","when":"day 25 of each month"}]`
+
+    expect ann.delete("{path}/pattern-1").status() == 403
+    expect sam.delete("{path}/pattern-1").status() == 204
+    _ = agent.report([Seen { caller: "payroll", at: "2026-12-25T21:00:00Z" }])
+    expect ann.get(path).text_at("expected_uses.0.date") == "2027-03-25"
+    expect sam.delete("{path}/pattern-1").status() == 404
   })
 }

@@ -77,8 +77,12 @@ fn Retirement.latest_history_lines(self, name: Str, history: History) -> List<Te
 
 fn describe_time(time: Duration) -> Text { "{time / 24h}d {time / 1h % 24}h {time / 1m % 60}m" }
 
+fn name_caller(caller: Text?) -> Text {
+  if caller is some(name) { json.quote(name) } else { "Unidentified" }
+}
+
 fn describe_caller(summary: CallerSummary) -> Text {
-  who = if summary.caller is some(name) { json.quote(name) } else { "Unidentified" }
+  who = name_caller(summary.caller)
   days = summary.days_used.with_noun("day", "days")
   var text = "  {who}: first {summary.first_use}, last {summary.last_use}, {days} on record\n"
   for pattern in summary.patterns {
@@ -116,9 +120,11 @@ fn describe_event(event: Event) -> Text {
 }
 
 fn describe_expected_use(entry: ExpectedUseSummary) -> Text {
-  by = if entry.by is some(person) { " by {json.quote(person.name)}" } else { "" }
-  note = if entry.note is some(text) { ": {json.quote(text)}" } else { "" }
-  "a use expected on {entry.date}{by}{note}"
+  var text = "a use expected on {entry.date}"
+  if entry.when is some(when) { text.add(" from {name_caller(entry.caller)}, for {when}") }
+  if entry.by is some(person) { text.add(" by {json.quote(person.name)}") }
+  if entry.note is some(note) { text.add(": {json.quote(note)}") }
+  text
 }
 
 fn describe_hold(hold: Hold) -> Text {

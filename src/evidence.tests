@@ -1,4 +1,4 @@
-import ./dates { moment_at }
+import ./dates { day_at, moment_at }
 import ./fleet { Fleet }
 import ./hold { Person }
 import ./lifecycle { Report }
@@ -22,12 +22,12 @@ test "the file sets out the trials, the callers, the holds and the silences" {
     Description: ""
     Retired: 2027-07-28T01:00:00.000Z
     Watched for: 237d 14h 0m
-    Watched since a use was last reported or a hold lifted: 131d 15h 0m
+    Watched since a use was last reported or a hold lifted: 129d 0h 0m
     These times leave out every silence of the agent. All dates are in UTC.
 
     Trials passed with no use and no objection
-      2027-04-03T12:00:00.000Z  Passed trial 1 of 4: paused and watched for 0d 1h 0m
-      2027-04-07T13:00:00.000Z  Passed trial 2 of 4: paused and watched for 2d 0h 0m
+      2027-04-06T03:00:00.000Z  Passed trial 1 of 4: paused and watched for 0d 1h 0m
+      2027-04-10T04:00:00.000Z  Passed trial 2 of 4: paused and watched for 2d 0h 0m
       2027-05-14T01:00:00.000Z  Passed trial 3 of 4: paused and watched for 7d 0h 0m, including all of 2027-05-10
       2027-07-28T01:00:00.000Z  Passed trial 4 of 4: paused and watched for 35d 0h 0m, including all of 2027-06-30, 2027-07-01, 2027-07-10
 
@@ -36,20 +36,21 @@ test "the file sets out the trials, the callers, the holds and the silences" {
         day 10 of each month, seen 3 times up to 2027-01-10
 
     History
-      2027-03-15T09:00:00.000Z  Scheduled trial 1 of 4 for 2027-03-17T09:00:00.000Z to 2027-03-17T10:00:00.000Z
-      2027-03-15T09:00:00.000Z  Held for an objection by "ann": ""
-      2027-03-15T09:00:00.000Z  Canceled trial 1 of 4
-      2027-03-15T09:00:00.000Z  "ann" lifted an objection by "ann": ""
-      2027-03-29T09:00:00.000Z  Scheduled trial 1 of 4 for 2027-03-31T09:00:00.000Z to 2027-03-31T10:00:00.000Z
-      2027-04-01T10:00:00.000Z  Gave up trial 1 of 4, since it couldn't start on time
-      2027-04-01T10:00:00.000Z  Scheduled trial 1 of 4 for 2027-04-03T10:00:00.000Z to 2027-04-03T11:00:00.000Z
-      2027-04-01T11:00:00.000Z  Not watched from 2027-03-29T09:00:00.000Z to 2027-04-01T10:00:00.000Z
-      2027-04-03T10:00:00.000Z  Started trial 1 of 4
-      2027-04-03T12:00:00.000Z  Passed trial 1 of 4: paused and watched for 0d 1h 0m
-      2027-04-03T12:00:00.000Z  Scheduled trial 2 of 4 for 2027-04-05T12:00:00.000Z to 2027-04-07T12:00:00.000Z
-      2027-04-05T12:00:00.000Z  Started trial 2 of 4
-      2027-04-07T13:00:00.000Z  Passed trial 2 of 4: paused and watched for 2d 0h 0m
-      2027-04-07T13:00:00.000Z  Scheduled trial 3 of 4 for 2027-05-07T00:00:00.000Z to 2027-05-14T00:00:00.000Z
+      2027-03-18T00:00:00.000Z  No call came for a use expected on 2027-03-10 from "pay\\nroll", for day 10 of each month
+      2027-03-18T00:00:00.000Z  Scheduled trial 1 of 4 for 2027-03-20T00:00:00.000Z to 2027-03-20T01:00:00.000Z
+      2027-03-18T00:00:00.000Z  Held for an objection by "ann": ""
+      2027-03-18T00:00:00.000Z  Canceled trial 1 of 4
+      2027-03-18T00:00:00.000Z  "ann" lifted an objection by "ann": ""
+      2027-04-01T00:00:00.000Z  Scheduled trial 1 of 4 for 2027-04-03T00:00:00.000Z to 2027-04-03T01:00:00.000Z
+      2027-04-04T01:00:00.000Z  Gave up trial 1 of 4, since it couldn't start on time
+      2027-04-04T01:00:00.000Z  Scheduled trial 1 of 4 for 2027-04-06T01:00:00.000Z to 2027-04-06T02:00:00.000Z
+      2027-04-04T02:00:00.000Z  Not watched from 2027-04-01T00:00:00.000Z to 2027-04-04T01:00:00.000Z
+      2027-04-06T01:00:00.000Z  Started trial 1 of 4
+      2027-04-06T03:00:00.000Z  Passed trial 1 of 4: paused and watched for 0d 1h 0m
+      2027-04-06T03:00:00.000Z  Scheduled trial 2 of 4 for 2027-04-08T03:00:00.000Z to 2027-04-10T03:00:00.000Z
+      2027-04-08T03:00:00.000Z  Started trial 2 of 4
+      2027-04-10T04:00:00.000Z  Passed trial 2 of 4: paused and watched for 2d 0h 0m
+      2027-04-10T04:00:00.000Z  Scheduled trial 3 of 4 for 2027-05-07T00:00:00.000Z to 2027-05-14T00:00:00.000Z
       2027-05-07T00:00:00.000Z  Started trial 3 of 4
       2027-05-14T01:00:00.000Z  Passed trial 3 of 4: paused and watched for 7d 0h 0m, including all of 2027-05-10
       2027-05-14T01:00:00.000Z  Scheduled trial 4 of 4 for 2027-06-23T00:00:00.000Z to 2027-07-28T00:00:00.000Z
@@ -58,6 +59,26 @@ test "the file sets out the trials, the callers, the holds and the silences" {
       2027-07-28T01:00:00.000Z  Retired
 
     """
+}
+
+test "the file says what became of each date that a colleague added" {
+  var fleet = Fleet(["fax"])
+  for date in ["2027-03-02", "2027-03-10"] { fleet.expect_use("fax", day_at(date)) }
+  _ = fleet.call("fax", "auditors")
+  fleet.lift_holds("fax")
+  fleet.now += 24h * 20
+  _ = fleet.check_in("fax")
+  fleet.remove_expected_uses("fax")
+  fleet.run_until("fax", "retired")
+
+  file = fleet.state.evidence_files.get(("fax", 1)) else panic("it was retired")
+  expect file.lines().filter(line => line.contains("use expected")).map(line => line[28..]) == [
+    `Added a use expected on 2027-03-02 by "ann": ""`,
+    `Added a use expected on 2027-03-10 by "ann": ""`,
+    `A call came for a use expected on 2027-03-02 by "ann": ""`,
+    `Watched too little to rule out a use expected on 2027-03-10 by "ann": ""`,
+    `"ann" removed a use expected on 2027-03-10 by "ann": ""`,
+  ]
 }
 
 // Returns fax's file after this many objections, each with the longest note, and each lifted. It

@@ -2,9 +2,10 @@
 import ./expected_use { ExpectedUse, days_either_side, window_of }
 import ./history { Removal }
 import ./hold { Person }
+import ./patterns
 import ./silences
 import ./state { State }
-import ./usage { Use, day_of }
+import ./usage { Use, day_of, unidentified }
 import ./watch { Watch }
 
 // When the service's latest open window ends, or ended.
@@ -17,6 +18,34 @@ pub fn remove(edit state: State, name: Str, id: Str, by: Person, now: Moment) {
   entry = state.expected_uses.get((name, id)) else panic("the entry is open")
   state.expected_uses.remove((name, id))
   state.note(name, now, :expected_use_removed(Removal { expected_use: entry.summary(id), by }))
+}
+
+// Replaces the entries of these uses' callers. The uses have to be on record already.
+pub fn renew(edit state: State, name: Str, calls: [Use], now: Moment) {
+  callers = calls.map(call => {
+    if state.callers.has((name, call.caller)) { call.caller } else { unidentified }
+  })
+
+  for caller in Set.of(callers) { renew_caller(edit state, name, caller, now) }
+}
+
+// An entry that would come out the same is left alone, so a busy caller's ids stay usable.
+fn renew_caller(edit state: State, name: Str, caller: Str, now: Moment) {
+  usage = state.callers.get((name, caller)) else panic("the caller is on record")
+  found = patterns.find(usage.days).patterns.filter(pattern => pattern.rhythm is not :weekly(_))
+  var wanted = found.map(pattern => ExpectedUse.next(caller, pattern.rhythm, now))
+  for (key, entry) in state.expected_uses.all_with_key(it => it.caller, (name, caller)).to_list() {
+    if wanted.find(entry) is some(i) {
+      _ = wanted.remove(i)
+    } else {
+      state.expected_uses.remove(key)
+    }
+  }
+
+  for entry in take wanted {
+    state.pattern_entries_made += 1
+    state.expected_uses.insert((name, "pattern-{state.pattern_entries_made}"), entry)
+  }
 }
 
 // Closes each colleague's entry whose window has one of these uses, and returns the first such use.
@@ -51,15 +80,16 @@ pub fn settle(edit state: State, name: Str, watch: Watch, now: Moment) {
       state.expected_uses.remove((name, id))
       state.note(name, now, :expected_use_missed(entry.summary(id)))
     } else {
-      state.expected_uses.put((name, id), after_unwatched(entry))
+      state.expected_uses.put((name, id), after_unwatched(entry, now))
       state.note(name, now, :expected_use_unwatched(entry.summary(id)))
     }
   }
 }
 
-fn after_unwatched(take entry: ExpectedUse) -> ExpectedUse {
+fn after_unwatched(take entry: ExpectedUse, now: Moment) -> ExpectedUse {
   match edit entry.source {
     :colleague(added) => added.is_unwatched = true
+    :pattern(caller, rhythm) => return ExpectedUse.next(caller, rhythm, now)
   }
 
   entry

@@ -1,6 +1,8 @@
 import json
+import time { Date }
 import ./dates { day_at, moment_at }
 import ./fleet { Fleet }
+import ./lifecycle { Report }
 import ./service { Service }
 import ./usage { Use }
 
@@ -199,4 +201,109 @@ test "a date on which the clock was set back wasn't watched" {
   go_silent(edit fleet, "2027-05-31 12:00", "2027-05-31 09:00")
   run_to(edit fleet, "2027-06-08 00:00")
   expect events_from(fleet, "2027-06-08 00:00") == ["expected_use_unwatched"]
+}
+
+// Payroll calls fax at 21:00 on each of its days, and fax has to keep running.
+fn run_payroll(until: Str, is_payday: fn(Date) -> Bool) -> Fleet {
+  var fleet = Fleet.registered(["fax"])
+  while fleet.now < at(until) {
+    fleet.now += 3h
+    is_due = is_payday(time.date(fleet.now)) and fleet.now - fleet.now.round_down(24h) == 21h
+    expect (if is_due { fleet.call("fax", "payroll") } else { fleet.check_in("fax") }) == :run
+  }
+
+  fleet
+}
+
+fn awaiting_payroll() -> Fleet { run_payroll("2027-04-10 00:00", date => date.day == 25) }
+
+fn listed(fleet: Fleet) -> Text {
+  json.encode(fleet.state.expected_uses.all().map(row => row.value().summary(row.key().1)))
+}
+
+test "a service that a monthly job calls is never paused" {
+  _ = run_payroll("2029-01-07 09:00", date => date.day == 25)
+  _ = run_payroll("2029-01-07 09:00", date => date.weekday() == 2 and 8 <= date.day <= 14)
+}
+
+test "trials begin once a pattern's next use has been missed" {
+  var fleet = awaiting_payroll()
+  expect fleet.status("fax") == "observing"
+  expect waiting_until(fleet.state, "fax") == at("2027-05-03 00:00")
+  expect listed(fleet)
+    == `[{"id":"pattern-1","date":"2027-04-25","caller":"payroll","when":"day 25 of each month"}]`
+
+  run_to(edit fleet, "2027-05-02 21:00")
+  expect events_from(fleet, "2027-01-07 09:00").is_empty()
+  fleet.tick()
+  expect events_from(fleet, "2027-05-03 00:00") == ["expected_use_missed", "trial_scheduled"]
+  expect planned(fleet, "fax") == "one_hour from 2027-05-05 00:00"
+  expect listed(fleet) == "[]" and waiting_until(fleet.state, "fax") == none
+
+  run_to(edit fleet, "2027-05-15 00:00")
+  expect planned(fleet, "fax") == "one_week from 2027-05-22 00:00"
+  expect fleet.state.service("fax").phase.plan()?.ends == at("2027-05-29 00:00")
+}
+
+fn expect_moved_to_may(edit fleet: Fleet) {
+  run_to(edit fleet, "2027-05-03 00:00")
+  expect events_from(fleet, "2027-05-03 00:00") == ["expected_use_unwatched"]
+  expect open_dates(fleet) == ["2027-05-25"] and fleet.status("fax") == "observing"
+}
+
+test "a pattern's entry moves on if any of its date was unwatched" {
+  var fleet = awaiting_payroll()
+  run_to(edit fleet, "2027-04-25 09:00")
+  fleet.now += 3h
+  _ = fleet.send("fax", Report { ..fleet.faithful_report("fax"), since: none })
+  expect_moved_to_may(edit fleet)
+}
+
+test "a pattern's entry moves on if over 12 hours of its window were unwatched, in all" {
+  var fleet = awaiting_payroll(), long = copy fleet
+  go_silent(edit long, "2027-04-20 00:00", "2027-04-20 15:00")
+  expect_moved_to_may(edit long)
+
+  go_silent(edit fleet, "2027-04-20 00:00", "2027-04-20 12:00")
+  var twice = copy fleet
+  go_silent(edit twice, "2027-04-26 00:00", "2027-04-26 06:00")
+  expect_moved_to_may(edit twice)
+
+  run_to(edit fleet, "2027-05-03 00:00")
+  expect events_from(fleet, "2027-05-03 00:00") == ["expected_use_missed", "trial_scheduled"]
+}
+
+test "old logs give an entry for a quarterly job's next whole window, and none for a weekly job" {
+  (day, date) = each((15, "2027-01-15"), (14, "2027-04-14"))
+  var fleet = Fleet.registered(["fax"])
+  caller = each("ledger", "")
+  ledger = ["07", "10"].map(month => use_on("2026-{month}-{day}", caller))
+  cron = ["07", "14", "21", "28"].map(monday => use_on("2026-12-{monday}", "cron"))
+  _ = fleet.report("fax", ledger + cron)
+  first = listed(fleet)
+  expect open_dates(fleet) == [date] and first.contains(`"caller"`) == (caller != "")
+  _ = fleet.report("fax", ledger)
+  expect listed(fleet) == first
+
+  fleet.remove_expected_uses("fax")
+  _ = fleet.report("fax", cron)
+  expect open_dates(fleet).is_empty()
+  _ = fleet.report("fax", [ledger[0]])
+  expect open_dates(fleet) == [date]
+}
+
+test "a caller from an earlier release gets its entry at its next use, even during a hold" {
+  var fleet = awaiting_payroll()
+  fleet.save_as_earlier_release()
+  fleet.run_until("fax", "on_trial")
+  expect open_dates(fleet).is_empty()
+  _ = fleet.call("fax", "payroll")
+  expect fleet.status("fax") == "held" and open_dates(fleet) == ["2027-04-25"]
+}
+
+test "callers that there's no room for share the unidentified caller's entry" {
+  var fleet = Fleet.registered(["fax"])
+  _ = fleet.report("fax", List.filled_by(2_000, i => use_on("2026-01-01", "host{i}")))
+  _ = fleet.report("fax", [use_on("2026-07-15", "one"), use_on("2026-10-15", "another")])
+  expect open_dates(fleet) == ["2027-01-15"] and not listed(fleet).contains(`"caller"`)
 }

@@ -88,6 +88,7 @@ pub fn check_in(edit state: State, name: Str, report: Report, now: Moment) -> Or
 
   if not report.calls.is_empty() {
     record_calls(edit state, name, report.calls)
+    expectations.renew(edit state, name, report.calls, now)
     service.watch.quiet = 0s
     expected = expectations.close_those_that_came(edit state, name, report.calls, now)
     reason = reason_to_hold(state, name, service, report.calls)

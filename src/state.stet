@@ -40,6 +40,8 @@ pub type State {
   pub expected_uses: store.Table<(Text, Text), ExpectedUse, store.InMemory, ExpectedUseIndexes> =
     store.Table(),
 
+  pub pattern_entries_made: Int = 0,  // which gives each of them an id of its own
+
   // The silences that have ended, by service and position. The first is the time before its agent's
   // first check-in. Earlier releases kept none, but those are older than any expected use.
   pub silences: store.Table<(Text, Int), Span> = store.Table(),
@@ -190,6 +192,7 @@ pub State is saved_state.Stored {
       switch_offs,
       dropped_plans,
       expected_uses,
+      pattern_entries_made: _,
       silences,
     } = after
 

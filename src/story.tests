@@ -428,6 +428,7 @@ test "the rules hold whenever a rival gives up its time, and however it does" {
   set_time_limit(120s)
   var story = Story()
   for which in Which.all { story.play(:send_old_logs(which, :quarterly(2, 20))) }
+  story.play(:wait(81))  // Nothing is planned until May 20 has been missed, a week after this.
   for _ in 0..25 {
     story.play(:wait(9))
     for which in Which.all {
