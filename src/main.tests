@@ -101,3 +101,25 @@ test "whatever fails, an acknowledged objection or use is kept, and a retry adds
     expect sam.get("/services/fax/callers").int_at("callers.0.days_used") == 1
   })
 }
+
+test "an expected use that's added while the last is removed keeps a trial from being planned" {
+  set_time_limit(5m)
+  with_server(() => {
+    var agent = start_agent(successor(), "fax")
+    agent.await_order("pause")
+    (ann, bo, client) = (sign_up("ann"), sign_up("bo"), copy agent.client)
+    (path, body) = ("/services/fax/expected-uses", `{"date":"2028-01-31"}`)
+    id = ann.post(path, body).text_at("id")
+    statuses = simulate(only: [], () => {
+      tasks.map_index(3, i => match i {
+        0 => ann.delete("{path}/{id}").status()
+        1 => bo.post(path, body).status()
+        else => client.post("/check-in", `{"paused":false,"uses":[]}`).status()
+      })
+    })
+
+    expect statuses == [204, 201, 200]
+    expect agent.check_in().text_at("order") == "run" and status_of(ann, "fax") == "observing"
+    expect ann.get(path).int_at("expected_uses.size") == 1
+  })
+}

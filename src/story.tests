@@ -1,6 +1,7 @@
 // Plays random stories, and checks the rules in NOTES.md from outside: by what the agents did and
 // were told, and not by the server's own counts.
 import time
+import ./diary { Diary }
 import ./fleet { Fleet }
 import ./jobs { Job }
 import ./lifecycle { Report }
@@ -30,6 +31,8 @@ type Step =
   | send_old_logs(Which, Job)
   | object(Which)
   | lift(Which)
+  | expect_use(Which, u8)  // this many days after tomorrow
+  | remove_expected_uses(Which)
 
 // Whether a service is really running, and if not, which order switched it off.
 type Switch = on | paused_until(Moment) | retired
@@ -77,6 +80,8 @@ data Witness {
   is_in_switch_off: Bool = false,
   is_stuck: Bool = false,
   taken: List<Span> = [],  // what its rivals had reserved at its last check-in
+  diary: Diary = Diary(),
+  has_new_date: Bool = false,  // A colleague has added one since its last check-in.
 }
 
 fn Witness.was_off_at(self, at: Moment) -> Bool {
@@ -119,16 +124,25 @@ fn Story.check_in(edit self, which: Which, calls: [Use]) {
   }
 
   order = @fleet.send(which.name, Report { since, is_paused, calls })
+  is_vouched = since is not none and now - witness.last_check_in <= witness.agent.interval * 3
+  if not is_vouched { witness.diary.note_unwatched(witness.last_check_in, now) }
+  if witness.diary.check_in(@fleet.state, which.name, calls, now) { witness.is_held = true }
+  witness.diary.expect_same(@fleet.state, which.name, events)
+  if not witness.diary.is_empty() {
+    expect order == :run and @fleet.status(which.name) is "observing" | "held"
+  }
+
   if witness.is_held or not calls.is_empty() { expect order == :run }
   expect (@fleet.status(which.name) == "held") == witness.is_held
 
   // A stuck rival stops a trial, and no other rival does.
   if has_stuck_rival { expect order != :pause }
-  if witness.order is :pause and order is not :pause and not witness.is_held {
+  was_canceled = replace(edit witness.has_new_date, false)
+  if witness.order is :pause and order is not :pause and not witness.is_held and not was_canceled {
     expect was_stopped_for_rival(@fleet, which) == has_stuck_rival
   }
 
-  if since is not none and now - witness.last_check_in <= witness.agent.interval * 3 {
+  if is_vouched {
     witness.watched += now - witness.last_check_in
     if witness.order is :pause and witness.reported_paused and is_paused and not witness.is_held {
       if edit witness.pauses.last() is some(pause) { pause.push((witness.last_check_in, now)) }
@@ -334,6 +348,18 @@ fn Story.play(edit self, step: Step) {
       @check_in_unless_silent(which)
     }
     :lift(which) => @lift(which)
+    :expect_use(which, n) => {
+      date = time.date(@fleet.now + 24h + 24h * n)
+      if @witnesses[Int(which)].order is :retire { return }
+      @fleet.expect_use(which.name, date.day_number())
+      @witnesses[Int(which)].diary.add(date, @fleet.now)
+      @witnesses[Int(which)].has_new_date = true
+      @witnesses[Int(which)].pauses.clear()
+    }
+    :remove_expected_uses(which) => {
+      @fleet.remove_expected_uses(which.name)
+      @witnesses[Int(which)].diary = Diary()
+    }
   }
 }
 
@@ -350,6 +376,8 @@ fn Story.new(interval: Duration = 1h, pace: Duration = 3h) -> Story {
 fn Story.finish(edit self) {
   for which in Which.all { @lift(which) }
   @tick()
+  @wait_until(24h * 400, story => story.witnesses.all(witness => witness.diary.is_settled()))
+  for which in Which.all { @play(:remove_expected_uses(which)) }
   @wait_until(24h * 1_000, story => story.witnesses.all(witness => witness.order is :retire))
   for which in Which.all {
     expect @witnesses[Int(which)].order == :retire
@@ -455,6 +483,26 @@ test "the rules hold when something goes wrong on a job's day" {
   job = each(Job.weekly(6), Job.monthly(10), Job.quarterly(2, 15))
   mishap = each(Step.go_silent(:fax, 6), Step.restart_agent(:fax), Step.resume_unasked(:fax))
   tell([:send_old_logs(:fax, job), :wait_for_job_in_pause(:fax), mishap])
+}
+
+// Both dates are March 10, whose window is March 3 to 17.
+test "the rules hold whenever in an expected use's window something goes wrong" {
+  set_time_limit(120s)
+  var story = Story()
+  story.play(each(Step.expect_use(:fax, 8), Step.send_old_logs(:fax, :monthly(10))))
+  mishap = each(
+    Step.go_silent(:fax, 12),
+    Step.go_silent(:fax, 15),
+    Step.restart_agent(:fax),
+    Step.call(:fax, :cron),
+    Step.send_old_logs(:fax, :monthly(10)),
+  )
+
+  for tick in 0..8 * 18 {
+    var branch = copy story
+    for step in [mishap, :wait(u8(19 - tick / 8))] { branch.play(step) }
+    story.play(:tick)
+  }
 }
 
 type FewSteps = List<Step> where it.size <= 8
