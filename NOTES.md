@@ -60,8 +60,10 @@ None.
   as it was. Callers past the first 2,000 share the unidentified caller's entries.
 - In a window, the time before an agent's first check-in is unwatched, and so is any that the clock
   was set back over.
-- An expected use's events have the entry's fields, with the date that it had until then. Only
-  `expected_use_removed` has them under `expected_use`, since its `by` is whoever removed it.
+- A check-in settles up to 50,000 entries, so that it can be saved. The next one settles any others.
+- An expected use's events have the entry's fields, with the date that it had until then. Those that
+  a check-in adds leave out the `note`. `expected_use_removed` has the fields under `expected_use`,
+  since its `by` is whoever removed it.
 - A file of evidence has the latest 8 MiB of the history, which is some 80,000 ordinary events. It says
   how many it leaves out, and those stay in `/history`.
 - The first release saved no such files, so they're written when the server next starts.

@@ -15,9 +15,11 @@ import ./usage { Use, max_name_bytes, unidentified }
 
 pub fn add_routes(edit router: http.Router<Text>) {
   router.write("POST /services/:name/agent-key", issue_key)
-  router.with(http.Options { caller_kinds: ["team_key"], max_body: 1 << 20 }, group => {
-    group.write("POST /check-in", check_in)
-  })
+
+  // One check-in may replace or settle all of a service's expected uses. If it were refused for
+  // that work, every later one would be too.
+  limits = http.Options { caller_kinds: ["team_key"], max_body: 1 << 20, cpu: 20s, memory: 1 << 30 }
+  router.with(limits, group => group.write("POST /check-in", check_in))
 }
 
 // A service is a team to server/api_keys. Its earlier key stops working.

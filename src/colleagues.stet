@@ -7,7 +7,7 @@ import server/rate
 import server/saved_state { Tx }
 import server/verbs { Verbs }
 import ./expectations
-import ./expected_use { Addition, ExpectedUse, ExpectedUseSummary }
+import ./expected_use { ExpectedUseSummary }
 import ./hold { Hold, Kind, Note, Person }
 import ./inventory { Wanted }
 import ./lifecycle
@@ -125,10 +125,8 @@ fn add_expected_use(
 
     tx.allow_when_full()
     id = tx.new_id()
-    added = Addition { by: person_in(tx), note: new.note, added_at: tx.now }
-    entry = ExpectedUse { date, source: :colleague(added) }
-    lifecycle.expect_use(edit state, name, id, entry, tx.now)
-    http.json_of(201, entry.summary(id))
+    added = lifecycle.expect_use(edit state, name, id, date, person_in(tx), new.note, tx.now)
+    http.json_of(201, added)
   })
 }
 
@@ -143,7 +141,10 @@ fn list_expected_uses(
   database.read(request, state => {
     if not state.services.has(name) { fail error.not_found() }
     rows = state.expected_uses.all().under(name)
-    page = rows.page(wanted.from, wanted.limit, ((_, id), entry) => entry.summary(id))
+    page = rows.page(wanted.from, wanted.limit, ((_, id), entry) => {
+      expectations.summary_with_note(state, name, id, entry)
+    })
+
     ExpectedUsePage { expected_uses: page.items, next: page.next }
   })
 }

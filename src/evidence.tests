@@ -75,8 +75,8 @@ test "the file says what became of each date that a colleague added" {
   expect file.lines().filter(line => line.contains("use expected")).map(line => line[28..]) == [
     `Added a use expected on 2027-03-02 by "ann": ""`,
     `Added a use expected on 2027-03-10 by "ann": ""`,
-    `A call came for a use expected on 2027-03-02 by "ann": ""`,
-    `Watched too little to rule out a use expected on 2027-03-10 by "ann": ""`,
+    `A call came for a use expected on 2027-03-02 by "ann"`,
+    `Watched too little to rule out a use expected on 2027-03-10 by "ann"`,
     `"ann" removed a use expected on 2027-03-10 by "ann": ""`,
   ]
 }

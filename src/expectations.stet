@@ -1,5 +1,5 @@
 // Keeps track of the expected uses that each service is waiting for.
-import ./expected_use { ExpectedUse, days_either_side, window_of }
+import ./expected_use { ExpectedUse, ExpectedUseSummary, days_either_side, window_of }
 import ./history { Removal }
 import ./hold { Person }
 import ./patterns
@@ -14,10 +14,23 @@ pub fn waiting_until(state: State, name: Str) -> Moment? {
   window_of((try latest.first()).date).until
 }
 
+pub fn summary_with_note(
+  state: State,
+  name: Str,
+  id: Str,
+  entry: ExpectedUse,
+) -> ExpectedUseSummary {
+  :colleague(added) = entry.source else return entry.summary(id)
+  some(:expected_use_added(first)) = state.history.get((name, added.history_position))?.event
+    else panic("the history has its addition")
+  ExpectedUseSummary { ..entry.summary(id), note: first.note }
+}
+
 pub fn remove(edit state: State, name: Str, id: Str, by: Person, now: Moment) {
   entry = state.expected_uses.get((name, id)) else panic("the entry is open")
   state.expected_uses.remove((name, id))
-  state.note(name, now, :expected_use_removed(Removal { expected_use: entry.summary(id), by }))
+  removal = Removal { expected_use: summary_with_note(state, name, id, entry), by }
+  state.note(name, now, :expected_use_removed(removal))
 }
 
 // Replaces the entries of these uses' callers. The uses have to be on record already.
@@ -69,10 +82,13 @@ pub fn close_those_that_came(edit state: State, name: Str, calls: [Use], now: Mo
   first
 }
 
+// A change may write 64 MiB, and an entry with the longest caller's name takes some 700 bytes.
+const most_to_settle = 50_000
+
 // Settles the entries whose windows are over. `watch` has to include this check-in.
 pub fn settle(edit state: State, name: Str, watch: Watch, now: Moment) {
   unsettled = state.expected_uses.all_by(it => it.unsettled).under(name)
-  due = unsettled.before((name, day_of(now) - days_either_side)).to_list()
+  due = unsettled.before((name, day_of(now) - days_either_side)).limit(most_to_settle).to_list()
   earliest = due.map(((_, entry)) => entry.date).min() else return
   unwatched = silences.after(state, name, watch, window_of(earliest).from)
   for ((_, id), entry) in due {

@@ -150,8 +150,8 @@ test "a colleague's date that wasn't watched stays open, until it's removed or a
   var fleet = awaiting_audit()
   go_silent(edit fleet, "2027-05-30 21:00", "2027-06-01 00:00")
   run_to(edit fleet, "2027-06-08 00:00")
-  expect json.encode(fleet.state.expected_uses.all().values()[0].summary("1"))
-    == `{"id":"1","date":"2027-05-31","by":{"id":"ann","name":"ann"},"note":"","unwatched":true}`
+  expect listed(fleet)
+    == `[{"id":"0","date":"2027-05-31","by":{"id":"ann","name":"ann"},"note":"","unwatched":true}]`
 
   run_to(edit fleet, "2027-12-01 00:00")
   expect events_from(fleet, "2027-06-02 00:00") == ["expected_use_unwatched"]
@@ -218,7 +218,9 @@ fn run_payroll(until: Str, is_payday: fn(Date) -> Bool) -> Fleet {
 fn awaiting_payroll() -> Fleet { run_payroll("2027-04-10 00:00", date => date.day == 25) }
 
 fn listed(fleet: Fleet) -> Text {
-  json.encode(fleet.state.expected_uses.all().map(row => row.value().summary(row.key().1)))
+  json.encode(fleet.state.expected_uses.all().map(row => {
+    summary_with_note(fleet.state, "fax", row.key().1, row.value())
+  }))
 }
 
 test "a service that a monthly job calls is never paused" {
@@ -306,4 +308,17 @@ test "callers that there's no room for share the unidentified caller's entry" {
   _ = fleet.report("fax", List.filled_by(2_000, i => use_on("2026-01-01", "host{i}")))
   _ = fleet.report("fax", [use_on("2026-07-15", "one"), use_on("2026-10-15", "another")])
   expect open_dates(fleet) == ["2027-01-15"] and not listed(fleet).contains(`"caller"`)
+}
+
+test "entries that one change has no room for are settled at the next check-in" {
+  set_time_limit(120s)
+  var fleet = Fleet.registered(["fax"])
+  entry = ExpectedUse.next("payroll", :monthly(25), fleet.now)
+  for id in 0..50_001 { fleet.state.expected_uses.insert(("fax", "{id}"), entry) }
+  fleet.now += 24h * 30
+  for settled in [50_000, 50_001] {
+    expect fleet.check_in("fax") == :run
+    history = fleet.state.history.all().values()
+    expect history.count(row => row.event is :expected_use_unwatched(_)) == settled
+  }
 }

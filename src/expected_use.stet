@@ -3,7 +3,7 @@ import json { Json }
 import time { Date, DayNumber }
 import server/store
 import ./accounts { successor_role }
-import ./hold { Note, Person }
+import ./hold { Person }
 import ./plan { span_of }
 import ./rhythm { Rhythm }
 import ./usage { day_of, unidentified }
@@ -15,8 +15,9 @@ pub type Source = colleague(Addition) | pattern(caller: Text, rhythm: Rhythm)
 
 pub data Addition {
   by: Person,
-  note: Note,
   added_at: Moment,
+  // Its note is only kept in that event, so that a check-in never has to write a flood of notes.
+  history_position: Int,
   is_unwatched: Bool = false,  // Its window is over, and a person has to decide.
 }
 
@@ -80,6 +81,7 @@ pub data ExpectedUseSummary is Json {
   unwatched: Bool? = none,
 }
 
+// This leaves out the note.
 pub fn ExpectedUse.summary(self, id: Str) -> ExpectedUseSummary {
   date = Date.from_day_number(@date)
   match @source {
@@ -87,7 +89,6 @@ pub fn ExpectedUse.summary(self, id: Str) -> ExpectedUseSummary {
       id,
       date,
       by: added.by,
-      note: added.note,
       unwatched: if added.is_unwatched { true } else { none },
     }
     :pattern(caller, rhythm) => ExpectedUseSummary {

@@ -5,7 +5,6 @@ import server/saved_state
 import ./accounts { successor_role }
 import ./dates { moment_at }
 import ./expectations
-import ./expected_use { Addition, ExpectedUse }
 import ./hold { Hold, Person }
 import ./lifecycle { Report }
 import ./service { Order, Service }
@@ -114,8 +113,7 @@ pub fn Fleet.lift_holds(edit self, name: Str) {
 
 pub fn Fleet.expect_use(edit self, name: Str, date: DayNumber) {
   before = copy @state
-  entry = ExpectedUse { date, source: :colleague(Addition { by: ann(), note: "", added_at: @now }) }
-  lifecycle.expect_use(edit @state, name, "{@state.history.size()}", entry, @now)
+  _ = lifecycle.expect_use(edit @state, name, "{@state.history.size()}", date, ann(), "", @now)
   @expect_rules_kept(before)
 }
 

@@ -1,11 +1,11 @@
 // What check-ins, holds and expected uses do to a service.
-import time
+import time { DayNumber }
 import ./coverage
 import ./evidence { Retirement }
 import ./expectations
-import ./expected_use { ExpectedUse }
+import ./expected_use { Addition, ExpectedUse, ExpectedUseSummary }
 import ./history { Inconclusive, Lifting, Pass }
-import ./hold { Hold, Person }
+import ./hold { Hold, Note, Person }
 import ./plan { Outlook, Plan, Stage }
 import ./progress
 import ./rivals
@@ -353,13 +353,26 @@ pub fn lift_hold(edit state: State, name: Str, id: Str, by: Person, now: Moment)
 }
 
 // Unlike a hold, this costs the service none of its quiet time.
-pub fn expect_use(edit state: State, name: Str, id: Str, entry: ExpectedUse, now: Moment) {
+pub fn expect_use(
+  edit state: State,
+  name: Str,
+  id: Str,
+  date: DayNumber,
+  by: Person,
+  note: Note,
+  now: Moment,
+) -> ExpectedUseSummary {
   require state.service(name).phase is not :retired
 
-  var service = state.service(name)
+  added = Addition { by, added_at: now, history_position: state.history.count_under(name) }
+  entry = ExpectedUse { date, source: :colleague(added) }
+  summary = ExpectedUseSummary { ..entry.summary(id), note }
   state.expected_uses.insert((name, id), entry)
-  state.note(name, now, :expected_use_added(entry.summary(id)))
+  state.note(name, now, :expected_use_added(summary))
+
+  var service = state.service(name)
   note_interruption(edit state, name, service.phase, now)
   if service.phase is not :held { service.phase = :observing }
   state.services.put(name, service)
+  summary
 }

@@ -59,7 +59,7 @@ test "a service with an expected use can't have a plan, a trial or a retirement"
   (phase, rule) = (fleet.state.service("fax").phase, "a service waits for its expected uses")
   date = day_at("2028-01-31")
   expect refusal(fleet, 0s, (state, now) => {
-    added = Addition { by: Person { id: "bo", name: "bo" }, note: "", added_at: now }
+    added = Addition { by: Person { id: "bo", name: "bo" }, added_at: now, history_position: 0 }
     state.expected_uses.insert(("fax", "1"), ExpectedUse { date, source: :colleague(added) })
   }) == rule
 

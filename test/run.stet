@@ -15,7 +15,7 @@ data CheckIn is Json { paused: Bool, uses: List<Use> }
 data Answer is Json { order: Text }
 data Objection is Json { note: Text }
 data Placed is Json { id: Text }
-data Service is Json { status: Text }
+data Service is Json { status: Text, waiting_until: Moment? }
 data Pattern is Json { cadence: Text }
 data Caller is Json { days_used: Int, patterns: List<Pattern> }
 data Callers is Json { callers: List<Caller> }
@@ -72,9 +72,21 @@ fn main() {
   objection = Objection { note: "n".repeat(2_000) }
   _ = sam.post_json<Placed>("/services/fax/objections", json.encode(objection))
 
+  // The last of these gives each of the most callers an expected use.
+  _ = sam.post_json<Service>("/services", json.encode(NewService { ..new, name: "telex" }))
+  agent.auth =
+    web.bearer_from_secret(sam.post_json<Issued>("/services/telex/agent-key", "\{}").key, url)
+  for days_ago in [91, 0] {
+    check_in(agent, List.filled_by(most_uses, caller => use_by(caller, days_ago)))
+  }
+
   _ = exec.stop(server, :kill, 0s)
   server = start()
   if sam.get_json<Service>("/services/fax").status != "held" { panic("the objection is lost") }
+  if sam.get_json<Service>("/services/telex").waiting_until is none {
+    panic("the expected uses are lost")
+  }
+
   callers = sam.get_json<Callers>("/services/fax/callers?limit=200").callers
   if callers.count(caller => caller.days_used == most_days and caller.patterns.size == 7) != 200 {
     panic("some uses are lost")
