@@ -86,6 +86,10 @@ fn check_in(agent: SignedIn<Text>, request: Request, sent: CheckIn) -> Response 
 
 fn answer_check_in(edit state: State, name: Str, sent: CheckIn, now: Moment) -> Answer {
   claim if (old state).respects_holds() and (old state).has_hold(name) { result.order is :run }
+  claim if (old state).awaits_expected_uses() and state.has_expected_use(name) {
+    result.order is :run
+  }
+
   claim if not sent.uses.is_empty() { result.order is :run }
   claim if result.order is :pause { not state.has_stuck_rival(name) }
   claim every use in sent.uses {

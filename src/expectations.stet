@@ -35,6 +35,12 @@ pub fn remove(edit state: State, name: Str, id: Str, by: Person, now: Moment) {
 
 // Replaces the entries of these uses' callers. The uses have to be on record already.
 pub fn renew(edit state: State, name: Str, calls: [Use], now: Moment) {
+  claim every key: (Text, Text) {
+    if key.0 != name or (old state).expected_uses.row(key)?.source is some(:colleague(_)) {
+      state.expected_uses.row(key) == (old state).expected_uses.row(key)
+    }
+  }
+
   callers = calls.map(call => {
     if state.callers.has((name, call.caller)) { call.caller } else { unidentified }
   })
@@ -44,6 +50,12 @@ pub fn renew(edit state: State, name: Str, calls: [Use], now: Moment) {
 
 // An entry that would come out the same is left alone, so a busy caller's ids stay usable.
 fn renew_caller(edit state: State, name: Str, caller: Str, now: Moment) {
+  claim every key: (Text, Text) {
+    if key.0 != name or (old state).expected_uses.row(key)?.source is some(:colleague(_)) {
+      state.expected_uses.row(key) == (old state).expected_uses.row(key)
+    }
+  }
+
   usage = state.callers.get((name, caller)) else panic("the caller is on record")
   found = patterns.find(usage.days).patterns.filter(pattern => pattern.rhythm is not :weekly(_))
   var wanted = found.map(pattern => ExpectedUse.next(caller, pattern.rhythm, now))
@@ -61,10 +73,29 @@ fn renew_caller(edit state: State, name: Str, caller: Str, now: Moment) {
   }
 }
 
+pub spec fn is_in_window(at: Moment, date: Int) -> Bool {
+  24h * (date - 7) <= at - Moment.epoch() < 24h * (date + 8)
+}
+
+spec fn closes_only_those_that_came(before: State, after: State, name: Str, calls: [Use]) -> Bool {
+  every key: (Text, Text) {
+    after.expected_uses.row(key) == before.expected_uses.row(key)
+      or (key.0 == name
+        and after.expected_uses.row(key) is none
+        and before.expected_uses.row(key) is some(entry)
+        and any call in calls { is_in_window(call.at, entry.date) })
+  }
+}
+
 // Closes each colleague's entry whose window has one of these uses, and returns the first such use.
 pub fn close_those_that_came(edit state: State, name: Str, calls: [Use], now: Moment) -> Use? {
+  claim state.keeps_history_of(old state)
+  claim closes_only_those_that_came(old state, state, name, calls)
+
   var first: Use? = none
   for call in calls {
+    invariant closes_only_those_that_came(old state, state, name, calls)
+
     day = day_of(call.at)
     near = state.expected_uses
       .all_by(it => it.from_colleague)
@@ -72,7 +103,13 @@ pub fn close_those_that_came(edit state: State, name: Str, calls: [Use], now: Mo
       .through((name, day + days_either_side))
       .to_list()
 
+    prove every row in near { state.expected_uses.row(row.0) == row.1 }
+    prove every row in near { (old state).expected_uses.row(row.0) == row.1 }
+    prove every row in near { row.0.0 == name }
+    prove every row in near { is_in_window(call.at, row.1.date) }
     for ((_, id), entry) in near {
+      invariant closes_only_those_that_came(old state, state, name, calls)
+
       state.expected_uses.remove((name, id))
       state.note(name, now, :expected_use_came(entry.summary(id)))
       if first is none { first = call }
@@ -85,14 +122,43 @@ pub fn close_those_that_came(edit state: State, name: Str, calls: [Use], now: Mo
 // A change may write 64 MiB, and an entry with the longest caller's name takes some 700 bytes.
 const most_to_settle = 50_000
 
-// Settles the entries whose windows are over. `watch` has to include this check-in.
+// What it takes at the least, since too much of the rest of the window may be unwatched.
+pub spec fn may_be_missed(state: State, name: Str, watch: Watch, date: Int, now: Moment) -> Bool {
+  now - Moment.epoch() >= 24h * (date + 8) and state.watched_all_of(name, watch, date)
+}
+
+// Settles the entries whose windows are over.
 pub fn settle(edit state: State, name: Str, watch: Watch, now: Moment) {
+  proved require watch.last_check_in == now
+  claim before State.note(_, _, _, event) {
+    if event is :expected_use_missed(entry) {
+      may_be_missed(old state, name, watch, entry.date.day_number(), now)
+    }
+  }
+
+  claim every key: (Text, Text) {
+    if (old state).expected_uses.row(key) is some(entry) and state.expected_uses.row(key) is none {
+      key.0 == name and may_be_missed(old state, name, watch, entry.date, now)
+    }
+  }
+
+  claim state.keeps_history_of(old state) and state.keeps_owners_of(old state)
+  claim every key: (Text, Text) {
+    if (old state).expected_uses.row(key) is none { state.expected_uses.row(key) is none }
+  }
+
   unsettled = state.expected_uses.all_by(it => it.unsettled).under(name)
   due = unsettled.before((name, day_of(now) - days_either_side)).limit(most_to_settle).to_list()
+  prove every row in due { state.expected_uses.row(row.0) == row.1 }
+  prove every row in due { row.0.0 == name }
+  prove every row in due { row.1.date < day_of(now) - 7 }
   earliest = due.map(((_, entry)) => entry.date).min() else return
   unwatched = silences.after(state, name, watch, window_of(earliest).from)
+  prove every row in due { row.1.date >= earliest }
   for ((_, id), entry) in due {
     if entry.was_watched(unwatched) {
+      prove (old state).expected_uses.row((name, id)) == entry
+      prove may_be_missed(old state, name, watch, entry.date, now)
       state.expected_uses.remove((name, id))
       state.note(name, now, :expected_use_missed(entry.summary(id)))
     } else {

@@ -66,8 +66,12 @@ pub fn ExpectedUse.was_watched(self, silences: [Span]) -> Bool {
 
 fn ExpectedUse.is_unwatched(self) -> Bool { @source is :colleague(added) and added.is_unwatched }
 
+pub fn ExpectedUse.added_by(self) -> Person? {
+  if @source is :colleague(added) { added.by } else { none }
+}
+
 pub fn ExpectedUse.may_be_removed_by(self, member_id: Str, role: Int) -> Bool {
-  role >= successor_role or (@source is :colleague(added) and added.by.id == member_id)
+  role >= successor_role or @added_by()?.id == member_id
 }
 
 // An entry as it's listed, and as the history keeps it.

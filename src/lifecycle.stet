@@ -15,7 +15,6 @@ import ./state { State }
 import ./switch_offs
 import ./trial { Setback, Trial }
 import ./usage { Usage, Use, unidentified }
-import ./watch { Span }
 
 // How long colleagues can see a trial coming before it starts.
 const notice = 48h
@@ -42,6 +41,19 @@ pub fn check_in(edit state: State, name: Str, report: Report, now: Moment) -> Or
   claim state.starts_trials_apart(old state)
   claim if result is :pause { not state.has_stuck_rival(name) }
   claim if (old state).plans_for_patterns() { state.plans_for_patterns() }
+  claim if (old state).awaits_expected_uses() { state.awaits_expected_uses() }
+
+  // An entry is missed, or else a use replaces a pattern's or comes within a colleague's window.
+  claim every key: (Text, Text) {
+    if (old state).expected_uses.row(key) is some(entry) and state.expected_uses.row(key) is none {
+      key.0 == name
+        and state.services.row(name) is some(after)
+        and (expectations.may_be_missed(state, name, after.watch, entry.date, now)
+          or any call in report.calls {
+            entry.source is :pattern(_, _) or expectations.is_in_window(call.at, entry.date)
+          })
+    }
+  }
 
   // The store can't see `since`, by which the agent says that it has missed nothing.
   claim if (old state).services.row(name) is some(was)
@@ -66,6 +78,16 @@ pub fn check_in(edit state: State, name: Str, report: Report, now: Moment) -> Or
     state.holds.count_in(:under(name)) > 0
   }
 
+  claim state.keeps_history_of(old state) and state.keeps_owners_of(old state)
+  claim if (old state).services.row(name) is some(was) and state.services.row(name) is some(after) {
+    silences.are_recorded(old state, state, name, was.watch, after.watch, now)
+  }
+
+  claim if state.services.row(name)?.phase == :retired
+      and (old state).services.row(name)?.phase != :retired {
+    state.retirements.count_in(:under(name)) > (old state).retirements.count_in(:under(name))
+  }
+
   claim if report.calls.is_empty() { identical(state.callers, (old state).callers) }
   claim state.services.differs_only_at((old state).services, name)
   claim state.services.row(name) is some(after)
@@ -77,39 +99,15 @@ pub fn check_in(edit state: State, name: Str, report: Report, now: Moment) -> Or
   last = service.watch.last_check_in else now
   vouched = service.watch.vouched_time(report.since, now, service.silence_limit())
   paused = if service.is_paused and report.is_paused { vouched } else { none }
-  if service.watch.last_check_in is none {
-    silences.add(edit state, name, Span { from: Moment.epoch(), until: now })
-  }
-
-  if service.watch.record(vouched, now) is some(silence) {
-    state.note(name, now, :agent_was_silent(silence))
-    silences.add(edit state, name, silence)
-  }
+  silences.record(edit state, name, edit service.watch, vouched, now)
 
   if not report.calls.is_empty() {
-    record_calls(edit state, name, report.calls)
-    expectations.renew(edit state, name, report.calls, now)
     service.watch.quiet = 0s
-    expected = expectations.close_those_that_came(edit state, name, report.calls, now)
-    reason = reason_to_hold(state, name, service, report.calls)
-      else expected.map(call => "Used by {call.who()} on {time.date(call.at)}, as expected.")
-    service.phase = after_call(edit state, name, service.phase, reason, now)
-  }
-
-  expectations.settle(edit state, name, service.watch, now)
-  if report.calls.is_empty() {
-    service.phase = match service.phase {
-      :observing
-          if service.is_ready_for_trials() and state.expected_uses.count_under(name) == 0 => {
-        schedule(edit state, name, :one_hour, now)
-      }
-      :scheduled(planned) if now >= planned.starts => start(edit state, name, planned, now)
-      :scheduled(planned) if rivals.may_have_freed_time(state, name, service.drops_seen) => {
-        move_up(edit state, name, planned, now)
-      }
-      :on_trial(trial) => go_on(edit state, name, service, copy trial, last, now, paused)
-      else => service.phase
-    }
+    service.phase = handle_calls(edit state, name, service, report.calls, now)
+    expectations.settle(edit state, name, service.watch, now)
+  } else {
+    expectations.settle(edit state, name, service.watch, now)
+    service.phase = advance(edit state, name, service, last, now, paused)
   }
 
   order = service.phase.order()
@@ -131,6 +129,101 @@ pub fn check_in(edit state: State, name: Str, report: Report, now: Moment) -> Or
   }
 
   order
+}
+
+// Returns the phase after a check-in that reports these uses.
+fn handle_calls(
+  edit state: State,
+  name: Str,
+  service: Service,
+  calls: [Use],
+  now: Moment,
+) -> Phase {
+  proved require if state.services.row(name)?.off_since is some(from) { service.off_since == from }
+  claim result is :held or (result is :observing and service.phase is not :held)
+  claim identical(state.services, (old state).services)
+  claim every other: (Text, Text) {
+    if other.0 != name { state.callers.row(other) == (old state).callers.row(other) }
+  }
+
+  claim result is :held or identical(state.holds, (old state).holds)
+  claim every call in calls {
+    if (old state).was_off_at(name, call.at) {
+      result is :held and state.holds.count_in(:under(name)) > 0
+    }
+  }
+
+  claim if not calls.is_empty() and service.may_miss_calls() {
+    state.holds.count_in(:under(name)) > 0
+  }
+
+  claim every key: (Text, Text) {
+    if key.0 != name or (old state).holds.row(key) is not none {
+      state.holds.row(key) == (old state).holds.row(key)
+    }
+  }
+
+  claim state.keeps_history_of(old state)
+  claim every key: (Text, Text) {
+    if key.0 != name {
+      state.expected_uses.row(key) == (old state).expected_uses.row(key)
+    }
+  }
+
+  claim every key: (Text, Text) {
+    if (old state).expected_uses.row(key) is some(entry) and entry.source is :colleague(_) {
+      state.expected_uses.row(key) == entry
+        or (state.expected_uses.row(key) is none
+          and any call in calls { expectations.is_in_window(call.at, entry.date) })
+    }
+  }
+
+  record_calls(edit state, name, calls)
+  expectations.renew(edit state, name, calls, now)
+  expected = expectations.close_those_that_came(edit state, name, calls, now)
+  reason = reason_to_hold(state, name, service, calls)
+    else expected.map(call => "Used by {call.who()} on {time.date(call.at)}, as expected.")
+  after_call(edit state, name, service.phase, reason, now)
+}
+
+// Returns the phase after a check-in that reports no use.
+fn advance(
+  edit state: State,
+  name: Str,
+  service: Service,
+  last: Moment,
+  now: Moment,
+  paused: Duration?,
+) -> Phase {
+  claim if service.phase is :observing | :held and (old state).has_expected_use(name) {
+    result == service.phase
+  }
+
+  claim if result.plan() is some(made) {
+    service.phase.plan() == made or (old state).has_patterns_in(name, made)
+  }
+
+  claim if paused is none and result is :on_trial(trial) {
+    trial.paused == if service.phase is :on_trial(earlier) { earlier.paused } else { 0s }
+  }
+
+  claim if result is :retired and service.phase is not :retired {
+    state.retirements.count_in(:under(name)) > (old state).retirements.count_in(:under(name))
+  }
+
+  claim state.keeps_history_of(old state)
+
+  match service.phase {
+    :observing if service.is_ready_for_trials() and state.expected_uses.count_under(name) == 0 => {
+      schedule(edit state, name, :one_hour, now)
+    }
+    :scheduled(planned) if now >= planned.starts => start(edit state, name, planned, now)
+    :scheduled(planned) if rivals.may_have_freed_time(state, name, service.drops_seen) => {
+      move_up(edit state, name, planned, now)
+    }
+    :on_trial(trial) => go_on(edit state, name, service, copy trial, last, now, paused)
+    else => service.phase
+  }
 }
 
 fn schedule(edit state: State, name: Str, stage: Stage, now: Moment) -> Phase {
@@ -277,7 +370,12 @@ fn reason_to_hold(state: State, name: Str, service: Service, calls: [Use]) -> Te
 // someone needed it, and so it's held until the successor has looked into that.
 fn after_call(edit state: State, name: Str, phase: Phase, reason: Text?, now: Moment) -> Phase {
   claim result is :observing | :held
-  claim if reason is not none { state.holds.count_in(:under(name)) > 0 }
+  claim if reason is not none { result is :held and state.holds.count_in(:under(name)) > 0 }
+  claim every key: (Text, Text) {
+    if key.0 != name or (old state).holds.row(key) is not none {
+      state.holds.row(key) == (old state).holds.row(key)
+    }
+  }
 
   note = reason else {
     note_interruption(edit state, name, phase, now)

@@ -8,6 +8,9 @@
 // - Two services with a caller in common are on trial together. See `State.keeps_trials_apart` and
 //   `State.starts_trials_apart`.
 // - A retirement has no evidence, or its evidence changes. See `State.rules`.
+// - A service is switched off while a use is expected. See `State.awaits_expected_uses`.
+// - An expected use is missed unwatched, or removed by just anyone. See the claims of
+//   `expectations.settle` and `lifecycle.check_in`, and `State.rules`.
 
 import cores
 import settings

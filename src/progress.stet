@@ -36,16 +36,15 @@ pub fn counts_no_silence(before: Service?, service: Service, now: Moment) -> Boo
 
 // Time that a check-in doesn't count as watched is part of a break, which is `added` to the record
 // as it ends. So is all the time before the first check-in.
-pub fn records_silence(before: Service?, service: Service, added: Span?, now: Moment) -> Bool {
-  (was, watch) = (before?.watch else Watch {}, service.watch)
+pub fn records_silence(was: Watch, watch: Watch, added: Span?, now: Moment) -> Bool {
   if watch.last_check_in == was.last_check_in and watch.broken_since == was.broken_since {
     return true
   }
 
   last = was.last_check_in else return added == Span { from: Moment.epoch(), until: now }
   if watch.broken_since is some(from) { return from == (was.broken_since else last) }
-  watch.watched == was.watched + (now - last)
-    and added == was.broken_since.map(from => Span { from, until: last })
+  if watch.watched != was.watched + (now - last) { return false }
+  added == Span { from: was.broken_since else return true, until: last }
 }
 
 // These are README.md's lengths. The planner has its own, so that a slip there can't loosen the

@@ -13,7 +13,7 @@ import ./progress
 import ./rivals
 import ./service { Service, ServiceIndexes }
 import ./usage { Usage }
-import ./watch { Span }
+import ./watch { Span, Watch }
 
 pub type State {
   // By name.
@@ -127,6 +127,53 @@ pub spec fn State.respects_holds(self) -> Bool {
   }
 }
 
+pub spec fn State.has_expected_use(self, name: Str) -> Bool {
+  any id: Text { @expected_uses.row((name, id)) is not none }
+}
+
+// A service that has an expected use is running, with no plan.
+pub spec fn State.awaits_expected_uses(self) -> Bool {
+  every key: (Text, Text) {
+    if @expected_uses.row(key) is not none {
+      @services.row(key.0) is some(service) and service.phase is :observing | :held
+    }
+  }
+}
+
+// Each colleague's entry that's still open has the date and the owner that it had `before`.
+pub spec fn State.keeps_owners_of(self, before: State) -> Bool {
+  every key: (Text, Text) {
+    if before.expected_uses.row(key) is some(was)
+        and was.source is :colleague(_)
+        and @expected_uses.row(key) is some(kept) {
+      kept.added_by() == was.added_by() and kept.date == was.date
+    }
+  }
+}
+
+pub spec fn State.keeps_history_of(self, before: State) -> Bool {
+  every key: (Text, Int) {
+    if before.history.row(key) is not none { identical(@history.row(key), before.history.row(key)) }
+  }
+}
+
+// Its agent has checked in since this date, and no part of the date was in a silence.
+pub spec fn State.watched_all_of(self, name: Str, watch: Watch, date: Int) -> Bool {
+  watch.last_check_in is some(last)
+    and last - Moment.epoch() >= 24h * (date + 1)
+    and (if watch.broken_since is some(from) { is_outside(from, last, date) })
+    and every n: Int {
+      if @silences.row((name, n)) is some(span) { is_outside(span.from, span.until, date) }
+    }
+}
+
+// No time between these two is on the date.
+spec fn is_outside(one: Moment, other: Moment, date: Int) -> Bool {
+  one == other
+    or max(one, other) - Moment.epoch() <= 24h * date
+    or min(one, other) - Moment.epoch() >= 24h * (date + 1)
+}
+
 // No two services with a known caller in common are on trial.
 pub spec fn State.keeps_trials_apart(self) -> Bool {
   every one: Text {
@@ -174,7 +221,7 @@ pub spec fn State.plans_for_patterns(self) -> Bool {
 
 pub proof fn new_state_is_valid() {
   claim State {}.respects_holds() and State {}.keeps_trials_apart()
-  claim State {}.plans_for_patterns()
+  claim State {}.plans_for_patterns() and State {}.awaits_expected_uses()
 }
 
 pub State is saved_state.Stored {
@@ -231,6 +278,20 @@ pub State is saved_state.Stored {
 
     tx.guard_rule("a service waits for its expected uses", uses_awaited)
 
+    // The store can't see a check-in's uses, so `lifecycle.check_in` claims which entries it
+    // closes.
+    only_own_removed = expected_uses.all_changes(before.expected_uses, ((name, _), was, entry) => {
+      owner = was?.added_by() else return true
+      if entry is some(kept) { return kept.added_by() == owner and kept.date == was?.date }
+      tx.role >= successor_role
+        or owner.id == tx.user_id
+        or services.get(name)?.watch.last_check_in == tx.now
+    })
+
+    kept_only_own_removed =
+      tx.keeps_rule("only whoever expects a use, or the successor, removes it", only_own_removed)
+    proved require kept_only_own_removed
+
     no_silence_counted = services.all_changes(before.services, (_, was, service) => {
       progress.counts_no_silence(was, service else return true, tx.now)
     })
@@ -240,7 +301,12 @@ pub State is saved_state.Stored {
 
     silences_recorded = services.all_changes(before.services, (name, was, service) => {
       added = silences.get((name, before.silences.count_under(name)))
-      progress.records_silence(was, service else return true, added, tx.now)
+      progress.records_silence(
+        was?.watch else Watch {},
+        service?.watch else return true,
+        added,
+        tx.now,
+      )
     }) and silences.all_old_rows(before.silences, _ => false)
 
     kept_silences_recorded = tx.keeps_rule("every silence stays on record", silences_recorded)
@@ -349,6 +415,7 @@ pub State is saved_state.Stored {
     if not tx.skips_proof {
       proved require if before.respects_holds() { after.respects_holds() }
       proved require if before.respects_holds() { drops_noted }
+      proved require if before.awaits_expected_uses() { after.awaits_expected_uses() }
       proved require if before.keeps_trials_apart() { after.keeps_trials_apart() }
       proved require after.starts_trials_apart(before)
       proved require if before.plans_for_patterns() { after.plans_for_patterns() }

@@ -68,6 +68,17 @@ test "a service with an expected use can't have a plan, a trial or a retirement"
   expect refusal(fleet, 0s, (state, _) => set_phase(edit state, "fax", phase)) == rule
 }
 
+test "a colleague's expected use isn't removed or redated by just anyone" {
+  var fleet = fleet_at("observing")
+  fleet.expect_use("fax", day_at("2028-01-31"))
+  key = fleet.state.expected_uses.all().keys()[0]
+  rule = "only whoever expects a use, or the successor, removes it"
+  expect refusal(fleet, 1s, (state, _) => state.expected_uses.remove(key)) == rule
+  expect refusal(fleet, each(0s, 1s), (state, _) => {
+    _ = state.expected_uses.update(key, entry => { entry.date -= 1 })
+  }) == rule
+}
+
 // Has fax check in, and adds to one of its counts.
 fn count(edit state: State, now: Moment, which: Str, time: Duration) {
   var service = state.service("fax")

@@ -42,6 +42,10 @@ pub fn first_missed(state: State, name: Str, off_since: Moment?, calls: [Use]) -
 // answer is settled by the first hold or plan after that, which is what ended the trial or the
 // retirement.
 pub fn fill_in_from_history(edit service: Service, name: Str, history: History) {
+  claim if not (old service).owes_resume or (old service).off_since is not none {
+    identical(service, old service)
+  }
+
   if not service.owes_resume or service.off_since is not none { return }
   for row in history.all().under(name).reversed() {
     entry = row.value()

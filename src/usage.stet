@@ -22,7 +22,11 @@ pub const max_days = 1_000
 // answer can send them again.
 pub data Usage { first: Moment, last: Moment, days: List<DayNumber> = [] }
 
-pub fn day_of(at: Moment) -> DayNumber { time.date(at).day_number() }
+pub fn day_of(at: Moment) -> DayNumber {
+  claim 24h * result <= at - Moment.epoch() < 24h * (result + 1)
+
+  (at.round_down(24h) - Moment.epoch()) / 24h
+}
 
 pub fn Usage.add(edit self, at: Moment) {
   @first = min(@first, at)
