@@ -31,9 +31,13 @@ in `DATA` (data/). Anyone who can reach it may join as a colleague, so keep it o
     api $ann /services/fax/objections --json '{"note":"Payroll faxes the bank with it"}'
     api $ann /services
 
+    # She also expects a call on a date. Payroll's next one is listed beside it.
+    api $ann /services/fax/expected-uses --json '{"date":"2028-01-31","note":"Audit"}'
+    api $ann /services/fax/expected-uses
+
 ## How a service is retired
-Trials begin once its agent has watched it for 92 days, the last 14 of them with no use. Each is
-announced at least two days ahead, in the service's `trial`.
+Trials begin once its agent has watched it for 92 days, the last 14 of them with no use, and no
+expected use is open. Each is announced at least two days ahead, in the service's `trial`.
 
 | Trial | Where it's placed |
 |-|-|
@@ -63,8 +67,26 @@ When a related service gives up time that it had reserved, a `scheduled` service
 sooner gets the earliest plan for the same stage, at its next check-in. That plan has two days' notice
 and its likely dates like any other, and displaces nobody's. A trial under way never moves.
 
-Two kinds of job can be missed. Such a job's service may be retired, and then its next call fails and
-restores it.
+## Expected uses
+An *expected use* is a date when a call is expected. Its *window* is that date and seven days on either
+side. While one is open, the service is `observing` or `held`, and its `waiting_until` is the end of the
+latest window. Holds don't affect expected uses.
+- **From patterns.** Each use that's reported, however old, replaces its caller's entries with one for
+  each of its monthly and quarterly patterns, on the first date whose window has yet to begin. Callers
+  in an earlier release's data get theirs at their next use.
+- **From colleagues.** Adding a date cancels any trial. The service keeps its quiet time, and later
+  starts at the first trial. A use by anyone that's dated within the window closes the entry, and places
+  a hold, unless a use's hold is open already.
+
+The first check-in at or after a window's end settles its entry. If the agent watched all of the date,
+and left at most 12 hours of the window unwatched, the entry closes as missed. Time before a colleague
+added it is ignored. Otherwise a pattern's entry moves to its next date, and a colleague's stays open
+with `"unwatched": true`, for a person to remove. The history has `expected_use_added`, `_removed`,
+`_came`, `_missed` and `_unwatched`.
+
+**A job is protected only once its pattern shows or a colleague adds its date.** Until then its service
+may be switched off or retired, and then its next call fails and restores it. That's likeliest for two
+kinds of job:
 - The 92 watched days are only added up, so a quarterly job that runs while the agent is silent goes
   unseen.
 - Yearly jobs aren't recognized, even if old logs show them.
@@ -80,6 +102,9 @@ restores it.
 | `GET /services/:name/callers`, `/holds`, `/history` | Colleague | Callers with their patterns, open holds, and events |
 | `POST /services/:name/objections`, `/claims` | Colleague | Places a hold. Send `{}`, or a `note` |
 | `DELETE /services/:name/holds/:id` | Whoever placed it, or the successor | Lifts it |
+| `POST /services/:name/expected-uses` | Colleague | `date`, 1 to 400 days after today, and optionally `note`. A retired service gives 409 |
+| `GET /services/:name/expected-uses` | Colleague | The open ones: `id` and `date`, with `caller` and `when`, or `by` and `note` |
+| `DELETE /services/:name/expected-uses/:id` | Whoever added it, or the successor | Removes it |
 | `GET /retirements` | Colleague | Each retirement, with the path of its evidence |
 | `GET /services/:name/evidence/:number` | Colleague | The file of evidence, as text |
 
@@ -150,14 +175,28 @@ wasn't due yet is for the same stage, starts no later and is no shorter, and rul
 Only tested: that a plan does move up, to the earliest time, that it displaces nobody's, and what the
 history gains.
 
+**10. Waiting.** Proved: a service with an open expected use is `observing` or `held`, and its agent's
+answer is `run`. Only tested: that patterns and colleagues get their entries, on the right dates.
+
+**11. Missed uses.** Proved: any time that a check-in doesn't count as watched is recorded as a silence,
+as is the time before the first, and stays on record. An entry is settled as missed only once its window
+is over, and only if no part of its date is in a silence. Only tested: the limit of 12 hours, that an
+entry does get settled, and what becomes of one that wasn't watched.
+
+**12. Removing expected uses.** Proved: a colleague's entry keeps its date and its owner, and is only
+closed by them, by the successor, or at a check-in of its service. A check-in only closes it for a use
+within its window, or as in rule 11. Only tested: that they can remove it, and that such a use does
+close it and place a hold.
+
 The proofs take the machine's clock and the server library on trust. That library routes a request,
 signs its sender in, reads and writes the JSON, saves the change and sends the response, so roles,
-overlapping requests and surviving crashes are only tested. Three of the store's rules are also checked
-at run time, on every change: that a service with a hold is held, that no trial starts while
-`paused_rival` finds one to wait for, and that a plan that's given up is noted for related services.
+overlapping requests and surviving crashes are only tested. Four of the store's rules are also checked
+at run time, on every change: that a service with a hold is held, that one with an expected use waits,
+that no trial starts while `paused_rival` finds one to wait for, and that a plan that's given up is noted
+for related services.
 
 A server that never retired anything would pass these proofs. That an unused service does get retired
 is tested, by stories of hourly and 60-second agents. The stories also have lost answers, services
 that are slow to resume, old logs and late calls. They check whether two services are really off
-together, and whether a plan could start sooner. Nothing here can check that a real agent tells the
-truth or obeys.
+together, whether a plan could start sooner, and whether expected uses match a plain model. Nothing here
+can check that a real agent tells the truth or obeys.
