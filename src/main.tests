@@ -123,3 +123,22 @@ test "an expected use that's added while the last is removed keeps a trial from 
     expect ann.get(path).int_at("expected_uses.size") == 1
   })
 }
+
+// This needs no trial, so it's quick enough to try many more orders.
+test "an expected use that's removed just as its call comes is closed once" {
+  with_server(() => {
+    (sam, ann, path) = (successor(), sign_up("ann"), "/services/fax/expected-uses")
+    agent = start_agent(sam, "fax").client
+    id = ann.post(path, `{"date":"2027-03-02"}`).text_at("id")
+    used = `{"paused":false,"uses":[{"caller":"auditors","at":"2027-03-01T08:00:00Z"}]}`
+    (removal, checked_in) = simulate(only: [], () => {
+      tasks.all(() => ann.delete("{path}/{id}"), () => agent.post("/check-in", used))
+    })
+
+    history = ann.get("/services/fax/history")
+    came = history.contains("expected_use_came")
+    expect checked_in.status() == 200 and history.contains("expected_use_removed") != came
+    expect removal.status() == if came { 404 } else { 204 }
+    expect status_of(ann, "fax") == if came { "held" } else { "observing" }
+  })
+}
