@@ -1,7 +1,9 @@
 # Notes
 
 ## Open questions about the spec
-None.
+- Should a longer interval excuse an agent that's already silent when it's set? The ticket lets an agent
+  keep to the longer one, but counting that gap would break rule 2. So it stays silent until its next
+  check-in, `agent_is_silent` says so, and none of that gap counts.
 
 ## Rules that must always hold
 1. Once I object to a service or claim it, its agent is told to run it at its next check-in, and at
@@ -18,6 +20,8 @@ None.
 10. No service is told to switch off while it has an open expected use.
 11. An expected use never counts as missed unless all of its date was watched.
 12. Only I or the successor can remove an expected use that I added.
+13. Only the successor can change a service's interval.
+14. Changing an interval never itself starts, moves or cancels a trial, or lifts a hold.
 
 ## Other rules
 - All dates are in UTC.
@@ -30,6 +34,8 @@ None.
   share a caller with every other service.
 - The latest 1,000 days of use are kept for each caller. Uses within a day aren't counted.
 - A use dated in the future or before 1970 is taken as happening now.
+- An agent counts as told of an interval once its check-in is answered, even if the answer is lost. An
+  interval that's replaced before then no longer applies, so taking one back can leave the agent silent.
 - A weekly pattern takes four uses, a monthly one three, and a quarterly one two. Its day is the one
   that fits most of its latest 12 uses.
 - Patterns are found for each caller. Four or more of its jobs in a month may be missed or mixed up,
