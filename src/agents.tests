@@ -1,4 +1,5 @@
 import server/scenarios { kill, move_clock, start }
+import ./dates { moment_at }
 import ./first_release { with_old_retirement }
 import ./fleet { Fleet }
 import ./scene { Seen, sign_up, start_agent, successor, with_server }
@@ -143,4 +144,25 @@ test "a pattern's expected use outlasts a restart, and only the successor remove
     expect ann.get(path).text_at("expected_uses.0.date") == "2027-03-25"
     expect sam.delete("{path}/pattern-1").status() == 404
   })
+}
+
+test "a trial goes on through a change of interval, and its next pause is for three of the new" {
+  var fleet = Fleet.registered(["fax"])
+  fleet.run_for(moment_at("2027-04-14T00:00:00Z") - fleet.now)
+  :on_trial(trial) = fleet.state.service("fax").phase else panic("it's on trial")
+  expect trial.plan.stage == :two_days and trial.plan.starts == moment_at("2027-04-13T15:00:00Z")
+
+  fleet.now += 1h
+  fleet.change_interval("fax", 600)
+  expect fleet.state.service("fax").phase == :on_trial(trial)
+
+  fleet.now += 2h
+  sent = CheckIn { since: fleet.now - 3h, paused: true, uses: [] }
+  answer = answer_check_in(edit fleet.state, "fax", sent, fleet.now)
+  expect answer.order == :pause and answer.resume_after_seconds == 1_800
+
+  fleet.pace = 10m
+  fleet.run_until("fax", "scheduled")
+  expect fleet.now == moment_at("2027-04-15T18:00:00Z")
+  expect fleet.state.service("fax").phase.plan()?.stage == :one_week
 }

@@ -116,6 +116,10 @@ fn describe_event(event: Event) -> Text {
     :expected_use_missed(entry) => "No call came for {describe_expected_use(entry)}"
     :expected_use_unwatched(entry) =>
       "Watched too little to rule out {describe_expected_use(entry)}"
+    :interval_changed(change) => {
+      who = json.quote(change.by.name)
+      "{who} changed the check-in interval from {change.from_seconds}s to {change.to_seconds}s"
+    }
   }
 }
 

@@ -81,6 +81,14 @@ test "the file says what became of each date that a colleague added" {
   ]
 }
 
+test "the file says who changed the interval, from what and to what" {
+  var fleet = Fleet(["fax"])
+  fleet.change_interval("fax", 1_200)
+  fleet.run_until("fax", "retired")
+  file = fleet.state.evidence_files.get(("fax", 1)) else panic("it was retired")
+  expect file.contains(`09:00:00.000Z  "sam" changed the check-in interval from 3600s to 1200s`)
+}
+
 // Returns fax's file after this many objections, each with the longest note, and each lifted. It
 // goes around the Fleet, whose check of the rules is slow on so long a history.
 fn file_after_objections(count: Int) -> Text {

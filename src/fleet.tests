@@ -6,8 +6,9 @@ import ./accounts { successor_role }
 import ./dates { moment_at }
 import ./expectations
 import ./hold { Hold, Person }
+import ./intervals
 import ./lifecycle { Report }
-import ./service { Order, Service }
+import ./service { CheckInSeconds, Order, Service }
 import ./state { State }
 import ./usage { Use }
 
@@ -123,6 +124,12 @@ pub fn Fleet.remove_expected_uses(edit self, name: Str) {
     expectations.remove(edit @state, name, id, ann(), @now)
     @expect_rules_kept(before)
   }
+}
+
+pub fn Fleet.change_interval(edit self, name: Str, seconds: CheckInSeconds) {
+  before = copy @state
+  intervals.change(edit @state, name, seconds, Person { id: "sam", name: "sam" }, @now)
+  @expect_rules_kept(before)
 }
 
 // Drops what the releases that kept no switch-offs didn't save.

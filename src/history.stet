@@ -30,10 +30,12 @@ pub type Event =
   | expected_use_came(ExpectedUseSummary)
   | expected_use_missed(ExpectedUseSummary)
   | expected_use_unwatched(ExpectedUseSummary)
+  | interval_changed(IntervalChange)
 
 pub Event is Json { tag = :member("type") }
 
 pub data Lifting { hold: Hold, by: Person }
 pub data Removal { expected_use: ExpectedUseSummary, by: Person }
+pub data IntervalChange { by: Person, from_seconds: Int, to_seconds: Int }
 pub data Pass { trial: PlanSummary, paused_seconds: Int }
 pub data Inconclusive { trial: PlanSummary, why: Setback, waited_for: Text? = none }

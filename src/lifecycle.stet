@@ -112,6 +112,7 @@ pub fn check_in(edit state: State, name: Str, report: Report, now: Moment) -> Or
 
   order = service.phase.order()
   service.drops_seen = state.dropped_plans.size()
+  service.untold_change = none
   switch_offs.record(edit state, name, edit service, report.is_paused, now)
   state.services.put(name, service)
   prove every one: Text {

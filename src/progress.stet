@@ -5,11 +5,20 @@ import ./service { Service }
 import ./trial { Trial }
 import ./watch { Span, Watch }
 
+fn last_told(service: Service) -> Int {
+  service.untold_change?.last_told_seconds else service.check_in_seconds
+}
+
+// How long its agent may go between its last check-in and the next.
+fn longest_gap(service: Service) -> Duration {
+  3s * max(last_told(service), service.check_in_seconds)
+}
+
 // The most time that a change made at `now` may count: the time since the last check-in, if this
 // is the next one and the agent hasn't missed three.
 fn most_to_count(was: Service, service: Service, now: Moment) -> Duration {
   last = was.watch.last_check_in else return 0s
-  is_prompt = 0s <= now - last <= 3s * was.check_in_seconds
+  is_prompt = 0s <= now - last <= longest_gap(was)
   if is_prompt and service.watch.last_check_in == now { now - last } else { 0s }
 }
 

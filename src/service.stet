@@ -48,6 +48,9 @@ pub table Phase.order(self) -> Order {
   :observing or :scheduled(_) or :held => :run
 }
 
+// A change of interval that the agent will learn of in its next answer.
+pub data UntoldChange { last_told_seconds: CheckInSeconds }
+
 pub data Service {
   description: Description,
   check_in_seconds: CheckInSeconds,
@@ -59,6 +62,7 @@ pub data Service {
   was_told_to_run: Bool = false,  // at its last check-in, whatever its phase has become since
   is_stuck: Bool = false,         // It has stayed off after an order to run.
   drops_seen: Int? = none,        // how many of the State's `dropped_plans` its plan allows for
+  untold_change: UntoldChange? = none,
 }
 
 // Every check-in of a trial looks for stuck services, so it shouldn't have to read all the others.
@@ -68,8 +72,12 @@ pub ServiceIndexes is store.Indexes<Text, Service> {
   fn add_keys(edit self, _name: Text, service: Service) { @is_stuck.add(service.is_stuck) }
 }
 
-// An agent is silent once it has missed three check-ins.
-pub fn Service.silence_limit(self) -> Duration { 3s * @check_in_seconds }
+// An agent is silent once it has missed three check-ins. Until it's told of a new interval, it may
+// keep to the longer of the two.
+pub fn Service.silence_limit(self) -> Duration {
+  change = @untold_change else return 3s * @check_in_seconds
+  3s * max(change.last_told_seconds, @check_in_seconds)
+}
 
 // A whole quarter shows any quarterly job at least once. Two quiet weeks rule out weekly use.
 pub const observation = 24h * 92
