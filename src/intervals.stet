@@ -9,8 +9,11 @@ pub fn change(edit state: State, name: Str, seconds: CheckInSeconds, by: Person,
   from_seconds = service.check_in_seconds
   if seconds == from_seconds { return }
 
+  earlier = service.untold_change
+  is_silent = service.watch.is_silent(now, service.silence_limit())
   service.untold_change = UntoldChange {
-    last_told_seconds: service.untold_change?.last_told_seconds else from_seconds,
+    last_told_seconds: earlier?.last_told_seconds else from_seconds,
+    agent_was_silent: is_silent or earlier?.agent_was_silent == true,
   }
 
   service.check_in_seconds = seconds

@@ -1,6 +1,8 @@
 import ./dates { moment_at }
 import ./fleet { Fleet }
+import ./history { Event }
 import ./service { Service }
+import ./watch { Span }
 
 fn at(time: Str) -> Moment { moment_at("2027-01-07T{time}:00Z") }
 
@@ -53,6 +55,35 @@ test "an interval that's replaced before the agent is told of it no longer appli
   change_at(edit fleet, at("09:01"), 3_600)
   change_at(edit fleet, at("09:02"), each(60, 120))
   expect check_in_at(edit fleet, at("09:07")) == 0s
+}
+
+test "a longer interval doesn't excuse an agent that's already silent" {
+  (late, watched) = each((0s, 1h), (1ms, 0s))
+  var fleet = fax_with(60)
+  change_at(edit fleet, at("09:03") + late, 1_800)
+  if each(true, false) { change_at(edit fleet, at("09:30"), 3_600) }
+  expect check_in_at(edit fleet, at("10:00")) == watched
+  expect check_in_at(edit fleet, at("11:00")) == watched + 1h
+
+  silence: Event = :agent_was_silent(Span { from: at("09:00"), until: at("10:00") })
+  expect fleet.state.history.all().values().any(entry => entry.event == silence) == (late > 0s)
+}
+
+test "a silence isn't forgotten if the clock is set back between two changes" {
+  var fleet = fax_with(60)
+  change_at(edit fleet, at("09:30"), 1_800)
+  change_at(edit fleet, at("09:01"), 3_600)
+  expect check_in_at(edit fleet, at("10:00")) == 0s
+}
+
+test "a longer interval can't pass a trial on time when the agent was silent" {
+  var fleet = Fleet(["fax"])
+  fleet.run_until("fax", "on_trial")
+  fleet.change_interval("fax", 60)
+  _ = fleet.check_in("fax")
+  phase = fleet.state.service("fax").phase
+  change_at(edit fleet, fleet.now + 2h, 3_600)
+  expect fleet.check_in("fax") == :pause and fleet.state.service("fax").phase == phase
 }
 
 test "the interval that a service already has changes nothing" {

@@ -11,6 +11,7 @@ fn last_told(service: Service) -> Int {
 
 // How long its agent may go between its last check-in and the next.
 fn longest_gap(service: Service) -> Duration {
+  if service.untold_change?.agent_was_silent == true { return 3s * last_told(service) }
   3s * max(last_told(service), service.check_in_seconds)
 }
 
@@ -41,6 +42,15 @@ pub fn counts_no_silence(before: Service?, service: Service, now: Moment) -> Boo
   service.watch.watched <= was.watch.watched + most
     and service.watch.quiet <= was.watch.quiet + most
     and time_paused(service) <= time_paused(was) + most_paused(was, service, now)
+}
+
+// Only a check-in tells an agent of its interval, or ends its silence.
+pub fn excuses_no_silence(was: Service, service: Service, now: Moment) -> Bool {
+  last = service.watch.last_check_in else return true
+  if last == now and service.untold_change is none { return true }
+  was.watch.last_check_in == last
+    and last_told(service) == last_told(was)
+    and (now - last <= longest_gap(was) or now - last > longest_gap(service))
 }
 
 // Time that a check-in doesn't count as watched is part of a break, which is `added` to the record

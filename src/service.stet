@@ -49,7 +49,10 @@ pub table Phase.order(self) -> Order {
 }
 
 // A change of interval that the agent will learn of in its next answer.
-pub data UntoldChange { last_told_seconds: CheckInSeconds }
+pub data UntoldChange {
+  last_told_seconds: CheckInSeconds,
+  agent_was_silent: Bool,  // when this change, or an earlier untold one, was made
+}
 
 pub data Service {
   description: Description,
@@ -73,9 +76,10 @@ pub ServiceIndexes is store.Indexes<Text, Service> {
 }
 
 // An agent is silent once it has missed three check-ins. Until it's told of a new interval, it may
-// keep to the longer of the two.
+// keep to the longer of the two, but that can't excuse a silence that had already begun.
 pub fn Service.silence_limit(self) -> Duration {
   change = @untold_change else return 3s * @check_in_seconds
+  if change.agent_was_silent { return 3s * change.last_told_seconds }
   3s * max(change.last_told_seconds, @check_in_seconds)
 }
 

@@ -299,6 +299,13 @@ pub State is saved_state.Stored {
     kept_no_silence_counted = tx.keeps_rule("silence is never counted", no_silence_counted)
     proved require kept_no_silence_counted
 
+    no_silence_excused = services.all_changes(before.services, (_, was, service) => {
+      progress.excuses_no_silence(was else return true, service else return true, tx.now)
+    })
+
+    kept_no_silence_excused = tx.keeps_rule("a new interval excuses no silence", no_silence_excused)
+    proved require kept_no_silence_excused
+
     silences_recorded = services.all_changes(before.services, (name, was, service) => {
       added = silences.get((name, before.silences.count_under(name)))
       progress.records_silence(

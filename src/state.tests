@@ -6,7 +6,7 @@ import ./fleet { Fleet }
 import ./hold { Person }
 import ./lifecycle { Report }
 import ./plan { Plan, Stage }
-import ./service { Phase }
+import ./service { CheckInSeconds, Phase, UntoldChange }
 import ./trial { Trial }
 
 // Returns a fleet whose fax has this status. Its rival, telex, is a trial behind it.
@@ -96,6 +96,29 @@ test "no more is counted than the time between two prompt check-ins" {
   expect refusal(fleet, 3h, (state, now) => count(edit state, now, which, 3h)) == "none"
   expect refusal(fleet, 1h, (state, now) => count(edit state, now, which, 61m)) == rule
   expect refusal(fleet, 3h + 1ms, (state, now) => count(edit state, now, which, 1ms)) == rule
+}
+
+fn set_interval(edit state: State, check_in_seconds: CheckInSeconds, untold_change: UntoldChange?) {
+  state.services.put("fax", Service { ..state.service("fax"), check_in_seconds, untold_change })
+}
+
+test "a new interval can't end a silence, or pass for the one that the agent was told" {
+  var fleet = fleet_at("observing")
+  fleet.change_interval("fax", 60)
+  fleet.tick()
+  untold = each(
+    none,
+    some(UntoldChange { last_told_seconds: 60, agent_was_silent: false }),
+    some(UntoldChange { last_told_seconds: 61, agent_was_silent: true }),
+  )
+
+  expect refusal(fleet, 4m, (state, _) => set_interval(edit state, 3_600, untold))
+    == "a new interval excuses no silence"
+
+  fleet.now += 4m
+  fleet.change_interval("fax", 3_600)
+  expect refusal(fleet, 0s, (state, now) => count(edit state, now, "watched", 1ms))
+    == "silence is never counted"
 }
 
 test "a silence can't be left off the record" {
