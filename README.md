@@ -96,6 +96,7 @@ kinds of job:
 |-|-|-|
 | `POST /join`, `/login`, `/logout` | Anyone | Accounts, by `name` and `password` |
 | `POST /services` | Successor | `name`, and optionally `description` and `check_in_seconds` (1 to 3600, default 60) |
+| `PATCH /services/:name` | Successor | Just `check_in_seconds` (1 to 3600), in any status. Answers with the service |
 | `POST /services/:name/agent-key` | Successor | A new key for its agent, which ends the old one |
 | `POST /check-in` | Agent | See below |
 | `GET /services`, `/services/:name` | Colleague | `status` is `observing`, `scheduled`, `on_trial`, `held` or `retired` |

@@ -1,7 +1,9 @@
 // Signing up and logging in. Every member is a colleague, and the admin is the successor.
 import server/http { Anyone, NoLimit, Request, Response, SignedIn }
 import server/members
+import server/saved_state { Tx }
 import server/verbs { Verbs }
+import ./hold { Person }
 import ./state { database }
 
 pub const successor_role = 1
@@ -27,4 +29,9 @@ fn log_in(_: Anyone<NoLimit>, request: Request) -> Response {
 
 fn log_out(caller: SignedIn<Text>, request: Request) -> Response {
   members.log_out(request, caller, database)
+}
+
+pub fn person_in(tx: Tx) -> Person {
+  member = tx.members.get(tx.user_id) else panic("a member makes this change")
+  Person { id: tx.user_id, name: member.name }
 }

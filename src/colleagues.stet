@@ -4,8 +4,9 @@ import json { Json }
 import time { Date }
 import server/http { Created, Reply, Request, Response, SignedIn }
 import server/rate
-import server/saved_state { Tx }
+import server/saved_state
 import server/verbs { Verbs }
+import ./accounts { person_in }
 import ./expectations
 import ./expected_use { ExpectedUseSummary }
 import ./hold { Hold, Kind, Note, Person }
@@ -68,11 +69,6 @@ spec fn has_hold_by(state: State, name: Str, member_id: Str, kind: Kind) -> Bool
   any id: Text {
     state.holds.row((name, id)) is some(hold) and hold.kind == kind and hold.by?.id == member_id
   }
-}
-
-fn person_in(tx: Tx) -> Person {
-  member = tx.members.get(tx.user_id) else panic("only members reach these routes")
-  Person { id: tx.user_id, name: member.name }
 }
 
 data HoldPage is Json { holds: List<HoldView>, next: Text? }

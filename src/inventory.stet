@@ -3,8 +3,10 @@ import error
 import json { Json }
 import server/http { Created, Reply, Request, Response, SignedIn, Staff }
 import server/verbs { Verbs }
+import ./accounts { person_in, successor_role }
 import ./expectations
 import ./history { Entry }
+import ./intervals
 import ./plan { PlanSummary }
 import ./service { CheckInSeconds, Description, Name, Service }
 import ./state { State, database }
@@ -14,6 +16,7 @@ pub fn add_routes(edit router: http.Router<Text>) {
   router.write("POST /services", register)
   router.read("GET /services", list)
   router.read("GET /services/:name", show)
+  router.write("PATCH /services/:name", change_interval)
   router.read("GET /services/:name/callers", list_callers)
   router.read("GET /services/:name/history", list_history)
 }
@@ -70,6 +73,17 @@ fn view(state: State, name: Str, service: Service, now: Moment) -> ServiceView {
 fn show(_: SignedIn<Text>, request: Request, name: Str) -> ServiceView {
   now = Clock.now()
   database.read(request, state => view(state, name, error.found(state.services.get(name)), now))
+}
+
+data NewInterval is Json { check_in_seconds: CheckInSeconds }
+
+fn change_interval(by: Staff<Text>, request: Request, name: Str, new: NewInterval) -> Response {
+  database.write(request, by, (state, tx) => {
+    if tx.role < successor_role { fail error.forbidden() }  // A proof can't tell this from `by`.
+    if not state.services.has(name) { fail error.not_found() }
+    intervals.change(edit state, name, new.check_in_seconds, person_in(tx), tx.now)
+    http.json_of(200, view(state, name, state.service(name), tx.now))
+  })
 }
 
 pub type PageSize = Int where 1 <= it <= 200

@@ -1,5 +1,8 @@
-import server/scenarios { anonymous, kill, start }
-import ./scene { add_service, sign_up, successor, with_server }
+import server/scenarios { anonymous, kill, move_clock, start }
+import ./first_release { with_old_retirement }
+import ./scene {
+  add_service, issue_key, set_interval, sign_up, start_agent, successor, with_server,
+}
 
 with scenarios
 
@@ -30,5 +33,112 @@ test "a bad name or interval is refused" {
 
     expect sam.post("/services", `{"name":"fax","check_in_seconds":0}`).status() == 400
     expect sam.post("/services", `{"name":"fax","check_in_seconds":3601}`).status() == 400
+  })
+}
+
+test "an interval is corrected once, and its agent's time then counts" {
+  with_server(() => {
+    sam = successor()
+    expect sam.post("/services", `{"name":"fax"}`).status() == 201
+    for _ in 0..2 {
+      changed = set_interval(sam, "fax", 300)
+      expect changed.status() == 200 and changed.int_at("check_in_seconds") == 300
+      expect changed.body == sam.get("/services/fax").body
+    }
+
+    history = sam.get("/services/fax/history")
+    expect history.int_at("history.size") == 2
+    expect history.text_at("history.0.event.type") == "interval_changed"
+    expect history.text_at("history.0.event.by.name") == "sam"
+    expect history.int_at("history.0.event.from_seconds") == 60
+    expect history.int_at("history.0.event.to_seconds") == 300
+
+    var agent = issue_key(sam, "fax")
+    expect agent.check_in().int_at("check_in_seconds") == 300
+    for _ in 0..12 { _ = agent.check_in_after(5m) }
+    expect sam.get("/services/fax").int_at("watched_seconds") == 3_600
+  })
+}
+
+test "the interval that an agent was last told outlasts a restart" {
+  with_server(() => {
+    sam = successor()
+    var agent = start_agent(sam, "fax")
+    for seconds in [600, 60] {
+      move_clock(10m)
+      expect set_interval(sam, "fax", seconds).status() == 200
+    }
+
+    kill()
+    start([])
+    move_clock(30m)
+    fax = sam.get("/services/fax")
+    expect fax.int_at("check_in_seconds") == 60 and fax.json_at("agent_is_silent") == "false"
+    expect agent.check_in_after(10m).int_at("check_in_seconds") == 60
+    expect sam.get("/services/fax").int_at("watched_seconds") == 3_600
+
+    move_clock(4m)
+    expect sam.get("/services/fax").json_at("agent_is_silent") == "true"
+    _ = agent.check_in()
+    expect sam.get("/services/fax").int_at("watched_seconds") == 3_600
+  })
+}
+
+test "a longer interval puts off a silence, but doesn't end one" {
+  (waited, is_silent) = each((1m, "false"), (4m, "true"))
+  with_server(() => {
+    sam = successor()
+    expect sam.post("/services", `{"name":"fax"}`).status() == 201
+    var agent = issue_key(sam, "fax")
+    _ = agent.check_in()
+    move_clock(waited)
+    expect set_interval(sam, "fax", 3_600).json_at("agent_is_silent") == is_silent
+    move_clock(1h - waited)
+    expect sam.get("/services/fax").json_at("agent_is_silent") == is_silent
+    expect agent.check_in().int_at("check_in_seconds") == 3_600
+    expect sam.get("/services/fax").json_at("agent_is_silent") == "false"
+  })
+}
+
+test "only the successor changes an interval, to 1 to 3600 seconds, and nothing else with it" {
+  with_server(() => {
+    (sam, ann, path) = (successor(), sign_up("ann"), "/services/fax")
+    agent = start_agent(sam, "fax").client
+    (fax, history) = (sam.get(path).body, sam.get("{path}/history").body)
+    expect set_interval(ann, "fax", 300).status() == 403
+    expect set_interval(agent, "fax", 300).status() == 401
+    expect set_interval(sam, "telex", 300).status() == 404
+    for seconds in [0, 3_601] { expect set_interval(sam, "fax", seconds).status() == 400 }
+    for body in [`{}`, `{"check_in_seconds":null}`, `{"check_in_seconds":300,"name":"fax"}`] {
+      expect sam.patch(path, body).status() == 400
+    }
+
+    expect sam.get(path).body == fax and sam.get("{path}/history").body == history
+    for seconds in [1, 3_600] { expect set_interval(sam, "fax", seconds).status() == 200 }
+  })
+}
+
+test "a held service keeps its holds and expected uses when its interval changes" {
+  with_server(() => {
+    (sam, ann, path) = (successor(), sign_up("ann"), "/services/fax")
+    _ = start_agent(sam, "fax")
+    expect ann.post("{path}/objections", `{}`).status() == 201
+    expect ann.post("{path}/expected-uses", `{"date":"2027-05-31"}`).status() == 201
+    (holds, expected) = (sam.get("{path}/holds").body, sam.get("{path}/expected-uses").body)
+    expect set_interval(sam, "fax", 300).text_at("status") == "held"
+    expect sam.get("{path}/holds").body == holds
+    expect sam.get("{path}/expected-uses").body == expected
+  })
+}
+
+test "a retired service stays retired when its interval changes, with the same evidence" {
+  with_old_retirement(() => {
+    (sam, evidence) = (successor(), "/services/telegraph/evidence/1")
+    var agent = issue_key(sam, "telegraph")
+    file = sam.get(evidence).body
+    expect set_interval(sam, "telegraph", 300).text_at("status") == "retired"
+    answer = agent.check_in()
+    expect answer.text_at("order") == "retire" and answer.int_at("check_in_seconds") == 300
+    expect sam.get(evidence).body == file
   })
 }

@@ -2,9 +2,11 @@
 import tasks
 import server/access_test { Customer }
 import server/request_search
-import server/scenarios
+import server/scenarios { move_clock }
 import ./first_release { with_old_retirement }
-import ./scene { issue_key, log_in, sign_up, start_agent, status_of, successor, with_server }
+import ./scene {
+  issue_key, log_in, set_interval, sign_up, start_agent, status_of, successor, with_server,
+}
 
 with scenarios
 
@@ -13,6 +15,7 @@ fn set_up_customer(name: Str) -> Customer {
   (sam, colleague) = (successor(), sign_up(name))
   var agent = start_agent(sam, name)
   _ = agent.report_call(name)
+  _ = set_interval(sam, name, 600)
   _ = colleague.post("/services/{name}/claims", `{"note":"mine"}`)
   _ = colleague.post("/services/{name}/objections", `{"note":"needed"}`)
   _ = colleague.post("/services/{name}/expected-uses", `{"date":"2027-05-31","note":"audit"}`)
@@ -20,7 +23,7 @@ fn set_up_customer(name: Str) -> Customer {
   Customer {
     people: [colleague, agent.client],
     staff: [sam],
-    staff_only: ["POST /services", "POST /services/:name/agent-key"],
+    staff_only: ["POST /services", "PATCH /services/:name", "POST /services/:name/agent-key"],
     refused: [(agent.client, "/services/*"), (agent.client, "/retirements")],
   }
 }
@@ -140,5 +143,31 @@ test "an expected use that's removed just as its call comes is closed once" {
     expect checked_in.status() == 200 and history.contains("expected_use_removed") != came
     expect removal.status() == if came { 404 } else { 204 }
     expect status_of(ann, "fax") == if came { "held" } else { "observing" }
+  })
+}
+
+test "changes of interval that overlap a check-in hold the agent only to what it was told" {
+  with_server(() => {
+    sam = successor()
+    agent = start_agent(sam, "fax").client
+    told = simulate(only: [], () => {
+      tasks.map_index(3, i => {
+        reply = match i {
+          0 => agent.post("/check-in", `{"paused":false,"uses":[]}`)
+          else => set_interval(sam, "fax", 60 * i)
+        }
+
+        reply.int_at("check_in_seconds")
+      })
+    })
+
+    move_clock(1h)
+    (fax, history) = (sam.get("/services/fax"), sam.get("/services/fax/history"))
+    expect told[1] == 60 and told[2] == 120
+    expect fax.json_at("agent_is_silent") == "{told[0] != 3_600}"
+    expect history.int_at("history.1.event.from_seconds") == 3_600
+    expect history.int_at("history.0.event.from_seconds")
+      == history.int_at("history.1.event.to_seconds")
+    expect history.int_at("history.0.event.to_seconds") == fax.int_at("check_in_seconds")
   })
 }

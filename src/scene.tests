@@ -23,6 +23,10 @@ pub fn add_service(client: TestClient, name: Str) -> Reply {
   client.post("/services", json.object().put("name", name).put("check_in_seconds", 3_600).finish())
 }
 
+pub fn set_interval(client: TestClient, name: Str, seconds: Int) -> Reply {
+  client.patch("/services/{name}", json.object().put("check_in_seconds", seconds).finish())
+}
+
 // Plays a service's agent.
 pub data Agent { client: TestClient, since: Text? = none, is_paused: Bool = false }
 

@@ -306,6 +306,14 @@ pub State is saved_state.Stored {
     kept_no_silence_excused = tx.keeps_rule("a new interval excuses no silence", no_silence_excused)
     proved require kept_no_silence_excused
 
+    successor_sets_intervals = services.all_changes(before.services, (_, was, service) => {
+      was is none or was?.check_in_seconds == service?.check_in_seconds or tx.role >= successor_role
+    })
+
+    kept_successor_sets_intervals =
+      tx.keeps_rule("only the successor changes an interval", successor_sets_intervals)
+    proved require kept_successor_sets_intervals
+
     silences_recorded = services.all_changes(before.services, (name, was, service) => {
       added = silences.get((name, before.silences.count_under(name)))
       progress.records_silence(

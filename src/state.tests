@@ -4,6 +4,7 @@ import ./dates { day_at, moment_at }
 import ./expected_use { Addition }
 import ./fleet { Fleet }
 import ./hold { Person }
+import ./intervals
 import ./lifecycle { Report }
 import ./plan { Plan, Stage }
 import ./service { CheckInSeconds, Phase, UntoldChange }
@@ -100,6 +101,12 @@ test "no more is counted than the time between two prompt check-ins" {
 
 fn set_interval(edit state: State, check_in_seconds: CheckInSeconds, untold_change: UntoldChange?) {
   state.services.put("fax", Service { ..state.service("fax"), check_in_seconds, untold_change })
+}
+
+test "an interval isn't changed by just anyone" {
+  expect refusal(fleet_at("observing"), each(0s, 1m), (state, now) => {
+    intervals.change(edit state, "fax", 60, Person { id: "sam", name: "sam" }, now)
+  }) == "only the successor changes an interval"
 }
 
 test "a new interval can't end a silence, or pass for the one that the agent was told" {
