@@ -16,6 +16,8 @@ type Caller = billing | cron | nobody
 // Where a use is dated, in relation to a switch-off.
 type Dating = just_before | at_start | midway | at_end | just_after
 
+type Divisor = Int where 1 <= it <= 3
+
 type Step =
   | tick
   | wait(u8)  // for 24 times this many of fax's intervals, which are days if it's hourly
@@ -33,13 +35,14 @@ type Step =
   | lift(Which)
   | expect_use(Which, u8)  // this many days after tomorrow
   | remove_expected_uses(Which)
+  | change_interval(Divisor)  // of fax, to the one that it was registered with divided by this
 
 // Whether a service is really running, and if not, which order switched it off.
 type Switch = on | paused_until(Moment) | retired
 
 // An agent that follows README.md, unless something goes wrong.
 data Agent {
-  interval: Duration = 1h,  // as registered
+  interval: Duration = 1h,  // as it last heard
   pace: Duration = 3h,      // how often it really checks in
   switch: Switch = :on,
   since: Moment?,
@@ -52,9 +55,11 @@ fn Agent.resume(edit self, now: Moment) {
   if now >= @stuck_until { @switch = :on }
 }
 
-fn Agent.hear(edit self, order: Order, now: Moment) {
+fn Agent.hear(edit self, order: Order, interval: Duration, now: Moment) {
   if now < @deaf_until { return }
   @since = now
+  @pace = interval * (@pace / @interval)
+  @interval = interval
   match order {
     :run => @resume(now)
     :pause => @switch = :paused_until(now + @interval * 3)
@@ -67,6 +72,9 @@ data Witness {
   agent: Agent,
   order: Order = :run,
   last_check_in: Moment,
+  interval: Duration = 1h,
+  interval_sent: Duration = 1h,
+  went_silent: Bool = false,  // since its last check-in
   reported_paused: Bool = false,
   is_held: Bool = false,
   was_retired: Bool = false,  // and hasn't run since
@@ -82,6 +90,10 @@ data Witness {
   taken: List<Span> = [],  // what its rivals had reserved at its last check-in
   diary: Diary = Diary(),
   has_new_date: Bool = false,  // A colleague has added one since its last check-in.
+}
+
+fn Witness.look_for_silence(edit self, now: Moment) {
+  if now - @last_check_in > max(@interval, @interval_sent) * 3 { @went_silent = true }
 }
 
 fn Witness.was_off_at(self, at: Moment) -> Bool {
@@ -101,7 +113,7 @@ fn Witness.follow_switch_off(edit self, is_paused: Bool, order: Order, now: Mome
   }
 }
 
-data Story { fleet: Fleet, witnesses: List<Witness> }
+data Story { fleet: Fleet, witnesses: List<Witness>, first_interval: Duration }
 
 fn Story.rivals_of(self, which: Which) -> List<Which> {
   callers = @witnesses[Int(which)].callers
@@ -124,7 +136,8 @@ fn Story.check_in(edit self, which: Which, calls: [Use]) {
   }
 
   order = @fleet.send(which.name, Report { since, is_paused, calls })
-  is_vouched = since is not none and now - witness.last_check_in <= witness.agent.interval * 3
+  witness.look_for_silence(now)
+  is_vouched = since is not none and not witness.went_silent
   if not is_vouched { witness.diary.note_unwatched(witness.last_check_in, now) }
   if witness.diary.check_in(@fleet.state, which.name, calls, now) { witness.is_held = true }
   witness.diary.expect_same(@fleet.state, which.name, events)
@@ -169,7 +182,9 @@ fn Story.check_in(edit self, which: Which, calls: [Use]) {
   witness.order = order
   witness.last_check_in = now
   witness.reported_paused = is_paused
-  witness.agent.hear(order, now)
+  witness.interval_sent = witness.interval
+  witness.went_silent = false
+  witness.agent.hear(order, witness.interval, now)
   @expect_apart()
   if phase is :scheduled(earlier) and now < earlier.starts {
     @expect_earliest(which, rivals, earlier, events)
@@ -269,6 +284,7 @@ fn Story.tick(edit self) {
   @fleet.now += @witnesses[Int(Which.fax)].agent.pace
   now = @fleet.now
   for edit witness in @witnesses {
+    witness.look_for_silence(now)
     if witness.agent.switch is :paused_until(limit) and now > limit { witness.agent.resume(now) }
   }
 
@@ -360,6 +376,11 @@ fn Story.play(edit self, step: Step) {
       @fleet.remove_expected_uses(which.name)
       @witnesses[Int(which)].diary = Diary()
     }
+    :change_interval(divisor) => {
+      interval = @first_interval / divisor
+      @fleet.change_interval("fax", interval.seconds())
+      @witnesses[Int(Which.fax)].interval = interval
+    }
   }
 }
 
@@ -368,12 +389,14 @@ fn Story.new(interval: Duration = 1h, pace: Duration = 3h) -> Story {
   var fleet = Fleet(["fax", "telex", "pager"])
   _ = fleet.state.services.update("fax", fax => { fax.check_in_seconds = interval.seconds() })
   fresh = Witness { agent: Agent { since: fleet.now }, last_check_in: fleet.now }
-  fax = Witness { ..fresh, agent: Agent { ..fresh.agent, interval, pace } }
-  Story { witnesses: [fax, fresh, fresh], fleet }
+  agent = Agent { ..fresh.agent, interval, pace }
+  fax = Witness { ..fresh, agent, interval, interval_sent: interval }
+  Story { witnesses: [fax, fresh, fresh], fleet, first_interval: interval }
 }
 
 // Whatever has happened, a service that nobody needs is retired in the end.
 fn Story.finish(edit self) {
+  @play(:change_interval(1))  // The longest takes the fewest check-ins.
   for which in Which.all { @lift(which) }
   @tick()
   @wait_until(24h * 400, story => story.witnesses.all(witness => witness.diary.is_settled()))
@@ -450,6 +473,20 @@ test "the rules hold however a service comes back during another's last trial" {
     :lift(:fax),
   ]
   story.play_every_sequence(steps, 5)
+}
+
+test "the rules hold however changes of interval, silences and lost answers mix in a trial" {
+  set_time_limit(120s)
+  var story = Story()
+  for step in [Step.change_interval(3), :wait_for_pause(:fax)] { story.play(step) }
+  steps: List<Step> = [
+    :tick,
+    :change_interval(1),
+    :change_interval(3),
+    :go_silent(:fax, 7),
+    :lose_replies(:fax, 4),
+  ]
+  story.play_every_sequence(steps, 6)
 }
 
 test "the rules hold whenever a rival gives up its time, and however it does" {
