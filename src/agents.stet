@@ -111,6 +111,11 @@ fn answer_check_in(edit state: State, name: Str, sent: CheckIn, now: Moment) -> 
     and (result.order is :retire) == (service.phase is :retired)
     and if result.order is :pause { result.resume_after_seconds == 3 * service.check_in_seconds }
 
+  // The agent is told the service's interval, and from now on only that one applies.
+  claim state.services.row(name) is some(service)
+    and result.check_in_seconds == service.check_in_seconds
+    and service.untold_change is none
+
   claim before lifecycle.check_in(_, _, report, _) {
     report.since == sent.since
       and report.is_paused == sent.paused

@@ -1,10 +1,13 @@
 // Changes how often a service's agent checks in.
 import ./history { IntervalChange }
 import ./hold { Person }
-import ./service { CheckInSeconds, UntoldChange }
+import ./service { CheckInSeconds, Service, UntoldChange }
 import ./state { State }
 
 pub fn change(edit state: State, name: Str, seconds: CheckInSeconds, by: Person, now: Moment) {
+  // Every release has saved its services so, but the rules' proofs start from any rows at all.
+  require state.service(name).owes_resume or state.service(name).phase.order() is :run
+
   var service = state.service(name)
   from_seconds = service.check_in_seconds
   if seconds == from_seconds { return }
@@ -19,4 +22,19 @@ pub fn change(edit state: State, name: Str, seconds: CheckInSeconds, by: Person,
   service.check_in_seconds = seconds
   state.services.put(name, service)
   state.note(name, now, :interval_changed(IntervalChange { by, from_seconds, to_seconds: seconds }))
+}
+
+// Apart from the history, this service's interval is all that differs. So every service has the
+// phase, plan, times, holds and expected uses that it had.
+pub spec fn is_only_change(
+  before: State,
+  state: State,
+  name: Str,
+  seconds: CheckInSeconds,
+) -> Bool {
+  identical(state, State { ..before, services: state.services, history: state.history })
+    and state.services.differs_only_at(before.services, name)
+    and before.services.row(name) is some(was)
+    and state.services.row(name) is some(after)
+    and after == Service { ..was, check_in_seconds: seconds, untold_change: after.untold_change }
 }

@@ -79,6 +79,10 @@ data NewInterval is Json { check_in_seconds: CheckInSeconds }
 
 fn change_interval(by: Staff<Text>, request: Request, name: Str, new: NewInterval) -> Response {
   database.write(request, by, (state, tx) => {
+    claim if succeeds {
+      intervals.is_only_change(old state, state, name, new.check_in_seconds)
+    }
+
     if tx.role < successor_role { fail error.forbidden() }  // A proof can't tell this from `by`.
     if not state.services.has(name) { fail error.not_found() }
     intervals.change(edit state, name, new.check_in_seconds, person_in(tx), tx.now)

@@ -92,6 +92,7 @@ pub fn check_in(edit state: State, name: Str, report: Report, now: Moment) -> Or
   claim state.services.differs_only_at((old state).services, name)
   claim state.services.row(name) is some(after)
     and after.is_paused == report.is_paused
+    and after.untold_change is none
     and result == after.phase.order()
 
   var service = state.service(name)

@@ -11,6 +11,8 @@
 // - A service is switched off while a use is expected. See `State.awaits_expected_uses`.
 // - An expected use is missed unwatched, or removed by just anyone. See the claims of
 //   `expectations.settle` and `lifecycle.check_in`, and `State.rules`.
+// - An interval is changed by just anyone, or its change affects a trial or a hold. See
+//   `State.rules` and the claim in `inventory.change_interval`.
 
 import cores
 import settings
