@@ -126,6 +126,12 @@ The answer's `order` is `run`, `pause` or `retire`. A pause has `resume_after_se
 has to resume the service by itself if it gets no further answer by then. After `retire` the service
 stays off, and it can be restored for as long as the agent goes on checking in.
 
+The answer also has `check_in_seconds`, which the successor may have changed. From a change until that
+answer, the agent may keep to the new interval or the one that it was last told, whichever is longer.
+After it, only the new one applies. An agent that's already silent at the change stays silent until it
+checks in, and that gap doesn't count. A change adds `interval_changed` to the history, with `by`,
+`from_seconds` and `to_seconds`, and leaves the agent's key and the rest of the service as they were.
+
 ## What's proved, and what's tested
 The numbers are those of the rules in NOTES.md.
 
@@ -136,8 +142,10 @@ a repeated `idempotency-key` never gets an agent an old answer.
 
 **2. Silence.** Proved: watched, quiet and paused time grow only by the time between two check-ins
 that are at most three intervals apart, and paused time only if both said `paused`. None of them grows
-at a check-in whose `since` is missing, or is later than the last check-in. Only tested: that the
-history lists each silence.
+at a check-in whose `since` is missing, or is later than the last check-in. After a change, the interval
+is at most the longer of the new one and the one last told, until the agent's next answer. A change never
+ends a silence. Only tested: that the longer one is allowed, `agent_is_silent`, and that the history
+lists each silence.
 
 **3. Callers in common.** Proved: a caller that's reported is recorded, up to the limit of 2,000, and
 is never forgotten. Two services that share one are never both on trial. Nor does a trial start while
@@ -189,6 +197,13 @@ closed by them, by the successor, or at a check-in of its service. A check-in on
 within its window, or as in rule 11. Only tested: that they can remove it, and that such a use does
 close it and place a hold.
 
+**13. Who changes an interval.** Proved: only a change that's made with the successor's role alters a
+service's interval. Only tested: that the successor can, and which requests are refused.
+
+**14. What that changes.** Proved: the service gets the interval that was sent, and every service keeps
+its status, plan, times, holds and expected uses. Only tested: what the history and later evidence gain,
+and that the interval it already has adds nothing.
+
 The proofs take the machine's clock and the server library on trust. That library routes a request,
 signs its sender in, reads and writes the JSON, saves the change and sends the response, so roles,
 overlapping requests and surviving crashes are only tested. Four of the store's rules are also checked
@@ -198,6 +213,6 @@ for related services.
 
 A server that never retired anything would pass these proofs. That an unused service does get retired
 is tested, by stories of hourly and 60-second agents. The stories also have lost answers, services
-that are slow to resume, old logs and late calls. They check whether two services are really off
-together, whether a plan could start sooner, and whether expected uses match a plain model. Nothing here
-can check that a real agent tells the truth or obeys.
+that are slow to resume, old logs, late calls and changes of interval. They check whether two services
+are really off together, whether a plan could start sooner, and whether expected uses match a plain model.
+Nothing here can check that a real agent tells the truth or obeys.
