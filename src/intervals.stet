@@ -5,10 +5,13 @@ import ./service { CheckInSeconds, Service, UntoldChange }
 import ./state { State }
 
 pub fn change(edit state: State, name: Str, seconds: CheckInSeconds, by: Person, now: Moment) {
-  // Every release has saved its services so, but the rules' proofs start from any rows at all.
-  require state.service(name).owes_resume or state.service(name).phase.order() is :run
-
   var service = state.service(name)
+
+  // No release has saved such a service, but the rules' proofs start from any rows at all.
+  if service.phase.order() is not :run and not service.owes_resume {
+    panic("a service that's told to switch off owes a resume")
+  }
+
   from_seconds = service.check_in_seconds
   if seconds == from_seconds { return }
 
