@@ -142,10 +142,10 @@ a repeated `idempotency-key` never gets an agent an old answer.
 
 **2. Silence.** Proved: watched, quiet and paused time grow only by the time between two check-ins
 that are at most three intervals apart, and paused time only if both said `paused`. None of them grows
-at a check-in whose `since` is missing, or is later than the last check-in. After a change, the interval
-is at most the longer of the new one and the one last told, until the agent's next answer. A change never
-ends a silence. Only tested: that the longer one is allowed, `agent_is_silent`, and that the history
-lists each silence.
+at a check-in whose `since` is missing, or is later than the last check-in. Changing an interval never
+ends a silence. Until the agent is told of the change, it's allowed at most the longer of the new
+interval and the one that it knows. Only tested: that it does get the longer one, `agent_is_silent`,
+and that the history lists each silence once it's over.
 
 **3. Callers in common.** Proved: a caller that's reported is recorded, up to the limit of 2,000, and
 is never forgotten. Two services that share one are never both on trial. Nor does a trial start while
@@ -155,14 +155,17 @@ retired. Only tested: keeping apart two services of which one calls the other.
 **4. Uses.** Proved: a check-in that reports a use is answered `run`, and starts the quiet time and
 the trials over. If the service was told to switch off, and no earlier check-in has reported it
 running again, it then has a hold. Only tested: that the use gets a hold of its own if there's an
-objection already, and that no caller's name or time gets a check-in refused.
+objection already, and that a long name or a wrong clock doesn't get a check-in refused. A name that
+isn't valid UTF-8, or a time with no zone, does, and then none of its uses is recorded.
 
 **5. Trials.** Proved: a service is retired only after 92 watched days, 14 quiet ones, and all four
 trials in order, each paused for at least its length in the table above. A trial passes only if all of
 each likely date in its plan was paused and watched. The 7-day trial has such a date. The last has a
 quarter's last day, a quarter's first day, and a date for every pattern that's found for any caller.
 Only tested: recording the days of use, finding patterns in them, which days a pattern falls on, which
-pattern the shorter trials aim at, and the return of one-off uses.
+pattern the shorter trials aim at, and the return of one-off uses. If one caller has two jobs, a pattern
+can be missed or get the wrong day, and then this rule and rule 10 may not protect that job. The quiet
+days can include up to three hours from before a hold was lifted. REVIEWS.md has examples.
 
 **6. Evidence.** Proved: the change that retires a service saves a record and a file of evidence.
 Neither those nor the history is ever rewritten, and a download's text is the saved file. At most
@@ -185,7 +188,8 @@ Only tested: that a plan does move up, to the earliest time, that it displaces n
 history gains.
 
 **10. Waiting.** Proved: a service with an open expected use is `observing` or `held`, and its agent's
-answer is `run`. Only tested: that patterns and colleagues get their entries, on the right dates.
+answer is `run`. Only tested: that patterns and colleagues get their entries, on the right dates, and
+that a pattern's entry can't be removed by a colleague or by another caller's use.
 
 **11. Missed uses.** Proved: any time that a check-in doesn't count as watched is recorded as a silence,
 as is the time before the first, and stays on record. An entry is settled as missed only once its window
@@ -197,19 +201,22 @@ closed by them, by the successor, or at a check-in of its service. A check-in on
 within its window, or as in rule 11. Only tested: that they can remove it, and that such a use does
 close it and place a hold.
 
-**13. Who changes an interval.** Proved: only a change that's made with the successor's role alters a
-service's interval. Only tested: that the successor can, and which requests are refused.
+**13. Who changes an interval.** Proved: nobody but the successor can change a service's interval.
+Only tested: that the successor can, and which requests are refused.
 
-**14. What that changes.** Proved: the service gets the interval that was sent, and every service keeps
-its status, plan, times, holds and expected uses. Only tested: what the history and later evidence gain,
-and that the interval it already has adds nothing.
+**14. Changing an interval.** Proved: the service gets the interval that was sent, and its agent's next
+answer gives it. Every service keeps its status, plan, times, holds and expected uses. Only tested: that
+the agent keeps its key, what the history and later evidence gain, and that sending the same interval
+again changes nothing.
 
 The proofs take the machine's clock and the server library on trust. That library routes a request,
 signs its sender in, reads and writes the JSON, saves the change and sends the response, so roles,
-overlapping requests and surviving crashes are only tested. Four of the store's rules are also checked
-at run time, on every change: that a service with a hold is held, that one with an expected use waits,
-that no trial starts while `paused_rival` finds one to wait for, and that a plan that's given up is noted
-for related services.
+overlapping requests and surviving crashes are only tested. So is the way that services and lists are
+shown, including the `trial` that gives colleagues their notice.
+
+The proofs show that each change keeps the rules, and don't cover what an earlier release saved, such as
+the dates in its plans. The server also checks most of the rules on every change, and refuses one that
+would break them.
 
 A server that never retired anything would pass these proofs. That an unused service does get retired
 is tested, by stories of hourly and 60-second agents. The stories also have lost answers, services
