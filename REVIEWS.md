@@ -68,3 +68,76 @@ Each of these was seen, and may be deliberate.
 
 NOTES.md's gaps about intervals (an agent that's already silent, a lost answer, and a change that's
 taken back) behave as it says. Each errs toward counting less time as watched.
+
+## 2027-01-08, at b56dcb4
+A second review of the same code, which looked where the first didn't.
+
+Tried on the built server: paging, with odd names, another list's cursor and removals between pages;
+reused idempotency keys; replacing keys and logging out; 4,000 check-ins, 16 at a time; upgrades from the
+middle releases; and 2,000 callers with up to 1,000 irregular days each. No bug showed in those. Also
+tried there: long-running jobs, 8,000 logs of one job with stray calls, and 13,170 logs of jobs such as
+"the last Friday". Scenes, set up as above, had up to 24 related services, agents that restart or vanish,
+a wrong clock, and a second retirement.
+
+### Bugs
+The numbers go on from the first review's. Calls in the scenes are at 21:00.
+
+**4. A few stray calls hide a quarterly job, and its next call fails.** The caller has only that one job.
+- Input: ledger calls fax on 2027-01-01, 04-01 and 07-01. It also calls on 02-09, 02-12 and 03-23.
+- Right answer: from April 1 ledger has "day 1 of each quarter's first month", and fax waits for July 1.
+  NOTES.md says that a quarterly pattern takes two uses, and only warns of four or more jobs in a month.
+  No month here has over two calls. Without the one on 02-12, the pattern shows and no call fails.
+- What it did: ledger had no pattern, and July 1's call found fax off for its 7-day trial.
+- Two strays can do it. With a job on 01-28, 04-28, 07-28 and 10-28, strays on 02-23 and 03-24, and old
+  logs of payroll on 2026-09-15, 10-15 and 11-15, ledger had only "day 28 of each month". Its fourth run
+  failed in the last trial.
+- To see it at once, report one caller on 2026-07-01, 08-10, 08-13 and 10-01, which gives the pattern and
+  an expected use. Then report 09-22. Both vanish, and the history says nothing.
+- In a year's logs of a quarterly job with 12 strays on random days, 40 of 500 had no quarterly pattern,
+  and 111 more had it only on other days. With 24 strays, those were 68 and 272. Monthly jobs were all
+  found at both rates.
+
+**5. A quarterly job that runs for a month is taken for a weekly one, and its next call fails.**
+- Input: ledger calls fax on each weekday of January, April, July and October, from January 2025, as for
+  a quarter's close.
+- Right answer: a quarterly pattern, and an expected use in July 2027, since SPEC.md asks for quarterly
+  patterns and ten quarters in a row are on record. If the calls stop on each 21st, ledger does get
+  quarterly patterns, and none of its calls fails.
+- What it did: ledger had just "every Monday" to "every Friday", though it's idle two months in three.
+  Trials began in June 2027, and July 1's call found fax off.
+
+**6. Checking in by hand for an agent that's gone may not free the related services.**
+- Input: fax and telex each have one use, by cron on 2026-06-30. Fax's agent stops for good on 2027-10-05,
+  in its last trial. On October 8 Sam issues a new key, and sends `{"paused":false,"uses":[]}`.
+- Right answer: telex's last trial starts on December 24, as planned. NOTES.md gives this as the remedy,
+  and says that telex only waits until fax is reported running.
+- What it did: that check-in was answered `pause`. A year later fax was still `on_trial`, with `paused`
+  false, and telex's trial was still being put off with `rival_still_paused`.
+
+**7. A one-off use from years ago stretches the last trial.**
+- Input: fax's only use is by bob, on 2019-01-15.
+- Right answer: a last trial of 35 days, as with no use. README.md says that it takes in the quarterly
+  return of *recent* one-off uses, and this one is eight years old.
+- What it did: fax was off for 93 days, from 2027-07-08, with July 15 among its likely dates.
+
+### For the owner to decide
+Each of these was seen, and may be deliberate.
+- **Should dozens of related services wait years for the first retirement?** With 24 unused services that
+  cron once called, the first was retired on 2029-10-28, and the last was planned for July 2035. The first
+  waited two years between its third and fourth trials. With 12 services it was retired on 2028-10-28, and
+  with two on 2027-10-28. README.md's "about one a quarter" only holds from then on.
+- **Should an agent that restarts daily keep its service from ever being retired?** It left out `since`
+  for five seconds a day. After two years, an unused fax was still being switched off for its 7-day trial,
+  which ended with `likely_date_not_watched`.
+- **Should a claim on a retired service whose agent is gone block the related ones?** Ann claimed such a
+  fax. `/retirements` said `"restored": true`, though nothing had switched it on, and telex's last trial
+  was still being put off a year later. Telex showed as `scheduled`, and only its history said why.
+- **Should a trial go on once it can't pass?** A day's silence on September 24 was more than the 12 hours
+  that can be made up. Fax stayed off for 33 more days, and then the trial was planned again.
+- **Should a plan outlast a wrong clock?** The server's clock was ten years fast for one check-in. A year
+  after it was put right, fax's next trial was still planned for 2037.
+- **Should a service that's off without an order be treated as running?** While its agent said `paused`,
+  it gained watched and quiet time, and a call to it placed no hold and added no event.
+- **Should a window allow for "the last Friday"?** Such a quarterly job on 2029-11-30 and 2030-02-22 was
+  expected on May 22, and recorded as missed the day before it ran, on May 31. No call failed. The next
+  run was outside the window in 8 of the 13,170 logs.
