@@ -294,6 +294,65 @@ test "old logs give an entry for a quarterly job's next whole window, and none f
   expect open_dates(fleet) == [date]
 }
 
+fn calls_on(dates: Str, caller: Str = "ledger") -> List<Use> {
+  dates.words().map(date => Use { caller, at: at("{date} 21:00") })
+}
+
+// The calls are at 21:00, on each date that's due.
+fn calls_between(first: Str, last: Str, caller: Str, is_due: fn(Date) -> Bool) -> List<Use> {
+  dates = Date.from_day_number(day_at(first)).through(Date.from_day_number(day_at(last)))
+  dates.filter(is_due).map(date => Use { caller, at: date.start_of_day() + 21h })
+}
+
+fn patterns_of(fleet: Fleet, caller: Str = "ledger") -> List<(Text, Int)> {
+  usage = fleet.state.callers.get(("fax", caller)) else panic("the caller is on record")
+  usage.summary(caller).patterns.map(pattern => (pattern.when, pattern.times_seen))
+}
+
+test "a monthly job and a quarterly one a few days later each get their own pattern" {
+  year = calls_between("2026-01-01", "2026-12-31", "ledger", date => {
+    date.day == 10 or (date.day == 15 and date.month % 3 == 1)
+  })
+
+  (calls, months, quarters) =
+    each((calls_on("2026-07-10 2026-07-15 2026-08-10 2026-09-10 2026-10-15"), 3, 2), (year, 12, 4))
+  var fleet = Fleet.registered(["fax"])
+  _ = fleet.report("fax", calls)
+  expect patterns_of(fleet)
+    == [("day 10 of each month", months), ("day 15 of each quarter's first month", quarters)]
+  expect open_dates(fleet) == ["2027-01-15", "2027-02-10"]
+}
+
+test "a service waits for a quarterly job after its caller's monthly one has ended" {
+  var fleet = Fleet.registered(["fax"], at: "2027-03-01T00:00:00Z")
+  calls = calls_between("2026-01-01", "2026-12-31", "payroll", date => date.day == 15)
+    + calls_between("2026-10-25", "2027-03-25", "ledger", date => date.day == 25)
+    + calls_on("2027-01-28 2027-04-28 2027-07-28")
+
+  expect fleet.report("fax", calls.filter(call => call.at < fleet.now)) == :run
+  while fleet.now < at("2027-07-28 21:00") {
+    if fleet.now >= at("2027-04-28 21:00") {
+      expect patterns_of(fleet).has(("day 28 of each quarter's first month", 2))
+      expect waiting_until(fleet.state, "fax") == at("2027-08-05 00:00")
+    }
+
+    fleet.now += 3h
+    expect fleet.report("fax", calls.filter(call => call.at == fleet.now)) == :run
+  }
+}
+
+test "stray calls hide neither a quarterly job nor its expected use" {
+  var fleet = Fleet.registered(["fax"])
+  for dates in ["2026-07-01 2026-08-10 2026-08-13 2026-10-01", "2026-09-22"] {
+    _ = fleet.report("fax", calls_on(dates))
+    expect patterns_of(fleet) == [("day 1 of each quarter's first month", 2)]
+    expect open_dates(fleet) == ["2027-04-01"]
+  }
+
+  _ = fleet.report("fax", calls_on("2026-01-28 2026-02-23 2026-03-24 2026-04-28", "audit"))
+  expect patterns_of(fleet, "audit").has(("day 28 of each quarter's first month", 2))
+}
+
 test "a caller from an earlier release gets its entry at its next use, even during a hold" {
   var fleet = awaiting_payroll()
   fleet.save_as_earlier_release()

@@ -34,8 +34,8 @@ pub fn Fleet.new(names: [Str]) -> Fleet {
 }
 
 // Starts with services that have just been registered, whose agents check in as seldom as they may.
-pub fn Fleet.registered(names: [Str]) -> Fleet {
-  var fleet = Fleet { now: moment_at("2027-01-07T09:00:00Z"), pace: 3h }
+pub fn Fleet.registered(names: [Str], at: Str = "2027-01-07T09:00:00Z") -> Fleet {
+  var fleet = Fleet { now: moment_at(at), pace: 3h }
   for name in names {
     fleet.state.services.insert(name, Service { description: "", check_in_seconds: 3_600 })
     _ = fleet.check_in(name)
