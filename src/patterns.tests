@@ -1,3 +1,5 @@
+import random
+import time { Date }
 import ./dates { day_at }
 
 fn days_at(dates: Str) -> List<DayNumber> { dates.words().map(date => day_at(date)) }
@@ -93,4 +95,77 @@ test "too few uses, or uneven ones, are no pattern" {
   )
 
   expect find(days) == Findings { patterns: [], one_offs: days }
+}
+
+// A year and a half of one caller's days: a few jobs that come and go, and some stray calls.
+fn drawn_log(edit rng: random.Rng) -> List<DayNumber> {
+  from = day_at("2026-01-01") + rng.below(4 * 365)
+  var days = List.filled_by<DayNumber>(rng.below(40), _ => from + rng.below(550))
+  near = rng.below(31)
+  for _ in 0..=rng.below(4) {
+    day = (near + rng.below(7)) % 31 + 1
+    job: Rhythm = match rng.below(8) {
+      0 => :weekly(rng.below(7) + 1)
+      1..=3 => :monthly(day)
+      else => :quarterly(rng.below(3) + 1, day)
+    }
+
+    days += days_of([job], from + rng.below(200), 90 + rng.below(260))
+  }
+
+  Set.of(days).keys().sorted()
+}
+
+// Day `wanted` of the month that's this many after the date's.
+fn months_on(date: Date, months: Int, wanted: Int) -> Date {
+  (date.plus_months(months) else panic("it's in range")).with_day(wanted)
+}
+
+// The date's own day of the month, and any that its month is too short for if it's the last.
+fn days_kept_by(date: Date) -> List<time.Day> {
+  List.filled_by<time.Day>(31, i => i + 1).filter(wanted => date.with_day(wanted) == date)
+}
+
+fn is_in_monthly_run(date: Date, calls: Set<Date>) -> Bool {
+  days_kept_by(date).any(wanted => {
+    [-2, -1, 0].any(first => [0, 1, 2].all(n => calls.has(months_on(date, first + n, wanted))))
+  })
+}
+
+// The rule for jobs that keep to their day, by the calendar. It asks nothing of a call that's on a
+// weekly pattern's weekday, or that comes the day after another.
+fn expect_steady_jobs_found(days: [DayNumber]) {
+  found = rhythms_in(days)
+  every_call = Set.of(days.map(day => Date.from_day_number(day)))
+  calls = every_call.filter(date => {
+    not found.has(:weekly(date.weekday())) and not days.has(date.day_number() - 1)
+  })
+
+  for date in calls {
+    for wanted in days_kept_by(date) {
+      if [1, 2].all(n => calls.has(months_on(date, n, wanted))) {
+        expect found.has(:monthly(wanted))
+      }
+
+      next = months_on(date, 3, wanted)
+      if calls.has(next) and not [date, next].all(call => is_in_monthly_run(call, every_call)) {
+        // The ends of two short months fit the 30th as well as the last day.
+        fitting = days_kept_by(date).filter(day => days_kept_by(next).has(day))
+        expect fitting.any(day => found.has(:quarterly((date.month - 1) % 3 + 1, day)))
+      }
+    }
+  }
+}
+
+test "no other calls hide or shift a job that keeps to its day" (seed: u32) {
+  var rng = random.new(seed)
+  for _ in 0..20 { expect_steady_jobs_found(drawn_log(edit rng)) }
+}
+
+test "a year of a monthly job and a quarterly one gives just those, however near they are" {
+  (monthly, quarterly) = (Rhythm.monthly(each(1..28)), Rhythm.quarterly(each(1..4), each(1..28)))
+  days = days_of([monthly, quarterly], day_at("2026-01-01"), 365)
+  if days.size < 16 or days.any(day => days.has(day + 1)) { return }  // Their calls count as one.
+  found = find(days).patterns.map(pattern => (pattern.rhythm, pattern.times_seen))
+  expect found == [(monthly, 12), (quarterly, 4)]
 }
