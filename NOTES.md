@@ -22,6 +22,7 @@
 12. Only I or the successor can remove an expected use that I added.
 13. Only the successor can change a service's interval.
 14. Changing an interval never itself starts, moves or cancels a trial, or lifts a hold.
+15. Apart from the limits in README.md, my other calls never hide or shift a job that keeps to its day.
 
 ## Other rules
 - All dates are in UTC.
@@ -36,10 +37,12 @@
 - A use dated in the future or before 1970 is taken as happening now.
 - An agent counts as told of an interval once its check-in is answered, even if the answer is lost. An
   interval that's replaced before then no longer applies, so taking one back can leave the agent silent.
-- A weekly pattern takes four uses, a monthly one three, and a quarterly one two. Its day is the one
-  that fits most of its latest 12 uses.
-- Patterns are found for each caller. Four or more of its jobs in a month may be missed or mixed up,
-  and a job every two weeks shows as two monthly ones.
+- A weekly pattern takes four uses, a monthly one three, and a quarterly one two. If its job drifts,
+  its day is the one that fits most of its latest 12 uses.
+- The ends of two short months, such as June 30 and September 30, are taken for the last day, unless
+  the 30th three months before or after them has a call too.
+- A call may count toward several patterns, but a pattern is seen at most once in each period.
+- A job every two weeks shows as two monthly ones.
 - A trial that can't start within six hours of its time is planned again.
 - A move adds one `trial_scheduled` to the history. If several services could take the time, the first
   to check in does. A plan that an earlier release left waiting moves at its next check-in, if it can.

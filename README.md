@@ -67,6 +67,17 @@ When a related service gives up time that it had reserved, a `scheduled` service
 sooner gets the earliest plan for the same stage, at its next check-in. That plan has two days' notice
 and its likely dates like any other, and displaces nobody's. A trial under way never moves.
 
+## Patterns
+Patterns are found for each caller. Calls that its weekly patterns explain are left out, and calls on
+consecutive days count as one, on the first. Then, whatever other calls it makes:
+- Calls on the same day of the month, three months running, give that monthly pattern.
+- Two on the same day, three months apart, give that quarterly pattern, unless both are in such monthly
+  runs.
+
+A day that a month doesn't have falls on its last. Jobs that drift, like "the second Tuesday", are
+found by the gaps between their calls. A spare pattern is better than a lost one, so a job may show as
+several, and a chance pair of calls as a quarterly one.
+
 ## Expected uses
 An *expected use* is a date when a call is expected. Its *window* is that date and seven days on either
 side. While one is open, the service is `observing` or `held`, and its `waiting_until` is the end of the
@@ -85,11 +96,15 @@ with `"unwatched": true`, for a person to remove. The history has `expected_use_
 `_came`, `_missed` and `_unwatched`.
 
 **A job is protected only once its pattern shows or a colleague adds its date.** Until then its service
-may be switched off or retired, and then its next call fails and restores it. That's likeliest for two
-kinds of job:
+may be switched off or retired, and then its next call fails and restores it. These jobs can
+still be missed:
 - The 92 watched days are only added up, so a quarterly job that runs while the agent is silent goes
   unseen.
-- Yearly jobs aren't recognized, even if old logs show them.
+- Yearly and half-yearly jobs aren't recognized, even if old logs show them. One that runs every four
+  weeks is taken for a monthly one, and soon leaves its dates.
+- A job's call isn't seen if a weekly pattern of its caller explains it, so a caller that calls daily
+  shows no other job. Nor is it if the caller called the day before, and the job may then show early.
+- A job that drifts may be hidden, or given the wrong day, by its caller's other calls.
 
 ## Routes
 | Route | Who | What |
@@ -163,9 +178,9 @@ trials in order, each paused for at least its length in the table above. A trial
 each likely date in its plan was paused and watched. The 7-day trial has such a date. The last has a
 quarter's last day, a quarter's first day, and a date for every pattern that's found for any caller.
 Only tested: recording the days of use, finding patterns in them, which days a pattern falls on, which
-pattern the shorter trials aim at, and the return of one-off uses. If one caller has two jobs, a pattern
-can be missed or get the wrong day, and then this rule and rule 10 may not protect that job. The quiet
-days can include up to three hours from before a hold was lifted. REVIEWS.md has examples.
+pattern the shorter trials aim at, and the return of one-off uses. This rule and rule 10 don't protect
+a job whose pattern is missed. The quiet days can include up to three hours from before a hold was
+lifted, as REVIEWS.md shows.
 
 **6. Evidence.** Proved: the change that retires a service saves a record and a file of evidence.
 Neither those nor the history is ever rewritten, and a download's text is the saved file. At most
@@ -208,6 +223,9 @@ Only tested: that the successor can, and which requests are refused.
 answer gives it. Every service keeps its status, plan, times, holds and expected uses. Only tested: that
 the agent keeps its key, what the history and later evidence gain, and that sending the same interval
 again changes nothing.
+
+**15. Jobs that keep to their day.** Only tested, on drawn logs of several jobs and stray calls, against
+the rules under Patterns as worked out by the calendar.
 
 The proofs take the machine's clock and the server library on trust. That library routes a request,
 signs its sender in, reads and writes the JSON, saves the change and sends the response, so roles,

@@ -1,7 +1,9 @@
 // Finds weekly, monthly and quarterly patterns in the days on which one caller used a service.
 //
-// A pattern is a chain of uses that are about one period apart. The most frequent cadence goes
-// first, and what it explains is set aside, so that a weekly job doesn't look monthly as well.
+// Weekly patterns go first, and what they explain is set aside, so that a weekly job doesn't look
+// monthly as well. A *steady* job keeps to its day of the month, and is found by that alone, so
+// that no other use can hide or shift it. One that drifts is a chain of uses about one period
+// apart. A use may be in several patterns, since a spare one is better than a lost one.
 import time { DayNumber }
 import ./rhythm { Cadence, Rhythm }
 
@@ -21,13 +23,45 @@ table spacing(cadence: Cadence) -> Spacing {
   :quarterly => Spacing { shortest: 84, longest: 98, most_between: 2, fewest_gaps: 1 }
 }
 
+// Uses that are taken for one job's.
+data Chain { rhythm: Rhythm, days: List<DayNumber> }
+
+fn days_in(chains: [Chain]) -> Set<DayNumber> { Set.of(chains.flat_map(chain => chain.days)) }
+
+fn unexplained(days: [DayNumber], chains: [Chain]) -> List<DayNumber> {
+  explained = days_in(chains)
+  days.filter(day => not explained.has(day))
+}
+
 // `days` is in order, with no repeats.
 pub fn find(days: [DayNumber]) -> Findings {
-  var patterns = List<Pattern>()
-  not_weekly = explain(days, :weekly, edit patterns)
-  not_monthly = explain(first_of_each_run(not_weekly), :monthly, edit patterns)
-  one_offs = explain(not_monthly, :quarterly, edit patterns)
-  Findings { patterns, one_offs }
+  weekly = spaced_chains(days, :weekly)
+  calls = first_of_each_run(unexplained(days, weekly))
+
+  steady_monthly = steady_chains(calls, :monthly)
+  in_monthly = days_in(steady_monthly)
+  steady_quarterly =
+    steady_chains(calls, :quarterly).filter(chain => chain.days.any(day => not in_monthly.has(day)))
+  in_quarterly = days_in(steady_quarterly)
+
+  // A job that drifts often lands on the same day three months later, so those calls stay in.
+  others = calls.filter(day => not in_monthly.has(day))
+  drifting_monthly = spaced_chains(others, :monthly)
+  drifting_quarterly = spaced_chains(unexplained(others, drifting_monthly), :quarterly)
+    .filter(chain => chain.days.any(day => not in_quarterly.has(day)))
+
+  chains = steady_monthly + steady_quarterly + drifting_monthly + drifting_quarterly
+  jobs = one_per_rhythm(chains + lapses(steady_monthly, calls, unexplained(calls, chains)))
+  patterns = (one_per_rhythm(weekly) + jobs).map(job => Pattern {
+    rhythm: job.rhythm,
+    times_seen: job.days.size,
+    last_seen: job.days[job.days.size - 1],
+  })
+
+  Findings {
+    patterns: patterns.sorted_by(pattern => (Int(pattern.rhythm.cadence()), -pattern.last_seen)),
+    one_offs: unexplained(calls, jobs),
+  }
 }
 
 // A job that runs for several days in a row is one use.
@@ -40,26 +74,79 @@ fn first_of_each_run(days: [DayNumber]) -> List<DayNumber> {
   firsts
 }
 
-// Adds the patterns of this cadence, and returns the days that they don't explain.
-fn explain(days: [DayNumber], cadence: Cadence, edit patterns: List<Pattern>) -> List<DayNumber> {
-  var is_explained = List.filled(days.size, false), unexplained = List<DayNumber>()
-  for latest in reverse 0..days.size {
-    if is_explained[latest] { continue }
-    chain = chain_from(latest, days, is_explained, spacing(cadence)) else {
-      unexplained.push(days[latest])
-      continue
-    }
-
-    for i in chain { is_explained[i] = true }
-    rhythm = best_fit(chain.first_items(runs_to_fit).map(i => days[i]), cadence)
-    if patterns.find_where(known => known.rhythm == rhythm) is some(known) {
-      patterns[known].times_seen += chain.size
-    } else {
-      patterns.push(Pattern { rhythm, times_seen: chain.size, last_seen: days[latest] })
+// Returns the chains that fall on one rhythm's day in every period, whatever comes between.
+fn steady_chains(days: [DayNumber], cadence: Cadence) -> List<Chain> {
+  wanted = spacing(cadence)
+  var chains = List<Chain>(), latest = Map<Rhythm, (Int, DayNumber)>()
+  for day in days {
+    for rhythm in Rhythm.all_through(day, cadence) {
+      if edit latest.get(rhythm) is some(known) and day - known.1 <= wanted.longest {
+        chains[known.0].days.push(day)
+        known.1 = day
+      } else {
+        latest[rhythm] = (chains.size, day)
+        chains.push(Chain { rhythm, days: [day] })
+      }
     }
   }
 
-  unexplained.reversed()
+  chains.retain(chain => chain.days.size > wanted.fewest_gaps)
+  chains.filter(chain => not chain.is_better_told_by_another(chains))
+}
+
+// The ends of two short months fit both the 30th and the last day. They're taken for the last day,
+// unless a chain of 30ths goes on beyond them.
+fn Chain.is_better_told_by_another(self, chains: [Chain]) -> Bool {
+  if not @days.all(day => Rhythm.monthly(30).falls_on(day) and Rhythm.monthly(31).falls_on(day)) {
+    return false
+  }
+
+  @rhythm is :quarterly(_, 30)
+    or chains.any(other => other.days.size > @days.size and @days.all(day => other.days.has(day)))
+}
+
+// A steady monthly job may still skip a month, or run early or late. This returns its chains with
+// such runs in them. It only takes calls that are on its day or `left_over`, so no job loses any.
+fn lapses(steady: [Chain], calls: [DayNumber], left_over: [DayNumber]) -> List<Chain> {
+  if steady.is_empty() { return [] }
+  own = spaced_chains(calls, :monthly)
+    .filter(chain => steady.any(job => job.rhythm == chain.rhythm))
+  own.map(chain => Chain {
+    rhythm: chain.rhythm,
+    days: chain.days.filter(day => chain.rhythm.falls_on(day) or left_over.has(day)),
+  })
+}
+
+// Joins the chains of each rhythm, with their days in order. A job runs once in a period, and so of
+// two calls that are close together, only the one that's on its day is kept, or else the first.
+fn one_per_rhythm(chains: [Chain]) -> List<Chain> {
+  chains.group_by(chain => chain.rhythm).map((rhythm, group) => {
+    half_period = spacing(rhythm.cadence()).shortest / 2
+    var days = List<DayNumber>()
+    for day in group.flat_map(chain => chain.days).sorted() {
+      if days.is_empty() or day - days[days.size - 1] > half_period {
+        days.push(day)
+      } else if rhythm.falls_on(day) {
+        days[days.size - 1] = day
+      }
+    }
+
+    Chain { rhythm, days }
+  })
+}
+
+// Returns the chains of uses that are about one period apart. No use is in two.
+fn spaced_chains(days: [DayNumber], cadence: Cadence) -> List<Chain> {
+  var is_explained = List.filled(days.size, false), chains = List<Chain>()
+  for latest in reverse 0..days.size {
+    if is_explained[latest] { continue }
+    positions = chain_from(latest, days, is_explained, spacing(cadence)) else continue
+    for i in positions { is_explained[i] = true }
+    runs = positions.map(i => days[i])
+    chains.push(Chain { rhythm: best_fit(runs.first_items(runs_to_fit), cadence), days: runs })
+  }
+
+  chains
 }
 
 // Returns the positions of a chain's days, latest first, or none if it's too short to be a pattern.

@@ -51,7 +51,11 @@ test "a job's first few runs give a pattern that falls on every one of them" {
 
 test "one caller's three jobs are told apart" {
   jobs: List<Rhythm> = [:weekly(2), :monthly(31), :quarterly(1, 15)]
-  expect rhythms_in(days_of(jobs, day_at("2026-01-01"), 365)) == jobs
+  expect rhythms_in(days_of(jobs, day_at("2026-07-01"), 243)) == jobs
+
+  // March 31 and June 30 are Tuesdays, so the month ends before them aren't three months running.
+  expect rhythms_in(days_of(jobs, day_at("2026-01-01"), 365))
+    == [:weekly(2), :monthly(31), :quarterly(2, 31), :quarterly(1, 31), :quarterly(1, 15)]
 }
 
 test "daily use is weekly on every day, and nothing else" {
@@ -67,12 +71,66 @@ test "a weekly job may miss a week" {
 
 test "a job that moves off weekends is found on its usual day" {
   expect rhythms_in(days_at("2026-07-01 2026-08-03 2026-09-01 2026-10-01 2026-11-02"))
-    == [:monthly(1)]
+    == [:monthly(1), :quarterly(1, 1)]
+}
+
+test "a steady job's late run, or its runs after a skipped month, count as that job's" {
+  days = days_at("2026-01-10 2026-02-10 2026-03-10 " + each("2026-04-13", "2026-05-10 2026-06-10"))
+  found = find(days)
+  expect found.one_offs.is_empty()
+  expect found.patterns[0]
+    == Pattern { rhythm: :monthly(10), times_seen: days.size, last_seen: days[days.size - 1] }
+}
+
+test "a stray call beside a steady job's isn't counted as that job's" {
+  expect find(days_at("2026-01-10 2026-02-10 2026-03-10 2026-03-13")) == Findings {
+    patterns: [Pattern { rhythm: :monthly(10), times_seen: 3, last_seen: day_at("2026-03-10") }],
+    one_offs: [day_at("2026-03-13")],
+  }
+}
+
+test "a job on one weekday of the month is found, alone or beside a steady one" (from: u16) {
+  (weekday, week) = (each(1..8), each(0..4))
+  days = days_of([:weekly(weekday)], from, 366)
+  monthly = days.filter(day => (Date.from_day_number(day).day - 1) / 7 == week)
+  quarterly = monthly.filter(day => Date.from_day_number(day).month % 3 == 1)
+  steady = if each(true, false) { days_of([:monthly((week * 7 + 10) % 28)], from, 366) } else { [] }
+  for (runs, cadence) in [(monthly, Cadence.monthly), (quarterly, Cadence.quarterly)] {
+    expect find((runs + steady).sorted()).patterns.any(found => {
+      found.rhythm.cadence() == cadence
+        and found.times_seen == runs.size
+        and found.last_seen == runs[runs.size - 1]
+    })
+  }
+}
+
+test "two jobs of one cadence, a few days apart, each keep their own calls" {
+  expect find(days_at("2026-09-13 2026-10-10 2026-10-13 2026-11-10 2026-11-13 2026-12-10")).patterns
+    == [
+      Pattern { rhythm: :monthly(10), times_seen: 3, last_seen: day_at("2026-12-10") },
+      Pattern { rhythm: :monthly(13), times_seen: 3, last_seen: day_at("2026-11-13") },
+    ]
+
+  expect find(days_at("2026-04-13 2026-07-10 2026-07-13 2026-10-10")).patterns == [
+    Pattern { rhythm: :quarterly(1, 10), times_seen: 2, last_seen: day_at("2026-10-10") },
+    Pattern { rhythm: :quarterly(1, 13), times_seen: 2, last_seen: day_at("2026-07-13") },
+  ]
+}
+
+test "a job on the day after a weekly one is found" {
+  mondays = days_of([:weekly(1)], day_at("2026-04-01"), 120)
+  expect rhythms_in((mondays + days_at("2026-04-14 2026-07-14")).sorted())
+    == [:weekly(1), :quarterly(1, 14)]
 }
 
 test "a job on the 30th isn't taken for one at the month's end" {
   expect rhythms_in(days_at("2026-09-30 2026-10-30 2026-11-30")) == [:monthly(30)]
   expect rhythms_in(days_at("2026-03-30 2026-06-30 2026-09-30")) == [:quarterly(3, 30)]
+}
+
+test "the ends of two short months are taken for the last day" {
+  expect rhythms_in(days_at("2026-06-30 2026-09-30")) == [:quarterly(3, 31)]
+  expect rhythms_in(days_at("2026-11-30 2027-02-28")) == [:quarterly(2, 31)]
 }
 
 test "a job twice a month is two patterns" {

@@ -14,7 +14,22 @@ fn month_of_quarter(date: Date) -> MonthOfQuarter { (date.month - 1) % 3 + 1 }
 // Returns the rhythm that a use on this day suggests. A month's last day suggests month ends.
 pub fn Rhythm.through(day: DayNumber, cadence: Cadence) -> Rhythm {
   date = Date.from_day_number(day)
-  day_of_month = if date == date.with_day(31) { 31 } else { date.day }
+  Rhythm.on(date, if date == date.with_day(31) { 31 } else { date.day }, cadence)
+}
+
+// Returns the rhythms that fall on this day. The end of a short month has several.
+pub fn Rhythm.all_through(day: DayNumber, cadence: Cadence) -> List<Rhythm> {
+  date = Date.from_day_number(day)
+  var rhythms = List<Rhythm>()
+  for day_of_month in date.day..=31 {
+    if date.with_day(day_of_month) != date { break }
+    rhythms.push_unique(Rhythm.on(date, day_of_month, cadence))
+  }
+
+  rhythms
+}
+
+fn Rhythm.on(date: Date, day_of_month: time.Day, cadence: Cadence) -> Rhythm {
   match cadence {
     :weekly => :weekly(date.weekday())
     :monthly => :monthly(day_of_month)
