@@ -353,6 +353,30 @@ test "stray calls hide neither a quarterly job nor its expected use" {
   expect patterns_of(fleet, "audit").has(("day 28 of each quarter's first month", 2))
 }
 
+test "a month-long quarterly job is expected, and a job on every Monday isn't" {
+  var fleet = Fleet.registered(["fax"])
+  _ = fleet.report("fax", calls_between("2026-01-01", "2026-12-31", "cron", date => {
+    date.weekday() == 1
+  }))
+
+  expect patterns_of(fleet, "cron") == [("every Monday", 52)] and open_dates(fleet).is_empty()
+
+  _ = fleet.report("fax", calls_between("2025-01-01", "2026-12-31", "ledger", date => {
+    date.month % 3 == 1 and date.weekday() <= 5
+  }))
+
+  expect patterns_of(fleet).map(((when, _)) => when) == [
+    "every Friday",
+    "every Thursday",
+    "every Wednesday",
+    "every Tuesday",
+    "every Monday",
+    "day 1 of each quarter's first month",
+  ]
+
+  expect open_dates(fleet) == ["2027-04-01"]
+}
+
 test "a caller from an earlier release gets its entry at its next use, even during a hold" {
   var fleet = awaiting_payroll()
   fleet.save_as_earlier_release()
