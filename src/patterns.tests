@@ -227,3 +227,33 @@ test "a year of a monthly job and a quarterly one gives just those, however near
   found = find(days).patterns.map(pattern => (pattern.rhythm, pattern.times_seen))
   expect found == [(monthly, 12), (quarterly, 4)]
 }
+
+// Each starts 84 to 98 days after the one before, and has any calls, however dense, up to 45 days
+// before the next.
+test "bursts that start a quarter apart give a quarterly pattern on their commonest day" (
+  seed: u32,
+) {
+  var rng = random.new(seed), days = List<DayNumber>(), starts = List<DayNumber>()
+  var start: DayNumber = day_at("2026-01-01") + rng.below(4 * 365)
+  for _ in 0..2 + rng.below(10) {
+    (gap, step) = (84 + rng.below(15), 1 + rng.below(7))
+    starts.push(start)
+    for day in start..=start + gap - 45 - rng.below(20) by step { days.push(day) }
+    start += gap
+  }
+
+  found = rhythms_in(days)
+  fits = starts.map(day => starts.count(other => Rhythm.through(day, :quarterly).falls_on(other)))
+  expect found.any(rhythm => {
+    rhythm is :quarterly(_, _) and starts.count(day => rhythm.falls_on(day)) == fits.max()
+  })
+}
+
+test "a burst takes 45 days with no call, and a pattern takes starts 84 to 98 days apart" {
+  (idle, apart) = (each(44, 45), each(83, 84, 98, 99))
+  first = List.filled_by<DayNumber>(apart - idle + 1, day => day)
+  found = rhythms_in(first + List.filled_by<DayNumber>(30, day => apart + day))
+  expect found.count(rhythm => rhythm is :weekly(_)) == 7
+  expect found.filter(rhythm => rhythm is not :weekly(_))
+    == if idle == 45 and 84 <= apart <= 98 { [Rhythm.through(apart, :quarterly)] } else { [] }
+}
