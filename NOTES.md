@@ -38,7 +38,8 @@
 - An agent counts as told of an interval once its check-in is answered, even if the answer is lost. An
   interval that's replaced before then no longer applies, so taking one back can leave the agent silent.
 - A weekly pattern takes four uses, a monthly one three, and a quarterly one two. If its job drifts,
-  its day is the one that fits most of its latest 12 uses.
+  its day is the one that fits most of its latest 12 uses. Three or more bursts running, each a quarter
+  after the last, give one pattern in the same way, and not one for each pair.
 - The ends of two short months, such as June 30 and September 30, are taken for the last day, unless
   the 30th three months before or after them has a call too.
 - A call may count toward several patterns, but a pattern is seen at most once in each period.

@@ -74,6 +74,10 @@ consecutive days count as one, on the first. Then, whatever other calls it makes
 - Two on the same day, three months apart, give that quarterly pattern, unless both are in such monthly
   runs.
 
+A caller's first call starts a *burst*, as does one that comes 45 days or more after its last. Two bursts
+running that start 84 to 98 days apart give a quarterly pattern that's fitted to those starts, even if
+weekly patterns explain their calls. The weekly patterns stay.
+
 A day that a month doesn't have falls on its last. Jobs that drift, like "the second Tuesday", are
 found by the gaps between their calls. A spare pattern is better than a lost one, so a job may show as
 several, and a chance pair of calls as a quarterly one.
@@ -84,7 +88,7 @@ side. While one is open, the service is `observing` or `held`, and its `waiting_
 latest window. Holds don't affect expected uses.
 - **From patterns.** Each use that's reported, however old, replaces its caller's entries with one for
   each of its monthly and quarterly patterns, on the first date whose window has yet to begin. Callers
-  in an earlier release's data get theirs at their next use.
+  in an earlier release's data get theirs, and any for newly found patterns, at their next use.
 - **From colleagues.** Adding a date cancels any trial. The service keeps its quiet time, and later
   starts at the first trial. A use by anyone that's dated within the window closes the entry, and places
   a hold, unless a use's hold is open already.
@@ -104,6 +108,8 @@ still be missed:
   weeks is taken for a monthly one, and soon leaves its dates.
 - A job's call isn't seen if a weekly pattern of its caller explains it, so a caller that calls daily
   shows no other job. Nor is it if the caller called the day before, and the job may then show early.
+- A quarterly job that runs for weeks may show only as weekly, unless its caller makes no call for 45
+  days before each run.
 - A job that drifts may be hidden, or given the wrong day, by its caller's other calls.
 
 ## Routes
@@ -224,7 +230,7 @@ answer gives it. Every service keeps its status, plan, times, holds and expected
 the agent keeps its key, what the history and later evidence gain, and that sending the same interval
 again changes nothing.
 
-**15. Jobs that keep to their day.** Only tested, on drawn logs of several jobs and stray calls, against
+**15. Jobs that keep to their day.** Only tested, on drawn logs of jobs, stray calls and bursts, against
 the rules under Patterns as worked out by the calendar.
 
 The proofs take the machine's clock and the server library on trust. That library routes a request,

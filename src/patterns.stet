@@ -3,7 +3,8 @@
 // Weekly patterns go first, and what they explain is set aside, so that a weekly job doesn't look
 // monthly as well. A *steady* job keeps to its day of the month, and is found by that alone, so
 // that no other use can hide or shift it. One that drifts is a chain of uses about one period
-// apart. A use may be in several patterns, since a spare one is better than a lost one.
+// apart, and one that runs for weeks is a chain of bursts. A use may be in several patterns, since
+// a spare one is better than a lost one.
 import time { DayNumber }
 import ./rhythm { Cadence, Rhythm }
 
@@ -36,7 +37,9 @@ fn unexplained(days: [DayNumber], chains: [Chain]) -> List<DayNumber> {
 // `days` is in order, with no repeats.
 pub fn find(days: [DayNumber]) -> Findings {
   weekly = spaced_chains(days, :weekly)
-  calls = first_of_each_run(unexplained(days, weekly))
+
+  // A job that runs for several days in a row is one use.
+  calls = firsts_after_gap(unexplained(days, weekly), 2)
 
   steady_monthly = steady_chains(calls, :monthly)
   in_monthly = days_in(steady_monthly)
@@ -50,7 +53,8 @@ pub fn find(days: [DayNumber]) -> Findings {
   drifting_quarterly = spaced_chains(unexplained(others, drifting_monthly), :quarterly)
     .filter(chain => chain.days.any(day => not in_quarterly.has(day)))
 
-  chains = steady_monthly + steady_quarterly + drifting_monthly + drifting_quarterly
+  chains =
+    steady_monthly + steady_quarterly + drifting_monthly + drifting_quarterly + burst_chains(days)
   jobs = one_per_rhythm(chains + lapses(steady_monthly, calls, unexplained(calls, chains)))
   patterns = (one_per_rhythm(weekly) + jobs).map(job => Pattern {
     rhythm: job.rhythm,
@@ -64,11 +68,11 @@ pub fn find(days: [DayNumber]) -> Findings {
   }
 }
 
-// A job that runs for several days in a row is one use.
-fn first_of_each_run(days: [DayNumber]) -> List<DayNumber> {
+// Returns the first day, and each that comes `gap` days or more after the one before.
+fn firsts_after_gap(days: [DayNumber], gap: Int) -> List<DayNumber> {
   var firsts = List<DayNumber>()
   for i, day in days {
-    if i == 0 or day - days[i - 1] > 1 { firsts.push(day) }
+    if i == 0 or day - days[i - 1] >= gap { firsts.push(day) }
   }
 
   firsts
@@ -103,6 +107,22 @@ fn Chain.is_better_told_by_another(self, chains: [Chain]) -> Bool {
 
   @rhythm is :quarterly(_, 30)
     or chains.any(other => other.days.size > @days.size and @days.all(day => other.days.has(day)))
+}
+
+const gap_before_burst = 45
+
+// Returns the chains of bursts running that start about a quarter apart, each by its first day.
+fn burst_chains(days: [DayNumber]) -> List<Chain> {
+  (starts, wanted) = (firsts_after_gap(days, gap_before_burst), spacing(:quarterly))
+  var chains = List<Chain>(), running = List<DayNumber>()
+  for i, start in reverse starts {
+    running.push(start)
+    if i > 0 and wanted.shortest <= start - starts[i - 1] <= wanted.longest { continue }
+    if running.size > wanted.fewest_gaps { chains.push(Chain.fitted(running, :quarterly)) }
+    running = []
+  }
+
+  chains
 }
 
 // A steady monthly job may still skip a month, or run early or late. This returns its chains with
@@ -142,8 +162,7 @@ fn spaced_chains(days: [DayNumber], cadence: Cadence) -> List<Chain> {
     if is_explained[latest] { continue }
     positions = chain_from(latest, days, is_explained, spacing(cadence)) else continue
     for i in positions { is_explained[i] = true }
-    runs = positions.map(i => days[i])
-    chains.push(Chain { rhythm: best_fit(runs.first_items(runs_to_fit), cadence), days: runs })
+    chains.push(Chain.fitted(positions.map(i => days[i]), cadence))
   }
 
   chains
@@ -189,6 +208,11 @@ fn earlier_use(
 
 // A rhythm is fitted to a chain's latest runs, since the work grows faster than their number.
 const runs_to_fit = 12
+
+// `days` has the latest first.
+fn Chain.fitted(take days: List<DayNumber>, cadence: Cadence) -> Chain {
+  Chain { rhythm: best_fit(days.first_items(runs_to_fit), cadence), days }
+}
 
 // Of the rhythms that these days suggest, returns the one that falls on most of them. A month's
 // last day may fit several. A tie goes to the one that's suggested first.

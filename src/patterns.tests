@@ -104,15 +104,17 @@ test "a job on one weekday of the month is found, alone or beside a steady one" 
   }
 }
 
-test "two jobs of one cadence, a few days apart, each keep their own calls" {
+test "two jobs of one cadence, a few days apart, are told apart" {
   expect find(days_at("2026-09-13 2026-10-10 2026-10-13 2026-11-10 2026-11-13 2026-12-10")).patterns
     == [
       Pattern { rhythm: :monthly(10), times_seen: 3, last_seen: day_at("2026-12-10") },
       Pattern { rhythm: :monthly(13), times_seen: 3, last_seen: day_at("2026-11-13") },
     ]
 
+  // April 13 counts for both, since it starts the first of three bursts that are fitted to the
+  // 10th.
   expect find(days_at("2026-04-13 2026-07-10 2026-07-13 2026-10-10")).patterns == [
-    Pattern { rhythm: :quarterly(1, 10), times_seen: 2, last_seen: day_at("2026-10-10") },
+    Pattern { rhythm: :quarterly(1, 10), times_seen: 3, last_seen: day_at("2026-10-10") },
     Pattern { rhythm: :quarterly(1, 13), times_seen: 2, last_seen: day_at("2026-07-13") },
   ]
 }
