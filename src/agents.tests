@@ -1,8 +1,8 @@
-import server/scenarios { kill, move_clock, start }
+import server/scenarios { Reply, kill, move_clock, start }
 import ./dates { moment_at }
 import ./first_release { with_old_retirement }
 import ./fleet { Fleet }
-import ./scene { Seen, sign_up, start_agent, successor, with_server }
+import ./scene { Agent, Seen, sign_up, start_agent, status_of, successor, with_server }
 
 with scenarios
 
@@ -92,6 +92,55 @@ test "a use with a very long name, or from a clock that was reset, restores a se
     expect agent.check_in().text_at("order") == "retire"
     reply = agent.report([use])
     expect reply.status() == 200 and reply.text_at("order") == "run"
+  })
+}
+
+// A name is written into the JSON as it's given, so it needn't be valid.
+fn use_json(name: [u8], at: Str = "2027-03-01T08:00:00Z") -> List<u8> {
+  concat([`{"caller":"`, name, `","at":"`, at, `"}`])
+}
+
+fn check_in_json(seen: [List<u8>]) -> List<u8> {
+  concat([`{"paused":true,"uses":[`, seen.join(","), "]}"])
+}
+
+fn post_check_in(agent: Agent, body: [u8]) -> Reply {
+  agent.client.call_with_bytes("POST", "/check-in", body)
+}
+
+fn callers_of(name: Str) -> List<Text> {
+  listed = successor().get("/services/{name}/callers?limit=200")
+  List.filled_by(listed.int_at("callers.size"), i => listed.text_at("callers.{i}.caller"))
+}
+
+test "a name that was cut inside a character doesn't keep a retired service off" {
+  with_old_retirement(() => {
+    sam = successor()
+    var agent = scene.issue_key(sam, "telegraph")
+    expect agent.check_in().text_at("order") == "retire"
+    cut = "é".repeat(128).bytes[..255]
+    reply = post_check_in(agent, check_in_json([use_json("payroll"), use_json(cut)]))
+    expect reply.status() == 200 and reply.text_at("order") == "run"
+    expect status_of(sam, "telegraph") == "held"
+    expect callers_of("telegraph") == ["payroll", "é".repeat(127)]
+  })
+}
+
+test "a stray byte and half a surrogate pair are both read as U+FFFD" {
+  with_server(() => {
+    agent = start_agent(successor(), "fax")
+    seen = [use_json(concat(["M", [0xfc], "ller"])), use_json(`M\udcfcller`)]
+    expect post_check_in(agent, check_in_json(seen)).status() == 200
+    expect callers_of("fax") == ["m\u{fffd}ller"]
+  })
+}
+
+test "a time with no zone is refused, and the use beside it isn't recorded" {
+  with_server(() => {
+    agent = start_agent(successor(), "fax")
+    seen = [use_json("payroll"), use_json("billing", at: "2027-01-07T08:00:00")]
+    expect post_check_in(agent, check_in_json(seen)).status() == 400
+    expect callers_of("fax").is_empty()
   })
 }
 
