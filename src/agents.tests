@@ -135,6 +135,85 @@ test "a stray byte and half a surrogate pair are both read as U+FFFD" {
   })
 }
 
+// Part of a name, as an agent may write it in a JSON string.
+type Piece = byte(u8) | letter(Char) | high_half(u8) | low_half(u8) | cut_letter(Char)
+
+fn Piece.written(self) -> List<u8> {
+  match self {
+    :byte(byte) if byte >= 0x80 => [byte]
+    :byte(byte) => copy "\\u{Int(byte).hex(4)}".bytes
+    :letter(letter) => copy json.quote("{letter}").trim_prefix(`"`).trim_suffix(`"`).bytes
+    :high_half(n) => copy "\\u{(0xd800 + 4 * Int(n)).hex(4)}".bytes
+    :low_half(n) => copy "\\u{(0xdc00 + 4 * Int(n)).hex(4)}".bytes
+    :cut_letter(letter) => copy "{letter}".bytes[..letter.utf8_size() - 1]
+  }
+}
+
+fn name_from(pieces: [Piece]) -> Text {
+  var bytes = List<u8>(), rest = pieces
+  while not rest.is_empty() {
+    if rest is [:high_half(high), :low_half(low), ..] {
+      letter = Char.of(0x10000 + 4_096 * u32(high) + 4 * u32(low)) else panic("it's a pair")
+      bytes.extend("{letter}")
+      rest = rest[2..]
+      continue
+    }
+
+    match rest[0] {
+      :byte(byte) => bytes.push(byte)
+      :letter(letter) => bytes.extend("{letter}")
+      :high_half(_) | :low_half(_) => bytes.extend("\u{fffd}")
+      :cut_letter(_) => bytes.extend(rest[0].written())
+    }
+
+    rest = rest[1..]
+  }
+
+  bytes.utf8_lossy()
+}
+
+type PageOfNames = List<List<Piece>> where it.size <= 200
+
+test "no bytes or escapes in a name get a check-in refused" (names: PageOfNames) {
+  set_time_limit(120s)
+  with_server(() => {
+    agent = start_agent(successor(), "fax")
+    seen = names.map(name => use_json(concat(["a", name.flat_map(piece => piece.written())])))
+    expect post_check_in(agent, check_in_json(seen)).status() == 200
+    expect Set.of(callers_of("fax"))
+      == Set.of(names.map(name => copy unicode.name_key("a" + name_from(name)).first_bytes(255)))
+  })
+}
+
+test "whatever else is wrong with a check-in gets it refused, with a broken name or without" {
+  with_server(() => {
+    agent = start_agent(successor(), "fax")
+    at = `"at":"2027-03-01T08:00:00Z"`
+    for name in [concat(["a"]), concat([[0xfc]]), concat([`\udcfc`])] {
+      (good, uses) = (use_json(name), concat([`"uses":[`, use_json(name), "]"]))
+      bodies = [
+        concat(["\u{feff}", check_in_json([good])]),
+        concat([check_in_json([good]), "// a comment"]),
+        concat(["\{", uses, "}"]),
+        concat(["\{", uses, `,"paused":true,}`]),
+        concat(["\{", uses, `,"paused":true,"paused":true}`]),
+        concat(["\{", uses, `,"paused":true,"since":NaN}`]),
+        concat(["\{", uses, `,"paused":true,"`, name, `":1}`]),
+        concat(["\{", uses, `,"paused":true,"since":"2027-03-01T08:00:00Z`, name, `"}`]),
+        concat(["\{", uses, `,"paused":true}`, name]),
+        check_in_json([good, use_json("billing", at: "2027-03-01T08:00:00")]),
+        check_in_json([good, concat([`{"caller":"billing","at":1803888000}`])]),
+        check_in_json([good, concat(["\{", at, `,"caller":7}`])]),
+        check_in_json(List.filled(2_001, good)),
+      ]
+
+      for body in bodies { expect post_check_in(agent, body).status() == 400 }
+    }
+
+    expect callers_of("fax").is_empty()
+  })
+}
+
 test "a time with no zone is refused, and the use beside it isn't recorded" {
   with_server(() => {
     agent = start_agent(successor(), "fax")
