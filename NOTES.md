@@ -23,6 +23,7 @@
 13. Only the successor can change a service's interval.
 14. Changing an interval never itself starts, moves or cancels a trial, or lifts a hold.
 15. Apart from the limits in README.md, my other calls never hide or shift a job that keeps to its day.
+16. No caller's name gets a check-in refused, within the 1 MiB limit.
 
 ## Other rules
 - All dates are in UTC.
@@ -30,6 +31,8 @@
 - A description has up to 4,000 bytes, a note 2,000, and a check-in 1 MiB.
 - Callers' names are compared without case or outer whitespace, and are cut to 255 bytes. Uses with no
   caller are listed together, and don't count as a caller in common.
+- A broken name is mended before it's cut, so names that differ only in broken bytes may be one caller.
+  A name still has to be a JSON string, with its quotes, backslashes and control characters escaped.
 - One service is taken to call another if its registered name is among the other's callers.
 - 2,000 callers are kept for a service. Further ones are kept without a name, and it's then taken to
   share a caller with every other service.

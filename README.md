@@ -135,13 +135,16 @@ Lists take `?limit=` (up to 200), and `?from=` with the last page's `next`.
 ## What an agent does
 Every `check_in_seconds`, it posts these. It's silent once three intervals pass without a check-in.
 - `uses`: up to 2,000 uses, including attempts on a paused service, but not health checks. Each has
-  `at`, and `caller` if it's known. One for each caller and day is enough. Send them until you get a 200.
-  A check-in of over 1 MiB gets a 413, so then send fewer at once. A name's first 255 bytes are enough.
-  Any call to a paused service is taken to show that it's needed, so send such a call even if its
-  caller has another use that day.
+  `at`, with its time zone, and `caller` if it's known. One for each caller and day is enough. Any call
+  to a paused service is taken to show that it's needed, so send such a call even if its caller has
+  another use that day. A name's first 255 bytes are enough. Invalid UTF-8 in a name, or half a
+  surrogate pair, is read as U+FFFD.
 - `paused`: whether the service is switched off now.
 - `since`: the `checked_in_at` of its last answer, which vouches that it has missed nothing since. It
   leaves this out after a restart, or whenever it may have missed a use.
+
+Send the uses until you get a 200. A 400 records nothing, not even the good uses, so the agent must
+correct the check-in before resending it. One of over 1 MiB gets a 413, so then send fewer at once.
 
 The answer's `order` is `run`, `pause` or `retire`. A pause has `resume_after_seconds`, and the agent
 has to resume the service by itself if it gets no further answer by then. After `retire` the service
@@ -176,8 +179,8 @@ retired. Only tested: keeping apart two services of which one calls the other.
 **4. Uses.** Proved: a check-in that reports a use is answered `run`, and starts the quiet time and
 the trials over. If the service was told to switch off, and no earlier check-in has reported it
 running again, it then has a hold. Only tested: that the use gets a hold of its own if there's an
-objection already, and that a long name or a wrong clock doesn't get a check-in refused. A name that
-isn't valid UTF-8, or a time with no zone, does, and then none of its uses is recorded.
+objection already, and that a wrong clock doesn't get a check-in refused. A time with no zone does,
+and then none of its uses is recorded.
 
 **5. Trials.** Proved: a service is retired only after 92 watched days, 14 quiet ones, and all four
 trials in order, each paused for at least its length in the table above. A trial passes only if all of
@@ -232,6 +235,9 @@ again changes nothing.
 
 **15. Jobs that keep to their day.** Only tested, on drawn logs of jobs, stray calls and bursts, against
 the rules under Patterns as worked out by the calendar.
+
+**16. Callers' names.** Only tested, on long names and on drawn ones of any bytes and escapes. So is
+mending a broken name, and that a check-in with any other fault is still refused.
 
 The proofs take the machine's clock and the server library on trust. That library routes a request,
 signs its sender in, reads and writes the JSON, saves the change and sends the response, so roles,

@@ -60,11 +60,35 @@ data Answer is Json {
   check_in_seconds: Int,
 }
 
+// Returns the body with U+FFFD for invalid UTF-8 and for each half of a surrogate pair, if it has
+// any. Only a caller's name can then have U+FFFD in it and be accepted.
+fn mended(body: [u8]) -> Text? {
+  if body.utf8() is not none and not json.has_lone_surrogate(body) { return none }
+  text = body.utf8_lossy()
+
+  // `make_strict` would also excuse comments and the like, so it's only given what parses.
+  _ = json.parse_with(text, json.Options { from_request: true }) catch _ { return text }
+  json.make_strict(text, :null).utf8_lossy()
+}
+
+// An agent doesn't choose its callers' names, and a broken one mustn't cost the uses beside it.
+fn read_check_in(request: Request, body: http.Body, as_sent: http.Later<CheckIn>) -> CheckIn {
+  text = mended(body.bytes) else return as_sent.read()
+  request.with_body(text).any_sent().read<CheckIn>()
+}
+
 // A proof can't see into `database.write`, so these claims follow the answer on both sides of it.
-fn check_in(agent: SignedIn<Text>, request: Request, sent: CheckIn) -> Response {
+fn check_in(
+  agent: SignedIn<Text>,
+  request: Request,
+  body: http.Body,
+  as_sent: http.Later<CheckIn>,
+) -> Response {
   claim if succeeds {
     last saved_state.Database<State>.write returned reply and identical(result, reply)
   }
+
+  sent = read_check_in(request, body, as_sent)
 
   // A check-in is safe to repeat, and a stored answer would be out of date.
   database.write(request, rules.caller(agent).ignore_idempotency_key(), (state, tx) => {
