@@ -1,3 +1,4 @@
+import ./dates { moment_at }
 import ./fleet { Fleet }
 
 // Returns each stretch for which the service is switched off, until it's retired.
@@ -109,4 +110,53 @@ test "a trial that the agent doesn't carry out, or doesn't watch, never passes" 
     _ = fleet.send("fax", Report { ..fleet.faithful_report("fax"), is_paused })
     expect fleet.state.service("fax").phase.plan()?.stage == :one_hour
   }
+}
+
+fn run_to(edit fleet: Fleet, time: Str) { fleet.run_for(moment_at(time) - fleet.now) }
+
+// When the service's last trial was planned to start, if it's under way.
+fn last_trial_from(fleet: Fleet, name: Str) -> Moment? {
+  :on_trial(trial) = fleet.state.service(name).phase else return none
+  if trial.plan.stage is :five_weeks { trial.plan.starts } else { none }
+}
+
+fn expect_planned_again(fleet: Fleet) {
+  latest = fleet.state.history.all().under("fax").reversed().limit(2).values()
+  expect latest[1].event is :trial_inconclusive(outcome) and outcome.why is :too_little_time_watched
+  expect fleet.status("fax") == "scheduled"
+  expect fleet.state.service("fax").phase.plan()?.stage == :five_weeks
+}
+
+test "a check-in by hand for an agent that died in a trial frees a related service" {
+  var fleet = Fleet.registered(["fax", "telex"], at: "2027-03-01T00:00:00Z")
+  for name in ["fax", "telex"] {
+    _ = fleet.report(name, [Use { caller: "cron", at: moment_at("2026-06-30T21:00:00Z") }])
+  }
+
+  run_to(edit fleet, "2027-10-05T00:00:00Z")
+  expect last_trial_from(fleet, "fax") == moment_at("2027-09-23T00:00:00Z")
+  _ = fleet.orders.swap_remove("fax")
+  run_to(edit fleet, "2027-10-08T00:00:00Z")
+  expect fleet.send("fax", Report { since: none, is_paused: false, calls: [] }) == :run
+  expect_planned_again(fleet)
+
+  _ = fleet.orders.swap_remove("fax")
+  run_to(edit fleet, "2027-12-24T00:00:00Z")
+  expect last_trial_from(fleet, "telex") == fleet.now
+}
+
+// Its first three hours don't count either, since the agent had yet to report the pause.
+test "a trial can lose 12 hours, and ends at the check-in that shows it has lost more" {
+  var fleet = Fleet.registered(["fax"], at: "2027-03-01T00:00:00Z")
+  run_to(edit fleet, "2027-09-24T00:00:00Z")
+  expect last_trial_from(fleet, "fax") == moment_at("2027-09-23T00:00:00Z")
+  fleet.now += 9h
+  var later = copy fleet
+  expect fleet.check_in("fax") == :pause
+  fleet.run_until("fax", "retired")
+  expect fleet.now == moment_at("2027-10-28T12:00:00Z")
+
+  later.now += 1s
+  expect later.check_in("fax") == :run
+  expect_planned_again(later)
 }
