@@ -135,6 +135,11 @@ fn answer_check_in(edit state: State, name: Str, sent: CheckIn, now: Moment) -> 
     and (result.order is :retire) == (service.phase is :retired)
     and if result.order is :pause { result.resume_after_seconds == 3 * service.check_in_seconds }
 
+  // No trial goes on once it has lost more time than it can make up.
+  claim if state.services.row(name)?.phase is some(:on_trial(trial)) {
+    now - trial.plan.starts - trial.paused <= 12h
+  }
+
   // The agent is told the service's interval, and from now on only that one applies.
   claim state.services.row(name) is some(service)
     and result.check_in_seconds == service.check_in_seconds

@@ -40,6 +40,10 @@ pub fn check_in(edit state: State, name: Str, report: Report, now: Moment) -> Or
   claim if (old state).keeps_trials_apart() { state.keeps_trials_apart() }
   claim state.starts_trials_apart(old state)
   claim if result is :pause { not state.has_stuck_rival(name) }
+  claim if state.services.row(name)?.phase is some(:on_trial(trial)) {
+    now - trial.plan.starts - trial.paused <= 12h
+  }
+
   claim if (old state).plans_for_patterns() { state.plans_for_patterns() }
   claim if (old state).awaits_expected_uses() { state.awaits_expected_uses() }
 
@@ -209,6 +213,7 @@ fn advance(
     trial.paused == if service.phase is :on_trial(earlier) { earlier.paused } else { 0s }
   }
 
+  claim if result is :on_trial(trial) { now - trial.plan.starts - trial.paused <= 12h }
   claim if result is :retired and service.phase is not :retired {
     state.retirements.count_in(:under(name)) > (old state).retirements.count_in(:under(name))
   }

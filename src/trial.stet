@@ -20,6 +20,10 @@ pub fn Trial.record(edit self, last: Moment, now: Moment, paused: Duration?) -> 
   claim @plan == old @plan and @paused == old @paused + (paused else 0s)
   claim if result is :passed { now >= @plan.ends and @paused >= @plan.ends - @plan.starts }
 
+  // It may lose 12 hours, and no more.
+  claim if result is :undecided { now - @plan.starts - @paused <= 12h }
+  claim if result is :inconclusive(:too_little_time_watched) { now - @plan.starts - @paused > 12h }
+
   // A trial can't go on once any part of a likely date has been missed.
   claim if paused is none and any date in @plan.dates {
     min(last, now) < span_of(date).until and span_of(date).from < max(last, now)
