@@ -24,6 +24,7 @@
 14. Changing an interval never itself starts, moves or cancels a trial, or lifts a hold.
 15. Apart from the limits in README.md, my other calls never hide or shift a job that keeps to its day.
 16. No caller's name gets a check-in refused, within the 1 MiB limit.
+17. No trial goes on past a check-in that shows it has lost more than 12 hours.
 
 ## Other rules
 - All dates are in UTC.
@@ -53,7 +54,7 @@
 - The last trial's length depends on which of its likely dates comes first. One that moves up keeps at
   least the length that it had, even where a fresh plan would be shorter, and needs room for all of it.
 - If an agent goes silent with its service paused, services that share a caller wait until it reports
-  the service running. If it's gone for good, the successor issues a new key and checks in by hand.
+  the service running. A trial only ends at a check-in, so until then the service stays `on_trial`.
 - A stuck service stops a trial even if it would have passed at that check-in, though a use or a hold
   comes first. The history gives `rival_still_paused`, with the stuck service in `waited_for`.
 - Uses place no second hold while the first is open. Once it's lifted, the same use places another if

@@ -47,7 +47,9 @@ expected use is open. Each is announced at least two days ahead, in the service'
 | 35 days or more | Over a quarter's turn, every pattern, and the quarterly return of recent one-off uses |
 
 Only time that the agent watched with the service paused counts. A trial runs up to 12 hours over to
-make up the rest. If that isn't enough, or any part of a likely date was missed, it's planned again.
+make up the rest. It ends, and is planned again, at any check-in by which more than 12 hours since its
+planned start haven't counted, unless it passes at that one. So it does if any part of a likely date
+was missed.
 
 The last trial always takes in a quarter's turn, so services that share a caller are retired at about
 one a quarter. Retirement follows that trial, and needs no approval.
@@ -156,6 +158,11 @@ After it, only the new one applies. An agent that's already silent at the change
 checks in, and that gap doesn't count. A change adds `interval_changed` to the history, with `by`,
 `from_seconds` and `to_seconds`, and leaves the agent's key and the rest of the service as they were.
 
+**If an agent is gone** and its service was switched off for a trial, related services wait until it's
+reported running. The successor makes sure that it is running, issues a new key, and checks in by hand
+with `{"paused":false,"uses":[]}`. Until the trial has lost more than 12 hours, that may still be
+answered `pause`, which frees nothing. If so, leave it running, and check in again over 12 hours later.
+
 ## What's proved, and what's tested
 The numbers are those of the rules in NOTES.md.
 
@@ -238,6 +245,10 @@ the rules under Patterns as worked out by the calendar.
 
 **16. Callers' names.** Only tested, on long names and on drawn ones of any bytes and escapes. So is
 mending a broken name, and that a check-in with any other fault is still refused.
+
+**17. Lost time.** Proved: after any check-in that leaves a service on trial, at most 12 hours since the
+trial's planned start haven't counted as paused. Only tested: that it's planned again as
+`too_little_time_watched`, that a pass comes first, and that a check-in by hand frees related services.
 
 The proofs take the machine's clock and the server library on trust. That library routes a request,
 signs its sender in, reads and writes the JSON, saves the change and sends the response, so roles,

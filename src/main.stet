@@ -13,6 +13,9 @@
 //   `expectations.settle` and `lifecycle.check_in`, and `State.rules`.
 // - An interval is changed by just anyone, or its change affects a trial or a hold. See
 //   `State.rules` and the claim in `inventory.change_interval`.
+// - A trial goes on when it has lost too much time. See the claims of `agents.answer_check_in`.
+// - Other calls hide a job, or a caller's name gets a check-in refused. These are only tested, on
+//   drawn cases, in patterns.tests and agents.tests.
 
 import cores
 import settings

@@ -28,7 +28,7 @@ pub fn Stage.next(self) -> Stage? {
 }
 
 // How long a trial may overrun, to make up for a slow start or for silence.
-const grace = 12h
+pub const grace = 12h
 
 // `dates` are the likely dates of use within the trial.
 pub data Plan { stage: Stage, starts: Moment, ends: Moment, dates: List<DayNumber> }

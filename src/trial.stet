@@ -1,5 +1,5 @@
 // A shutdown that's under way, and whether it has shown anything.
-import ./plan { Plan, span_of }
+import ./plan { Plan, grace, span_of }
 import ./watch { Elapsed, Span }
 
 // `paused` counts only the time that the agent was watching with the service paused.
@@ -41,5 +41,6 @@ pub fn Trial.record(edit self, last: Moment, now: Moment, paused: Duration?) -> 
   }
 
   if now >= @plan.ends and @paused >= @plan.ends - @plan.starts { return :passed }
-  if now >= @plan.deadline() { :inconclusive(:too_little_time_watched) } else { :undecided }
+  lost = now - @plan.starts - @paused
+  if lost > grace { :inconclusive(:too_little_time_watched) } else { :undecided }
 }

@@ -20,7 +20,14 @@ expect outcome([]) == (:passed, 60)
 test "time that wasn't watched is made up, for twelve hours at most" {
   expect outcome([12, 23, 48]) == (:passed, 63)
   expect outcome(List.filled_by(12, i => 48 + i)) == (:passed, 72)
-  expect outcome(List.filled_by(13, i => 48 + i)) == (:inconclusive(:too_little_time_watched), 72)
+  expect outcome(List.filled_by(13, i => 48 + i)) == (:inconclusive(:too_little_time_watched), 61)
+}
+
+test "a pass or a missed date comes before the time that was lost" {
+  plan = Plan { stage: :two_days, starts: hour(12), ends: hour(60), dates: [1] }
+  var passing = Trial { plan, paused: 47h }, missing = Trial { plan }
+  expect passing.record(hour(72), hour(73), 1h) == :passed
+  expect missing.record(hour(12), hour(25), none) == :inconclusive(:likely_date_not_watched)
 }
 
 test "no part of a likely date can be made up" {
