@@ -1,8 +1,10 @@
 import server/scenarios { Reply, kill, move_clock, start }
-import ./dates { moment_at }
-import ./first_release { with_old_retirement }
+import ./dates { day_at, moment_at }
+import ./first_release { with_old_callers, with_old_retirement }
 import ./fleet { Fleet }
+import ./rhythm { Rhythm }
 import ./scene { Agent, Seen, sign_up, start_agent, status_of, successor, with_server }
+import ./usage { Usage }
 
 with scenarios
 
@@ -251,6 +253,43 @@ test "old logs that an agent sends show a pattern at once" {
     _ = agent.report(dates.map(date => Seen { caller: "payroll", at: "{date}T22:00:00Z" }))
     expect sam.get("/services/fax/callers").json_at("callers.0.patterns")
       == `[{"cadence":"monthly","when":"the last day of each month","times_seen":3,"last_seen":"2027-02-28"}]`
+  })
+}
+
+// One after another, each monthly and quarterly job runs just often enough to show.
+fn usage_with_every_pattern() -> Usage {
+  var usage = Usage { first: Moment.epoch(), last: Moment.epoch() }, day = day_at("1970-01-01")
+  for wanted in 1..=31 {
+    jobs: List<Rhythm> = [
+      :monthly(wanted),
+      :quarterly(1, wanted),
+      :quarterly(2, wanted),
+      :quarterly(3, wanted),
+    ]
+    for job in jobs {
+      for _ in 0..if job is :monthly(_) { 3 } else { 2 } {
+        day = job.next(day + 20)
+        usage.add(Moment.epoch() + 24h * day)
+      }
+    }
+  }
+
+  usage
+}
+
+test "one check-in can give the most callers, with the longest names, an entry for every pattern" {
+  set_time_limit(5m)
+  usage = usage_with_every_pattern()
+  expect usage.summary("").patterns.size >= 123
+  names = List.filled_by(2_000, i => i.zero_pad(4) + "c".repeat(251))
+  with_old_callers(names.map(name => (name, usage)), () => {
+    sam = successor()
+    var agent = scene.issue_key(sam, "telegraph")
+    expect sam.get("/services/telegraph/expected-uses").int_at("expected_uses.size") == 0
+    reply = agent.report(names.map(caller => Seen { caller, at: "2027-03-01T08:00:00Z" }))
+    expect reply.status() == 200 and reply.text_at("order") == "run"
+    expect sam.get("/services/telegraph/expected-uses?limit=200").int_at("expected_uses.size")
+      == 200
   })
 }
 

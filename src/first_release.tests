@@ -8,9 +8,11 @@ import ./evidence { Retirement }
 import ./history { Entry }
 import ./main
 import ./service { Service }
+import ./usage { Usage }
 
 type OldState {
   services: store.Table<Text, Service> = store.Table(),
+  callers: store.Table<(Text, Text), Usage> = store.Table(),
   history: store.Table<(Text, Int), Entry> = store.Table(),
   retirements: store.Table<(Text, Int), Retirement> = store.Table(),
 }
@@ -39,12 +41,19 @@ fn add_telegraph(edit state: OldState, now: Moment) {
   })
 }
 
-pub fn with_old_retirement(scene: fn()) {
+pub fn with_old_retirement(scene: fn()) { with_old_callers([], scene) }
+
+// These are the telegraph's callers.
+pub fn with_old_callers(callers: [(Text, Usage)], scene: fn()) {
   settings = ["ADMIN_NAME=sam", "ADMIN_PASSWORD=sam password"]
   scenarios.run(main.main, autostart: false, settings: settings, () => {
     database = saved_state.Database<OldState>.new()
     with saved_state.Store = database.open_in("data") {
-      database.change(rules.no_caller(), (state, tx) => add_telegraph(edit state, tx.now))
+      database.change(rules.no_caller(), (state, tx) => {
+        add_telegraph(edit state, tx.now)
+        for (caller, usage) in callers { state.callers.insert(("telegraph", caller), usage) }
+      })
+
       database.close()
     }
 
