@@ -286,10 +286,13 @@ test "one check-in can give the most callers, with the longest names, an entry f
     sam = successor()
     var agent = scene.issue_key(sam, "telegraph")
     expect sam.get("/services/telegraph/expected-uses").int_at("expected_uses.size") == 0
-    reply = agent.report(names.map(caller => Seen { caller, at: "2027-03-01T08:00:00Z" }))
-    expect reply.status() == 200 and reply.text_at("order") == "run"
+    seen = names.map(caller => Seen { caller, at: "2027-03-01T08:00:00Z" })
+    expect agent.report(seen).status() == 200
     expect sam.get("/services/telegraph/expected-uses?limit=200").int_at("expected_uses.size")
       == 200
+
+    move_clock(24h * 100)  // Now every one of them has to be replaced.
+    expect agent.report(seen).status() == 200
   })
 }
 

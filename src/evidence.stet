@@ -56,8 +56,8 @@ fn Retirement.trials_passed(self, name: Str, history: History) -> List<Entry> {
   passes.reversed()
 }
 
-// A file is saved in the change that retires its service, which may write 64 MiB. Everything else
-// in it has a limit, but anyone can add to the history.
+// A file is saved in the change that retires its service, which can only write so much. Everything
+// else in it has a limit, but anyone can add to the history.
 const max_history_bytes = 8 << 20
 
 // Returns as many as fit, latest first.

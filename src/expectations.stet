@@ -119,7 +119,8 @@ pub fn close_those_that_came(edit state: State, name: Str, calls: [Use], now: Mo
   first
 }
 
-// A change may write 64 MiB, and an entry with the longest caller's name takes some 700 bytes.
+// A change can only write so much, and an entry with the longest caller's name takes some 700
+// bytes.
 const most_to_settle = 50_000
 
 // What it takes at the least, since too much of the rest of the window may be unwatched.

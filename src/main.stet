@@ -57,7 +57,10 @@ fn main() {
 
   // Check the settings first, since opening the data may upgrade it, and that can't be undone.
   http_config.validate(host)
-  with saved_state.Store = database.open() {
+
+  // One check-in may replace 124 expected uses for each of 2,000 callers with 255-byte names.
+  options = saved_state.Options { max_change_bytes: 256 << 20 }
+  with saved_state.Store = database.open(options) {
     members.add_admin_from_env("ADMIN_NAME", "ADMIN_PASSWORD", database, successor_role)
     retirements.save_missing_files()
     cores.each(config.core_count(port), _ => {
