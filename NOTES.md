@@ -1,9 +1,10 @@
 # Notes
 
 ## Open questions about the spec
-- Should a longer interval excuse an agent that's already silent when it's set? The ticket lets an agent
-  keep to the longer one, but counting that gap would break rule 2. So it stays silent until its next
-  check-in, `agent_is_silent` says so, and none of that gap counts.
+- Should three or more bursts running give a pattern for each pair? The ticket only speaks of two. They
+  give one, on the day that fits most of the latest 12 starts, as for any job that drifts.
+- Should a call on March 30 turn a job on June 30 and September 30 from "the last day" into "day 30"?
+  That shifts it by a day, but the ticket keeps month ends as they were, so it still does.
 
 ## Rules that must always hold
 1. Once I object to a service or claim it, its agent is told to run it at its next check-in, and at
@@ -39,11 +40,11 @@
   share a caller with every other service.
 - The latest 1,000 days of use are kept for each caller. Uses within a day aren't counted.
 - A use dated in the future or before 1970 is taken as happening now.
+- Raising an interval never excuses a silence that has begun.
 - An agent counts as told of an interval once its check-in is answered, even if the answer is lost. An
   interval that's replaced before then no longer applies, so taking one back can leave the agent silent.
 - A weekly pattern takes four uses, a monthly one three, and a quarterly one two. If its job drifts,
-  its day is the one that fits most of its latest 12 uses. Three or more bursts running, each a quarter
-  after the last, give one pattern in the same way, and not one for each pair.
+  its day is the one that fits most of its latest 12 uses.
 - The ends of two short months, such as June 30 and September 30, are taken for the last day, unless
   the 30th three months before or after them has a call too.
 - A call may count toward several patterns, but a pattern is seen at most once in each period.

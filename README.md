@@ -48,8 +48,8 @@ expected use is open. Each is announced at least two days ahead, in the service'
 
 Only time that the agent watched with the service paused counts. A trial runs up to 12 hours over to
 make up the rest. It ends, and is planned again, at any check-in by which more than 12 hours since its
-planned start haven't counted, unless it passes at that one. So it does if any part of a likely date
-was missed.
+planned start haven't counted, unless it passes at that one. It's also planned again if any part of a
+likely date was missed.
 
 The last trial always takes in a quarter's turn, so services that share a caller are retired at about
 one a quarter. Retirement follows that trial, and needs no approval.
@@ -80,9 +80,10 @@ A caller's first call starts a *burst*, as does one that comes 45 days or more a
 running that start 84 to 98 days apart give a quarterly pattern that's fitted to those starts, even if
 weekly patterns explain their calls. The weekly patterns stay.
 
-A day that a month doesn't have falls on its last. Jobs that drift, like "the second Tuesday", are
-found by the gaps between their calls. A spare pattern is better than a lost one, so a job may show as
-several, and a chance pair of calls as a quarterly one.
+A day that a month doesn't have falls on its last, so the ends of two short months may show as "day 30"
+or as "the last day". Jobs that drift, like "the second Tuesday", are found by the gaps between their
+calls. A spare pattern is better than a lost one, so a job may show as several, and a chance pair of
+calls as a quarterly one.
 
 ## Expected uses
 An *expected use* is a date when a call is expected. Its *window* is that date and seven days on either
@@ -110,6 +111,7 @@ still be missed:
   weeks is taken for a monthly one, and soon leaves its dates.
 - A job's call isn't seen if a weekly pattern of its caller explains it, so a caller that calls daily
   shows no other job. Nor is it if the caller called the day before, and the job may then show early.
+- A quarterly job on the day of its caller's monthly one shows only as that monthly job.
 - A quarterly job that runs for weeks may show only as weekly, unless its caller makes no call for 45
   days before each run.
 - A job that drifts may be hidden, or given the wrong day, by its caller's other calls.
