@@ -152,7 +152,8 @@ fn Piece.written(self) -> List<u8> {
 }
 
 fn name_from(pieces: [Piece]) -> Text {
-  var bytes = List<u8>(), rest = pieces
+  written = pieces.filter(piece => not piece.written().is_empty())
+  var bytes = List<u8>(), rest = written[..]
   while not rest.is_empty() {
     if rest is [:high_half(high), :low_half(low), ..] {
       letter = Char.of(0x10000 + 4_096 * u32(high) + 4 * u32(low)) else panic("it's a pair")
@@ -176,8 +177,7 @@ fn name_from(pieces: [Piece]) -> Text {
 
 type PageOfNames = List<List<Piece>> where it.size <= 200
 
-test "no bytes or escapes in a name get a check-in refused" (names: PageOfNames) {
-  set_time_limit(120s)
+fn expect_recorded(names: PageOfNames) {
   with_server(() => {
     agent = start_agent(successor(), "fax")
     seen = names.map(name => use_json(concat(["a", name.flat_map(piece => piece.written())])))
@@ -185,6 +185,16 @@ test "no bytes or escapes in a name get a check-in refused" (names: PageOfNames)
     expect Set.of(callers_of("fax"))
       == Set.of(names.map(name => copy unicode.name_key("a" + name_from(name)).first_bytes(255)))
   })
+}
+
+test "no bytes or escapes in a name get a check-in refused" (names: PageOfNames) {
+  set_time_limit(120s)
+  expect_recorded(names)
+}
+
+// Cutting a one-byte letter leaves nothing.
+test "two halves are one character, unless something comes between them" {
+  expect_recorded([[:high_half(0), :cut_letter(each('a', 'é')), :low_half(0)]])
 }
 
 test "whatever else is wrong with a check-in gets it refused, with a broken name or without" {
