@@ -1,31 +1,25 @@
 # Notes
 
-## Open questions about the spec
-- Should three or more bursts running give a pattern for each pair? The ticket only speaks of two. They
-  give one, on the day that fits most of the latest 12 starts, as for any job that drifts.
-- Should a call on March 30 turn a job on June 30 and September 30 from "the last day" into "day 30"?
-  That shifts it by a day, but the ticket keeps month ends as they were, so it still does.
-
 ## Rules that must always hold
 1. Once I object to a service or claim it, its agent is told to run it at its next check-in, and at
    every one after that until my objection or claim is lifted.
-2. Time when an agent was silent never counts as evidence of disuse.
-3. Two services with a known caller in common are never on trial at the same time.
-4. If I call a service that's switched off, it's switched on again at the check-in that reports it.
-5. No service is retired until it has been observed, and has then passed every trial, each longer
-   than the last, including the dates when rare use is likeliest.
-6. Every retirement has a file of evidence, which never changes afterward.
-7. If my call is dated within a switch-off, the service is held, however late the call is reported.
-8. No agent is told to pause while a service with a known caller in common is stuck off.
-9. Moving a plan never shortens a trial, skips one, or gives less than two days' notice.
-10. No service is told to switch off while it has an open expected use.
-11. An expected use never counts as missed unless all of its date was watched.
-12. Only I or the successor can remove an expected use that I added.
-13. Only the successor can change a service's interval.
-14. Changing an interval never itself starts, moves or cancels a trial, or lifts a hold.
-15. Apart from the limits in README.md, my other calls never hide or shift a job that keeps to its day.
-16. No caller's name gets a check-in refused, within the 1 MiB limit.
-17. No trial goes on past a check-in that shows it has lost more than 12 hours.
+2. No service is told to switch off while it has an open expected use, and only I or the successor can
+   remove one that I added.
+3. Time when an agent was silent never counts as evidence of disuse, so an expected use never counts as
+   missed unless all of its date was watched.
+4. Two services with a known caller in common are never on trial at the same time, and neither is told
+   to pause while the other is stuck off.
+5. If I call a service that's switched off, the check-in that reports my call switches it on and holds
+   it, however late that report comes.
+6. No service is retired until it has been observed, and has then passed every trial, each longer
+   than the last, including the dates when rare use is likeliest. Moving a plan never shortens a
+   trial, skips one, or gives less than two days' notice.
+7. No trial goes on past a check-in that shows it has lost more than 12 hours.
+8. Every retirement has a file of evidence, which never changes afterward.
+9. Only the successor can change a service's interval, and the change itself never starts, moves or
+   cancels a trial, or lifts a hold.
+10. Apart from the limits in README.md, my other calls never hide or shift a job that keeps to its day.
+11. No caller's name gets a check-in refused, within the 1 MiB limit.
 
 ## Other rules
 - All dates are in UTC.
@@ -45,8 +39,9 @@
   interval that's replaced before then no longer applies, so taking one back can leave the agent silent.
 - A weekly pattern takes four uses, a monthly one three, and a quarterly one two. If its job drifts,
   its day is the one that fits most of its latest 12 uses.
-- The ends of two short months, such as June 30 and September 30, are taken for the last day, unless
-  the 30th three months before or after them has a call too.
+- Three or more bursts running give one pattern, on the day that fits most of their latest 12 starts.
+- The ends of two short months are taken for the last day, unless the 30th three months before or after
+  them has a call too. So a call on March 30 makes a job on June 30 and September 30 "day 30".
 - A call may count toward several patterns, but a pattern is seen at most once in each period.
 - A job every two weeks shows as two monthly ones.
 - A trial that can't start within six hours of its time is planned again.

@@ -165,104 +165,60 @@ reported running. The successor makes sure that it is running, issues a new key,
 with `{"paused":false,"uses":[]}`. Until the trial has lost more than 12 hours, that may still be
 answered `pause`, which frees nothing. If so, leave it running, and check in again over 12 hours later.
 
-## What's proved, and what's tested
-The numbers are those of the rules in NOTES.md.
+## What is proved, and what is only tested
+The numbers are those of the rules in NOTES.md. `stet prove --thorough` checks the proofs, and
+`stet test --thorough --scripts` runs the tests.
 
-**1. Objections and claims.** Proved: one that's accepted is stored as that colleague's hold, and the
-change that stores it refuses only an unknown service. While there's a hold, the agent's answer is
-`run`. Only whoever placed a hold, or the successor, can lift it. Only tested: that they can, and that
-a repeated `idempotency-key` never gets an agent an old answer.
+### Proved
+1. An objection or a claim that's accepted is stored as that colleague's hold, and the change that
+   stores it refuses only an unknown service. While there's a hold, the agent is answered `run`. Nobody
+   but its owner or the successor can lift it.
+2. A service with an open expected use is answered `run`. A colleague's entry keeps its date and its
+   owner. Nobody else but the successor can remove it, and a check-in only closes it for a use within
+   its window, or as missed.
+3. Time only counts between two check-ins that are at most three intervals apart, and only if `since`
+   vouches for it. All other time is recorded as a silence. An expected use is only missed once its
+   window is over, and only if no part of its date is in a silence.
+4. A reported caller is recorded, up to 2,000, and never forgotten. Two services that share one are
+   never both on trial. Neither starts a trial until the other is retired, or has been reported running
+   since it was last switched off. Neither is answered `pause` while the other is stuck, and a service
+   is marked as stuck just when its check-ins show that it is.
+5. A check-in that reports a use is answered `run`, and starts the quiet time and the trials over. Each
+   switch-off stays on record, and a use that's reported during one, or dated within one, leaves the
+   service held.
+6. A service is retired only after 92 watched days, 14 quiet ones, and all four trials in order. Each
+   was reported paused for at least its length, and for all of each likely date in its plan. The 7-day
+   trial has such a date, and the last has a quarter's turn and a date for every pattern that was found.
+   Every plan gives two days' notice, and one that moves is for the same trial, no later and no shorter.
+7. After any check-in that leaves a service on trial, that trial has lost at most 12 hours.
+8. The change that retires a service saves a file of evidence, with at most 8 MiB of history. Neither
+   that file nor the history is ever rewritten, and a download's text is the saved file.
+9. Nobody but the successor can change an interval. The service gets the one that was sent, and the
+   agent's next answer gives it. The change never ends a silence, and every service keeps its status,
+   plan, times, holds and expected uses.
 
-**2. Silence.** Proved: watched, quiet and paused time grow only by the time between two check-ins
-that are at most three intervals apart, and paused time only if both said `paused`. None of them grows
-at a check-in whose `since` is missing, or is later than the last check-in. Changing an interval never
-ends a silence. Until the agent is told of the change, it's allowed at most the longer of the new
-interval and the one that it knows. Only tested: that it does get the longer one, `agent_is_silent`,
-and that the history lists each silence once it's over.
+### Only tested
+- **That things do happen.** A server that never retired anything would pass the proofs. Tests show
+  that an unused service is retired, that a plan moves up to the earliest free time, that a trial which
+  stops is planned again, and that people can do what they're allowed to.
+- **Finding patterns (rule 10).** Recording the days of use, finding patterns in them and working out
+  their dates are tested, on drawn logs and against the calendar. So are the dates that the shorter
+  trials aim at, and the return of one-off uses. Rules 2 and 6 don't protect a job that isn't found.
+- **Keeping expected uses.** Tests show that patterns and colleagues get their entries on the right
+  dates, that each entry is closed, moved or left open as it should be, and that at most 12 hours of a
+  missed window were unwatched.
+- **Keeping apart two services of which one calls the other.** The proofs only cover a shared caller.
+- **Reading a check-in (rule 11).** Names of any length, bytes and escapes are tested. So are a wrong
+  clock, a repeated `idempotency-key`, and refusing a check-in with any other fault.
+- **What people are shown.** That covers the lists, the `trial` that gives colleagues their notice, the
+  history's events, a hold's note, what a file of evidence says, and that it's small enough to save.
+- **Data from earlier releases.** The proofs show that each change keeps the rules, and say nothing of
+  what was saved before, such as the dates in an old plan or the start of an old switch-off.
+- **The server library.** It routes a request, signs its sender in, reads and writes the JSON and saves
+  the change, and the proofs take it and the machine's clock on trust. So roles, overlapping requests
+  and surviving crashes are tested.
 
-**3. Callers in common.** Proved: a caller that's reported is recorded, up to the limit of 2,000, and
-is never forgotten. Two services that share one are never both on trial. Nor does a trial start while
-such a service has yet to be reported running since it was last told to switch off, unless it's
-retired. Only tested: keeping apart two services of which one calls the other.
-
-**4. Uses.** Proved: a check-in that reports a use is answered `run`, and starts the quiet time and
-the trials over. If the service was told to switch off, and no earlier check-in has reported it
-running again, it then has a hold. Only tested: that the use gets a hold of its own if there's an
-objection already, and that a wrong clock doesn't get a check-in refused. A time with no zone does,
-and then none of its uses is recorded.
-
-**5. Trials.** Proved: a service is retired only after 92 watched days, 14 quiet ones, and all four
-trials in order, each paused for at least its length in the table above. A trial passes only if all of
-each likely date in its plan was paused and watched. The 7-day trial has such a date. The last has a
-quarter's last day, a quarter's first day, and a date for every pattern that's found for any caller.
-Only tested: recording the days of use, finding patterns in them, which days a pattern falls on, which
-pattern the shorter trials aim at, and the return of one-off uses. This rule and rule 10 don't protect
-a job whose pattern is missed. The quiet days can include up to three hours from before a hold was
-lifted, as REVIEWS.md shows.
-
-**6. Evidence.** Proved: the change that retires a service saves a record and a file of evidence.
-Neither those nor the history is ever rewritten, and a download's text is the saved file. At most
-8 MiB of history is picked for a file. Only tested: what the file says, that all of it is small enough
-to save, and writing the files for the first release's retirements.
-
-**7. Late calls.** Proved: each switch-off that this release begins is recorded, with the times of the
-check-ins at its ends, and stays on record. A check-in with a use that's dated within one leaves the
-service held, with a hold. Only tested: the hold's note, that other late uses place no hold, and
-dating a switch-off that an earlier release left open.
-
-**8. Stuck services.** Proved: a service is marked as stuck just when its check-ins show that it is,
-and no agent is answered `pause` while one with a known caller in common is. Only tested: the same for
-two services of which one calls the other, how the stopped trial is recorded, that it can't pass, that
-no other trial is stopped, and the first check-in of a switch-off that an earlier release left open.
-
-**9. Moving plans.** Proved: every new plan gives two days' notice. One that replaces a plan that
-wasn't due yet is for the same stage, starts no later and is no shorter, and rule 5 holds for it too.
-Only tested: that a plan does move up, to the earliest time, that it displaces nobody's, and what the
-history gains.
-
-**10. Waiting.** Proved: a service with an open expected use is `observing` or `held`, and its agent's
-answer is `run`. Only tested: that patterns and colleagues get their entries, on the right dates, and
-that a pattern's entry can't be removed by a colleague or by another caller's use.
-
-**11. Missed uses.** Proved: any time that a check-in doesn't count as watched is recorded as a silence,
-as is the time before the first, and stays on record. An entry is settled as missed only once its window
-is over, and only if no part of its date is in a silence. Only tested: the limit of 12 hours, that an
-entry does get settled, and what becomes of one that wasn't watched.
-
-**12. Removing expected uses.** Proved: a colleague's entry keeps its date and its owner, and is only
-closed by them, by the successor, or at a check-in of its service. A check-in only closes it for a use
-within its window, or as in rule 11. Only tested: that they can remove it, and that such a use does
-close it and place a hold.
-
-**13. Who changes an interval.** Proved: nobody but the successor can change a service's interval.
-Only tested: that the successor can, and which requests are refused.
-
-**14. Changing an interval.** Proved: the service gets the interval that was sent, and its agent's next
-answer gives it. Every service keeps its status, plan, times, holds and expected uses. Only tested: that
-the agent keeps its key, what the history and later evidence gain, and that sending the same interval
-again changes nothing.
-
-**15. Jobs that keep to their day.** Only tested, on drawn logs of jobs, stray calls and bursts, against
-the rules under Patterns as worked out by the calendar.
-
-**16. Callers' names.** Only tested, on long names and on drawn ones of any bytes and escapes. So is
-mending a broken name, and that a check-in with any other fault is still refused.
-
-**17. Lost time.** Proved: after any check-in that leaves a service on trial, at most 12 hours since the
-trial's planned start haven't counted as paused. Only tested: that it's planned again as
-`too_little_time_watched`, that a pass comes first, and that a check-in by hand frees related services.
-
-The proofs take the machine's clock and the server library on trust. That library routes a request,
-signs its sender in, reads and writes the JSON, saves the change and sends the response, so roles,
-overlapping requests and surviving crashes are only tested. So is the way that services and lists are
-shown, including the `trial` that gives colleagues their notice.
-
-The proofs show that each change keeps the rules, and don't cover what an earlier release saved, such as
-the dates in its plans. The server also checks most of the rules on every change, and refuses one that
-would break them.
-
-A server that never retired anything would pass these proofs. That an unused service does get retired
-is tested, by stories of hourly and 60-second agents. The stories also have lost answers, services
-that are slow to resume, old logs, late calls and changes of interval. They check whether two services
-are really off together, whether a plan could start sooner, and whether expected uses match a plain model.
-Nothing here can check that a real agent tells the truth or obeys.
+The widest tests are random stories, which run for years, with lost answers, late calls and services
+that are slow to resume. They judge the rules by what the agents did and were told. The server also checks
+most of the rules on every change, and refuses one that would break them. Nothing here can check that a
+real agent tells the truth or obeys.

@@ -1,21 +1,23 @@
 // Retires forgotten services through observation and progressively longer trial shutdowns.
 //
-// What must never happen (NOTES.md), and what stops it:
-// - A service is paused despite an objection, a claim or a call. See the claims of
-//   `colleagues.place` and `agents.answer_check_in`, and `State.respects_holds`.
-// - Silence counts as evidence, or a trial is skipped. See progress.stet, which `State.rules` uses.
-// - A trial passes without its likely dates. See coverage.stet and `State.plans_for_patterns`.
-// - Two services with a caller in common are on trial together. See `State.keeps_trials_apart` and
-//   `State.starts_trials_apart`.
-// - A retirement has no evidence, or its evidence changes. See `State.rules`.
-// - A service is switched off while a use is expected. See `State.awaits_expected_uses`.
-// - An expected use is missed unwatched, or removed by just anyone. See the claims of
-//   `expectations.settle` and `lifecycle.check_in`, and `State.rules`.
-// - An interval is changed by just anyone, or its change affects a trial or a hold. See
-//   `State.rules` and the claim in `inventory.change_interval`.
-// - A trial goes on when it has lost too much time. See the claims of `agents.answer_check_in`.
-// - Other calls hide a job, or a caller's name gets a check-in refused. These are only tested, on
-//   drawn cases, in patterns.tests and agents.tests.
+// What keeps each rule of NOTES.md:
+// 1. A hold keeps a service running. See the claims of `colleagues.place` and
+//    `agents.answer_check_in`, and `State.respects_holds`.
+// 2. So does an expected use, and not just anyone removes it. See `State.awaits_expected_uses` and
+//    the claims of `lifecycle.check_in`.
+// 3. Silence is no evidence. See progress.stet, and the claims of `expectations.settle`.
+// 4. Related services' trials are kept apart. See `State.keeps_trials_apart`,
+//    `State.starts_trials_apart` and `State.has_stuck_rival`.
+// 5. A call in a switch-off holds the service, however late it's reported. See the claims of
+//    `agents.answer_check_in`, and `progress.records_switch_off`.
+// 6. No trial or likely date is skipped, and a plan only moves up whole. See progress.stet,
+//    coverage.stet and `State.plans_for_patterns`.
+// 7. A trial that has lost too much time ends. See the claims of `agents.answer_check_in`.
+// 8. Every retirement has its evidence, which never changes. See `State.rules`.
+// 9. Only the successor changes an interval, and nothing changes with it. See `State.rules` and the
+//    claim in `inventory.change_interval`.
+// 10. Other calls hide no job. This is only tested, on drawn logs, in patterns.tests.
+// 11. No caller's name gets a check-in refused. This is only tested, in agents.tests.
 
 import cores
 import settings
