@@ -115,6 +115,18 @@ fn callers_of(name: Str) -> List<Text> {
   List.filled_by(listed.int_at("callers.size"), i => listed.text_at("callers.{i}.caller"))
 }
 
+test "a check-in may have 1 MiB, and a byte more records nothing" {
+  with_server(() => {
+    agent = start_agent(successor(), "fax")
+    var body = check_in_json([use_json("payroll")])
+    body.grow_to(1_048_576, ' ')
+    expect post_check_in(agent, concat([body, " "])).status() == 413
+    expect callers_of("fax").is_empty()
+    expect post_check_in(agent, body).status() == 200
+    expect callers_of("fax") == ["payroll"]
+  })
+}
+
 test "a name that was cut inside a character doesn't keep a retired service off" {
   with_old_retirement(() => {
     sam = successor()

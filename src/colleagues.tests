@@ -48,6 +48,19 @@ test "a hold needs a member and a service" {
   })
 }
 
+test "a note's limit is 2,000 bytes, and not characters" {
+  with_server(() => {
+    ann = sign_up("ann")
+    _ = add_service(successor(), "fax")
+    for (extra, status) in [("", 201), ("n", 400)] {
+      body = json.object().put("note", "é".repeat(1_000) + extra).finish()
+      expect ann.post("/services/fax/objections", body).status() == status
+    }
+
+    expect ann.get("/services/fax/holds").int_at("holds.size") == 1
+  })
+}
+
 test "an objection made while the last one is lifted still holds the service" {
   with_server(() => {
     (ann, bo) = (sign_up("ann"), sign_up("bo"))

@@ -4,6 +4,10 @@ import ./hold { Person }
 import ./lifecycle { Report }
 import ./usage { Use }
 
+fn file_of(fleet: Fleet, number: Int) -> Text {
+  fleet.state.evidence_files.get(("fax", number)) else panic("it was retired")
+}
+
 test "the file sets out the trials, the callers, the holds and the silences" {
   var fleet = Fleet(["fax"])
   dates = ["2026-11-10", "2026-12-10", "2027-01-10"]
@@ -71,7 +75,7 @@ test "the file says what became of each date that a colleague added" {
   fleet.remove_expected_uses("fax")
   fleet.run_until("fax", "retired")
 
-  file = fleet.state.evidence_files.get(("fax", 1)) else panic("it was retired")
+  file = file_of(fleet, 1)
   expect file.lines().filter(line => line.contains("use expected")).map(line => line[28..]) == [
     `Added a use expected on 2027-03-02 by "ann": ""`,
     `Added a use expected on 2027-03-10 by "ann": ""`,
@@ -85,8 +89,30 @@ test "the file says who changed the interval, from what and to what" {
   var fleet = Fleet(["fax"])
   fleet.change_interval("fax", 1_200)
   fleet.run_until("fax", "retired")
-  file = fleet.state.evidence_files.get(("fax", 1)) else panic("it was retired")
+  file = file_of(fleet, 1)
   expect file.contains(`09:00:00.000Z  "sam" changed the check-in interval from 3600s to 1200s`)
+}
+
+test "a second file has just the later passes, and says what restored the service" {
+  var fleet = Fleet.registered(["fax"], at: "2027-03-01T00:00:00Z")
+  fleet.run_until("fax", "retired")
+  expect fleet.now == moment_at("2027-10-28T03:00:00Z")
+  first = file_of(fleet, 1)
+  fleet.place_hold("fax", :ownership, "Mine")
+  fleet.run_for(24h)
+  fleet.lift_holds("fax")
+  fleet.run_until("fax", "retired")
+  expect fleet.now == moment_at("2028-01-28T03:00:00Z")
+  expect file_of(fleet, 1) == first
+
+  (summary, rest) = file_of(fleet, 2).cut_text("\nHistory\n")
+  history = rest else panic("it has a history")
+  passes = history.lines().filter(line => line.contains("Passed trial"))
+  expect passes.size == 8
+  expect summary.lines().filter(line => line.contains("Passed trial")) == passes[4..]
+  events = history.lines().map(line => line[28..])
+  held = events.find(`Held for a claim of ownership by "ann": "Mine"`) else panic("it was held")
+  expect events[held + 1] == "Restored"
 }
 
 // Returns fax's file after this many objections, each with the longest note, and each lifted. It
@@ -107,7 +133,7 @@ fn file_after_objections(count: Int) -> Text {
     fleet.orders["fax"] = lifecycle.check_in(edit fleet.state, "fax", report, fleet.now)
   }
 
-  fleet.state.evidence_files.get(("fax", 1)) else panic("it was retired")
+  file_of(fleet, 1)
 }
 
 const most_in_a_change = 64 << 20

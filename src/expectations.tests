@@ -261,6 +261,23 @@ test "a pattern's entry moves on if any of its date was unwatched" {
   expect_moved_to_may(edit fleet)
 }
 
+test "a pattern's entry keeps its id as it moves on, and the history has the date that it had" {
+  var fleet = Fleet.registered([], at: "2027-03-01T00:00:00Z")
+  fleet.state.services.insert("fax", Service { description: "", check_in_seconds: 3_600 })
+  _ = fleet.report("fax", calls_on("2026-12-25 2027-01-25 2027-02-25", "payroll"))
+  first = listed(fleet)
+  expect open_dates(fleet) == ["2027-03-25"]
+
+  run_to(edit fleet, "2027-03-25 09:00")
+  fleet.now += 3h
+  _ = fleet.send("fax", Report { ..fleet.faithful_report("fax"), since: none })
+  run_to(edit fleet, "2027-04-02 00:00")
+  expect listed(fleet) == first.replace("2027-03-25", "2027-04-25")
+  expect waiting_until(fleet.state, "fax") == at("2027-05-03 00:00")
+  latest = fleet.state.history.all().under("fax").reversed().limit(1).values()
+  expect latest[0].event is :expected_use_unwatched(entry) and "{entry.date}" == "2027-03-25"
+}
+
 test "a pattern's entry moves on if over 12 hours of its window were unwatched, in all" {
   var fleet = awaiting_payroll(), long = copy fleet
   go_silent(edit long, "2027-04-20 00:00", "2027-04-20 15:00")

@@ -5,7 +5,7 @@ import server/saved_state
 import ./accounts { successor_role }
 import ./dates { moment_at }
 import ./expectations
-import ./hold { Hold, Person }
+import ./hold { Hold, Kind, Note, Person }
 import ./intervals
 import ./lifecycle { Report }
 import ./service { CheckInSeconds, Order, Service }
@@ -97,9 +97,11 @@ pub fn Fleet.status(self, name: Str) -> Text { @state.service(name).phase.status
 
 fn ann() -> Person { Person { id: "ann", name: "ann" } }
 
-pub fn Fleet.object(edit self, name: Str) {
+pub fn Fleet.object(edit self, name: Str) { @place_hold(name, :objection, "") }
+
+pub fn Fleet.place_hold(edit self, name: Str, kind: Kind, note: Note) {
   before = copy @state
-  hold = Hold { kind: :objection, by: ann(), note: "", placed_at: @now }
+  hold = Hold { kind, by: ann(), note, placed_at: @now }
   lifecycle.place_hold(edit @state, name, "{@state.history.size()}", hold)
   @expect_rules_kept(before)
 }

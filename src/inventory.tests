@@ -1,3 +1,4 @@
+import json
 import server/scenarios { anonymous, kill, move_clock, start }
 import ./first_release { with_old_retirement }
 import ./scene {
@@ -33,6 +34,54 @@ test "a bad name or interval is refused" {
 
     expect sam.post("/services", `{"name":"fax","check_in_seconds":0}`).status() == 400
     expect sam.post("/services", `{"name":"fax","check_in_seconds":3601}`).status() == 400
+  })
+}
+
+test "a description has up to 4,000 bytes" {
+  with_server(() => {
+    for (name, bytes, status) in [("fax", 4_000, 201), ("telex", 4_001, 400)] {
+      body = json.object().put("name", name).put("description", "d".repeat(bytes)).finish()
+      expect successor().post("/services", body).status() == status
+    }
+  })
+}
+
+test "services are paged by name, and a history from its latest event" {
+  with_server(() => {
+    sam = successor()
+    for name in ["telex", "fax", "pager"] {
+      _ = add_service(sam, name)
+      _ = issue_key(sam, name)
+    }
+
+    first = sam.get("/services?limit=2")
+    expect first.int_at("services.size") == 2
+    expect first.text_at("services.0.name") == "fax" and first.text_at("services.1.name") == "pager"
+    second = sam.get("/services?limit=2&from={first.text_at("next")}")
+    expect second.int_at("services.size") == 1 and second.text_at("services.0.name") == "telex"
+    expect not second.contains(`"next"`)
+
+    latest = sam.get("/services/fax/history?limit=1")
+    earlier = sam.get("/services/fax/history?limit=1&from={latest.text_at("next")}")
+    for (page, event) in [(latest, "agent_key_issued"), (earlier, "registered")] {
+      expect page.int_at("history.size") == 1 and page.text_at("history.0.event.type") == event
+    }
+  })
+}
+
+test "each list takes a limit of 1 to 200, and a service's lists need the service" {
+  with_server(() => {
+    sam = successor()
+    _ = add_service(sam, "fax")
+    var paths: List<Text> = ["/services", "/retirements"]
+    for list in ["callers", "holds", "history", "expected-uses"] {
+      expect sam.get("/services/unknown/{list}").status() == 404
+      paths.push("/services/fax/{list}")
+    }
+
+    for path in paths {
+      expect [0, 200, 201].map(limit => sam.get("{path}?limit={limit}").status()) == [400, 200, 400]
+    }
   })
 }
 

@@ -114,6 +114,23 @@ test "a trial that the agent doesn't carry out, or doesn't watch, never passes" 
 
 fn run_to(edit fleet: Fleet, time: Str) { fleet.run_for(moment_at(time) - fleet.now) }
 
+test "a trial can start six hours late, and is planned again a second after that" {
+  var fleet = Fleet.registered(["fax"], at: "2027-03-01T00:00:00Z")
+  run_to(edit fleet, "2027-06-02T21:00:00Z")
+  expect fleet.state.service("fax").phase.plan()?.starts == moment_at("2027-06-03T00:00:00Z")
+  fleet.now = moment_at("2027-06-03T06:00:00Z")
+  var later = copy fleet
+  expect fleet.check_in("fax") == :pause
+
+  later.now += 1s
+  expect later.check_in("fax") == :run
+  latest = later.state.history.all().under("fax").reversed().limit(2).values()
+  expect latest[1].event is :trial_inconclusive(outcome) and outcome.why is :start_missed
+  expect later.state.service("fax").phase is :scheduled(again)
+    and again.stage is :one_hour
+    and again.starts == moment_at("2027-06-05T06:00:01Z")
+}
+
 // When the service's last trial was planned to start, if it's under way.
 fn last_trial_from(fleet: Fleet, name: Str) -> Moment? {
   :on_trial(trial) = fleet.state.service(name).phase else return none

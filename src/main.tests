@@ -2,7 +2,7 @@
 import tasks
 import server/access_test { Customer }
 import server/request_search
-import server/scenarios { move_clock }
+import server/scenarios { anonymous, move_clock }
 import ./first_release { with_old_retirement }
 import ./scene {
   issue_key, log_in, set_interval, sign_up, start_agent, status_of, successor, with_server,
@@ -32,6 +32,10 @@ test "each route keeps to its roles" {
   set_time_limit(5m)
 
   access_test.run(with_old_retirement, set_up_customer, [:shared("/*")])
+}
+
+test "the health check needs no token" {
+  with_server(() => { expect anonymous().get("/healthz").status() == 200 })
 }
 
 test "no sequence of requests breaks a rule" (seed: request_search.Seed) {

@@ -43,6 +43,29 @@ test "a service is paused, objected to, retired and restored, and its evidence s
   })
 }
 
+test "a service that's retired twice is listed twice, and keeps its first file" {
+  set_time_limit(5m)
+  with_server(() => {
+    var agent = start_agent(successor(), "fax")
+    agent.await_order("retire")
+    ann = sign_up("ann")
+    first = ann.get("/services/fax/evidence/1").body
+    id = ann.post("/services/fax/claims", `{"note":"Mine"}`).text_at("id")
+    for _ in 0..8 { _ = agent.check_in_after(179m) }
+    expect ann.delete("/services/fax/holds/{id}").status() == 204
+    agent.await_order("retire")
+
+    sam = successor()
+    listed = sam.get("/retirements")
+    expect listed.int_at("retirements.size") == 2
+    expect listed.json_at("retirements.0.restored") == "true"
+    expect listed.json_at("retirements.1.restored") == "false"
+    expect sam.get(listed.text_at("retirements.0.evidence")).body == first
+    expect sam.get(listed.text_at("retirements.1.evidence")).body.contains(`"Mine"`)
+    expect sam.get("/services/fax/evidence/3").status() == 404
+  })
+}
+
 test "an earlier release's retirement gets its file, once, with the history up to that day" {
   with_old_retirement(() => {
     file = successor().get("/services/telegraph/evidence/1").body
