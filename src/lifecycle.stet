@@ -1,23 +1,17 @@
 // What check-ins, holds and expected uses do to a service.
 import time { DayNumber }
 import ./coverage
-import ./evidence { Retirement }
 import ./expectations
 import ./expected_use { Addition, ExpectedUse, ExpectedUseSummary }
-import ./history { Inconclusive, Lifting, Pass }
+import ./history { Lifting }
 import ./hold { Hold, Note, Person }
-import ./plan { Outlook, Plan, Stage }
 import ./progress
-import ./rivals
 import ./service { Order, Phase, Service }
 import ./silences
 import ./state { State }
 import ./switch_offs
-import ./trial { Setback, Trial }
+import ./trials
 import ./usage { Usage, Use, unidentified }
-
-// How long colleagues can see a trial coming before it starts.
-const notice = 48h
 
 pub data Report { since: Moment?, is_paused: Bool, calls: List<Use> }
 
@@ -112,7 +106,7 @@ pub fn check_in(edit state: State, name: Str, report: Report, now: Moment) -> Or
     expectations.settle(edit state, name, service.watch, now)
   } else {
     expectations.settle(edit state, name, service.watch, now)
-    service.phase = advance(edit state, name, service, last, now, paused)
+    service.phase = trials.advance(edit state, name, service, last, now, paused)
   }
 
   order = service.phase.order()
@@ -192,176 +186,6 @@ fn handle_calls(
   after_call(edit state, name, service.phase, reason, now)
 }
 
-// Returns the phase after a check-in that reports no use.
-fn advance(
-  edit state: State,
-  name: Str,
-  service: Service,
-  last: Moment,
-  now: Moment,
-  paused: Duration?,
-) -> Phase {
-  claim if service.phase is :observing | :held and (old state).has_expected_use(name) {
-    result == service.phase
-  }
-
-  claim if result.plan() is some(made) {
-    service.phase.plan() == made or (old state).has_patterns_in(name, made)
-  }
-
-  claim if paused is none and result is :on_trial(trial) {
-    trial.paused == if service.phase is :on_trial(earlier) { earlier.paused } else { 0s }
-  }
-
-  claim if result is :on_trial(trial) { now - trial.plan.starts - trial.paused <= 12h }
-  claim if result is :retired and service.phase is not :retired {
-    state.retirements.count_in(:under(name)) > (old state).retirements.count_in(:under(name))
-  }
-
-  claim state.keeps_history_of(old state)
-
-  match service.phase {
-    :observing if service.is_ready_for_trials() and state.expected_uses.count_under(name) == 0 => {
-      schedule(edit state, name, :one_hour, now)
-    }
-    :scheduled(planned) if now >= planned.starts => start(edit state, name, planned, now)
-    :scheduled(planned) if rivals.may_have_freed_time(state, name, service.drops_seen) => {
-      move_up(edit state, name, planned, now)
-    }
-    :on_trial(trial) => go_on(edit state, name, service, copy trial, last, now, paused)
-    else => service.phase
-  }
-}
-
-fn schedule(edit state: State, name: Str, stage: Stage, now: Moment) -> Phase {
-  claim result is :scheduled(made) and (old state).has_patterns_in(name, made)
-
-  outlook = outlook_for(state, name)
-  chosen = plan.choose(stage, outlook, now + notice, rivals.reserved_times(state, name))
-  state.note(name, now, :trial_scheduled(chosen.summary()))
-  :scheduled(chosen)
-}
-
-// The last trial's length depends on which of its dates comes first, so a sooner one may have to be
-// stretched to be as long as the one that it replaces.
-fn move_up(edit state: State, name: Str, planned: Plan, now: Moment) -> Phase {
-  claim result is :scheduled(made) and (made == planned or (old state).has_patterns_in(name, made))
-
-  (outlook, taken) = (outlook_for(state, name), rivals.reserved_times(state, name))
-  chosen = plan.choose(
-    planned.stage,
-    outlook,
-    now + notice,
-    taken,
-    at_least: planned.ends - planned.starts,
-  )
-  if chosen.starts >= planned.starts { return :scheduled(planned) }
-  state.note_dropped_plan(name)
-  state.note(name, now, :trial_scheduled(chosen.summary()))
-  :scheduled(chosen)
-}
-
-fn outlook_for(state: State, name: Str) -> Outlook {
-  claim every caller: Text {
-    if state.callers.row((name, caller)) is some(usage) { result.expects_patterns_in(usage.days) }
-  }
-
-  keys = state.callers.all().under(name).keys()
-  prove every caller: Text {
-    if state.callers.row((name, caller)) is not none { keys.has((name, caller)) }
-  }
-
-  var outlook = Outlook {}
-  for done, key in keys {
-    invariant every i in 0..done {
-      if state.callers.row(keys[i]) is some(usage) { outlook.expects_patterns_in(usage.days) }
-    }
-
-    if state.callers.get(key) is some(usage) { outlook.add_caller(usage.days) }
-  }
-
-  outlook
-}
-
-fn start(edit state: State, name: Str, planned: Plan, now: Moment) -> Phase {
-  claim result is :scheduled(_) or (result is :on_trial(_) and now <= planned.starts + 6h)
-
-  rival = rivals.paused_rival(state, name)
-  if now > planned.latest_start() {
-    why: Setback = if rival is none { :start_missed } else { :rival_still_paused }
-    return try_again(
-      edit state,
-      name,
-      Inconclusive { trial: planned.summary(), why, waited_for: rival },
-      now,
-    )
-  }
-
-  if rival is not none { return :scheduled(planned) }
-  state.note(name, now, :trial_started(planned.summary()))
-  :on_trial(Trial { plan: planned })
-}
-
-fn go_on(
-  edit state: State,
-  name: Str,
-  service: Service,
-  take trial: Trial,
-  last: Moment,
-  now: Moment,
-  paused: Duration?,
-) -> Phase {
-  claim paused is not none
-    or coverage.has_no_date_between((old trial).plan, last, now)
-    or (result is :scheduled(again) and again.stage == (old trial).plan.stage)
-
-  if rivals.stuck_rival(state, name) is some(rival) {
-    outcome = Inconclusive {
-      trial: trial.plan.summary(),
-      why: :rival_still_paused,
-      waited_for: rival,
-    }
-
-    return try_again(edit state, name, outcome, now)
-  }
-
-  match trial.record(last, now, paused) {
-    :undecided => :on_trial(trial)
-    :inconclusive(why) => {
-      try_again(edit state, name, Inconclusive { trial: trial.plan.summary(), why }, now)
-    }
-    :passed => {
-      pass = Pass { trial: trial.plan.summary(), paused_seconds: trial.paused.seconds() }
-      state.note(name, now, :trial_passed(pass))
-      if trial.plan.stage.next() is some(stage) { return schedule(edit state, name, stage, now) }
-      retire(edit state, name, service, now)
-    }
-  }
-}
-
-fn retire(edit state: State, name: Str, service: Service, now: Moment) -> Phase {
-  state.note(name, now, :retired)
-  callers = state.callers.all().under(name).map(row => row.value().summary(row.key().1))
-  number = state.retirements.count_under(name) + 1
-  state.retirements.insert((name, number), Retirement {
-    retired_at: now,
-    description: service.description,
-    watched: service.watch.watched,
-    quiet: service.watch.quiet,
-    callers,
-    history_size: state.history.count_under(name),
-  })
-
-  state.write_evidence_file(name, number)
-  :retired
-}
-
-fn try_again(edit state: State, name: Str, outcome: Inconclusive, now: Moment) -> Phase {
-  state.note(name, now, :trial_inconclusive(outcome))
-  state.note_dropped_plan(name)
-  schedule(edit state, name, outcome.trial.stage, now)
-}
-
 // Returns the note for a hold, if one of these uses may have found the service switched off.
 fn reason_to_hold(state: State, name: Str, service: Service, calls: [Use]) -> Text? {
   if switch_offs.first_missed(state, name, service.off_since, calls) is some(missed) {
@@ -385,7 +209,7 @@ fn after_call(edit state: State, name: Str, phase: Phase, reason: Text?, now: Mo
   }
 
   note = reason else {
-    note_interruption(edit state, name, phase, now)
+    trials.note_interruption(edit state, name, phase, now)
     return if phase is :held { :held } else { :observing }
   }
 
@@ -397,15 +221,6 @@ fn after_call(edit state: State, name: Str, phase: Phase, reason: Text?, now: Mo
   hold = Hold { kind: :call, by: none, note, placed_at: now }
   add_hold(edit state, name, phase, "call-{state.history.count_under(name)}", hold)
   :held
-}
-
-fn note_interruption(edit state: State, name: Str, phase: Phase, now: Moment) {
-  if phase.plan() is some(planned) {
-    state.note(name, now, :trial_canceled(planned.summary()))
-    state.note_dropped_plan(name)
-  }
-
-  if phase is :retired { state.note(name, now, :restored) }
 }
 
 fn record_calls(edit state: State, name: Str, calls: [Use]) {
@@ -441,7 +256,7 @@ pub fn place_hold(edit state: State, name: Str, id: Str, hold: Hold) {
 fn add_hold(edit state: State, name: Str, phase: Phase, id: Str, hold: Hold) {
   state.holds.insert((name, id), hold)
   state.note(name, hold.placed_at, :hold_placed(hold))
-  note_interruption(edit state, name, phase, hold.placed_at)
+  trials.note_interruption(edit state, name, phase, hold.placed_at)
 }
 
 // Once its last hold is gone, a service has to be quiet again, as if it had just been used.
@@ -476,7 +291,7 @@ pub fn expect_use(
   state.note(name, now, :expected_use_added(summary))
 
   var service = state.service(name)
-  note_interruption(edit state, name, service.phase, now)
+  trials.note_interruption(edit state, name, service.phase, now)
   if service.phase is not :held { service.phase = :observing }
   state.services.put(name, service)
   summary
