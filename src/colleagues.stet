@@ -10,8 +10,8 @@ import ./accounts { person_in }
 import ./expectations
 import ./expected_use { ExpectedUseSummary }
 import ./hold { Hold, Kind, Note, Person }
+import ./holds
 import ./inventory { Wanted }
-import ./lifecycle
 import ./state { State, database }
 import ./usage { day_of }
 
@@ -60,7 +60,7 @@ fn place(caller: SignedIn<Text>, request: Request, name: Str, kind: Kind, note: 
     tx.allow_when_full()
     id = tx.new_id()
     hold = Hold { kind, by: person_in(tx), note, placed_at: tx.now }
-    lifecycle.place_hold(edit state, name, id, hold)
+    holds.place(edit state, name, id, hold)
     http.json_of(201, HoldView { id, hold })
   })
 }
@@ -89,7 +89,7 @@ fn lift(caller: SignedIn<Text>, request: Request, name: Str, id: Str) -> Respons
       fail error.forbidden("only whoever placed a hold, or the successor, can lift it")
     }
 
-    lifecycle.lift_hold(edit state, name, id, person_in(tx), tx.now)
+    holds.lift(edit state, name, id, person_in(tx), tx.now)
     http.empty(204)
   })
 }
@@ -121,7 +121,7 @@ fn add_expected_use(
 
     tx.allow_when_full()
     id = tx.new_id()
-    added = lifecycle.expect_use(edit state, name, id, date, person_in(tx), new.note, tx.now)
+    added = expectations.add(edit state, name, id, date, person_in(tx), new.note, tx.now)
     http.json_of(201, added)
   })
 }

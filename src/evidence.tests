@@ -1,6 +1,7 @@
 import ./dates { day_at, moment_at }
 import ./fleet { Fleet }
 import ./hold { Person }
+import ./holds
 import ./lifecycle { Report }
 import ./usage { Use }
 
@@ -123,8 +124,8 @@ fn file_after_objections(count: Int) -> Text {
   note = "{Char(u8(1))}".repeat(2_000)  // Each of these takes six bytes to quote.
   hold = Hold { kind: :objection, by: eve, note, placed_at: fleet.now }
   for _ in 0..count {
-    lifecycle.place_hold(edit fleet.state, "fax", "1", hold)
-    lifecycle.lift_hold(edit fleet.state, "fax", "1", eve, fleet.now)
+    holds.place(edit fleet.state, "fax", "1", hold)
+    holds.lift(edit fleet.state, "fax", "1", eve, fleet.now)
   }
 
   for _ in 0..24 * 200 {

@@ -1,10 +1,12 @@
 // Keeps track of the expected uses that each service is waiting for.
-import ./expected_use { ExpectedUse, ExpectedUseSummary, days_either_side, window_of }
+import time { DayNumber }
+import ./expected_use { Addition, ExpectedUse, ExpectedUseSummary, days_either_side, window_of }
 import ./history { Removal }
-import ./hold { Person }
+import ./hold { Note, Person }
 import ./patterns
 import ./silences
 import ./state { State }
+import ./trials
 import ./usage { Use, day_of, unidentified }
 import ./watch { Watch }
 
@@ -24,6 +26,31 @@ pub fn summary_with_note(
   some(:expected_use_added(first)) = state.history.get((name, added.history_position))?.event
     else panic("the history has its addition")
   ExpectedUseSummary { ..entry.summary(id), note: first.note }
+}
+
+// Unlike a hold, this costs the service none of its quiet time.
+pub fn add(
+  edit state: State,
+  name: Str,
+  id: Str,
+  date: DayNumber,
+  by: Person,
+  note: Note,
+  now: Moment,
+) -> ExpectedUseSummary {
+  require state.service(name).phase is not :retired
+
+  added = Addition { by, added_at: now, history_position: state.history.count_under(name) }
+  entry = ExpectedUse { date, source: :colleague(added) }
+  summary = ExpectedUseSummary { ..entry.summary(id), note }
+  state.expected_uses.insert((name, id), entry)
+  state.note(name, now, :expected_use_added(summary))
+
+  var service = state.service(name)
+  trials.note_interruption(edit state, name, service.phase, now)
+  if service.phase is not :held { service.phase = :observing }
+  state.services.put(name, service)
+  summary
 }
 
 pub fn remove(edit state: State, name: Str, id: Str, by: Person, now: Moment) {

@@ -6,6 +6,7 @@ import ./accounts { successor_role }
 import ./dates { moment_at }
 import ./expectations
 import ./hold { Hold, Kind, Note, Person }
+import ./holds
 import ./intervals
 import ./lifecycle { Report }
 import ./service { CheckInSeconds, Order, Service }
@@ -102,21 +103,21 @@ pub fn Fleet.object(edit self, name: Str) { @place_hold(name, :objection, "") }
 pub fn Fleet.place_hold(edit self, name: Str, kind: Kind, note: Note) {
   before = copy @state
   hold = Hold { kind, by: ann(), note, placed_at: @now }
-  lifecycle.place_hold(edit @state, name, "{@state.history.size()}", hold)
+  holds.place(edit @state, name, "{@state.history.size()}", hold)
   @expect_rules_kept(before)
 }
 
 pub fn Fleet.lift_holds(edit self, name: Str) {
   for (_, id) in @state.holds.all().under(name).keys() {
     before = copy @state
-    lifecycle.lift_hold(edit @state, name, id, ann(), @now)
+    holds.lift(edit @state, name, id, ann(), @now)
     @expect_rules_kept(before)
   }
 }
 
 pub fn Fleet.expect_use(edit self, name: Str, date: DayNumber) {
   before = copy @state
-  _ = lifecycle.expect_use(edit @state, name, "{@state.history.size()}", date, ann(), "", @now)
+  _ = expectations.add(edit @state, name, "{@state.history.size()}", date, ann(), "", @now)
   @expect_rules_kept(before)
 }
 
