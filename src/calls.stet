@@ -14,10 +14,8 @@ pub fn handle(edit state: State, name: Str, service: Service, calls: [Use], now:
   proved require if state.services.row(name)?.off_since is some(from) { service.off_since == from }
   claim result is :held or (result is :observing and service.phase is not :held)
   claim identical(state.services, (old state).services)
-  claim every other: (Text, Text) {
-    if other.0 != name { state.callers.row(other) == (old state).callers.row(other) }
-  }
-
+  claim state.leaves_others_alone(old state, name)
+  claim state.keeps_holds_of(old state) and state.keeps_history_of(old state)
   claim result is :held or identical(state.holds, (old state).holds)
   claim every call in calls {
     if (old state).was_off_at(name, call.at) {
@@ -27,19 +25,6 @@ pub fn handle(edit state: State, name: Str, service: Service, calls: [Use], now:
 
   claim if not calls.is_empty() and service.may_miss_calls() {
     state.holds.count_in(:under(name)) > 0
-  }
-
-  claim every key: (Text, Text) {
-    if key.0 != name or (old state).holds.row(key) is not none {
-      state.holds.row(key) == (old state).holds.row(key)
-    }
-  }
-
-  claim state.keeps_history_of(old state)
-  claim every key: (Text, Text) {
-    if key.0 != name {
-      state.expected_uses.row(key) == (old state).expected_uses.row(key)
-    }
   }
 
   claim every key: (Text, Text) {
@@ -59,16 +44,7 @@ pub fn handle(edit state: State, name: Str, service: Service, calls: [Use], now:
 }
 
 fn record(edit state: State, name: Str, calls: [Use]) {
-  claim every other: (Text, Text) {
-    if other.0 != name { state.callers.row(other) == (old state).callers.row(other) }
-  }
-
-  claim every other: Text {
-    if other != name {
-      state.callers.count_in(:under(other)) == (old state).callers.count_in(:under(other))
-    }
-  }
-
+  claim state.leaves_others_alone(old state, name)
   claim every call in calls { state.knows_caller(name, call.caller) }
 
   for call in calls {
@@ -97,11 +73,7 @@ fn reason_to_hold(state: State, name: Str, service: Service, calls: [Use]) -> Te
 fn after_call(edit state: State, name: Str, phase: Phase, reason: Text?, now: Moment) -> Phase {
   claim result is :observing | :held
   claim if reason is not none { result is :held and state.holds.count_in(:under(name)) > 0 }
-  claim every key: (Text, Text) {
-    if key.0 != name or (old state).holds.row(key) is not none {
-      state.holds.row(key) == (old state).holds.row(key)
-    }
-  }
+  claim state.leaves_others_alone(old state, name) and state.keeps_holds_of(old state)
 
   note = reason else {
     trials.note_interruption(edit state, name, phase, now)

@@ -62,11 +62,7 @@ pub fn remove(edit state: State, name: Str, id: Str, by: Person, now: Moment) {
 
 // Replaces the entries of these uses' callers. The uses have to be on record already.
 pub fn renew(edit state: State, name: Str, calls: [Use], now: Moment) {
-  claim every key: (Text, Text) {
-    if key.0 != name or (old state).expected_uses.row(key)?.source is some(:colleague(_)) {
-      state.expected_uses.row(key) == (old state).expected_uses.row(key)
-    }
-  }
+  claim state.leaves_others_alone(old state, name) and state.keeps_colleagues_entries_of(old state)
 
   callers = calls.map(call => {
     if state.callers.has((name, call.caller)) { call.caller } else { unidentified }
@@ -77,11 +73,7 @@ pub fn renew(edit state: State, name: Str, calls: [Use], now: Moment) {
 
 // An entry that would come out the same is left alone, so a busy caller's ids stay usable.
 fn renew_caller(edit state: State, name: Str, caller: Str, now: Moment) {
-  claim every key: (Text, Text) {
-    if key.0 != name or (old state).expected_uses.row(key)?.source is some(:colleague(_)) {
-      state.expected_uses.row(key) == (old state).expected_uses.row(key)
-    }
-  }
+  claim state.leaves_others_alone(old state, name) and state.keeps_colleagues_entries_of(old state)
 
   usage = state.callers.get((name, caller)) else panic("the caller is on record")
   found = patterns.find(usage.days).patterns.filter(pattern => pattern.rhythm is not :weekly(_))

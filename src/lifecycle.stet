@@ -14,32 +14,13 @@ import ./usage { Use }
 pub data Report { since: Moment?, is_paused: Bool, calls: List<Use> }
 
 pub fn check_in(edit state: State, name: Str, report: Report, now: Moment) -> Order {
-  // A use counts even if it's been reported before, and so changes no caller's row.
-  claim if not report.calls.is_empty() {
-    result is :run and state.services.row(name) is some(used) and progress.is_back_at_start(used)
-  }
-
-  claim every call in report.calls {
-    if (old state).was_off_at(name, call.at) { state.is_held(name) }
-  }
-
-  claim every call in report.calls { state.knows_caller(name, call.caller) }
+  // Rule 1: a check-in obeys every hold, and lifts none.
   claim if (old state).respects_holds() and (old state).has_hold(name) { result is :run }
-  claim every key: (Text, Text) {
-    if (old state).holds.row(key) is some(hold) { state.holds.row(key) == hold }
-  }
+  claim state.keeps_holds_of(old state)
 
-  claim if (old state).keeps_trials_apart() { state.keeps_trials_apart() }
-  claim state.starts_trials_apart(old state)
-  claim if result is :pause { not state.has_stuck_rival(name) }
-  claim if state.services.row(name)?.phase is some(:on_trial(trial)) {
-    now - trial.plan.starts - trial.paused <= 12h
-  }
-
-  claim if (old state).plans_for_patterns() { state.plans_for_patterns() }
+  // Rule 2: a service waits for its expected uses. An entry only goes if it's missed (rule 3), or
+  // else a use replaces a pattern's or comes within a colleague's window.
   claim if (old state).awaits_expected_uses() { state.awaits_expected_uses() }
-
-  // An entry is missed, or else a use replaces a pattern's or comes within a colleague's window.
   claim every key: (Text, Text) {
     if (old state).expected_uses.row(key) is some(entry) and state.expected_uses.row(key) is none {
       key.0 == name
@@ -51,7 +32,8 @@ pub fn check_in(edit state: State, name: Str, report: Report, now: Moment) -> Or
     }
   }
 
-  // The store can't see `since`, by which the agent says that it has missed nothing.
+  // Rule 3: nothing counts without `since`, by which the agent says that it has missed nothing. The
+  // store's rules can't see it.
   claim if (old state).services.row(name) is some(was)
       and state.services.row(name) is some(after)
       and not (report.since is some(since)
@@ -60,13 +42,23 @@ pub fn check_in(edit state: State, name: Str, report: Report, now: Moment) -> Or
     progress.counts_nothing(was, after)
   }
 
+  // Rule 4: callers are recorded, and no service is paused beside a rival that's on trial or stuck.
+  claim every call in report.calls { state.knows_caller(name, call.caller) }
+  claim if (old state).keeps_trials_apart() { state.keeps_trials_apart() }
+  claim state.starts_trials_apart(old state)
+  claim if result is :pause { not state.has_stuck_rival(name) }
   claim if (old state).services.row(name) is some(was) and state.services.row(name) is some(after) {
     progress.settles_stuck(was, after) and after.is_stuck == state.has_stuck(name)
   }
 
-  // The store's rules ask the same of every change. Stating them here keeps their proofs short.
-  claim if state.services.row(name) is some(after) {
-    coverage.watches_likely_dates((old state).services.row(name), after, now)
+  // Rule 5: a use starts the trials over, and holds a service that it may have found off. It counts
+  // even if it's been reported before, and so changes no caller's row.
+  claim if not report.calls.is_empty() {
+    result is :run and state.services.row(name) is some(used) and progress.is_back_at_start(used)
+  }
+
+  claim every call in report.calls {
+    if (old state).was_off_at(name, call.at) { state.is_held(name) }
   }
 
   claim if not report.calls.is_empty()
@@ -74,7 +66,21 @@ pub fn check_in(edit state: State, name: Str, report: Report, now: Moment) -> Or
     state.holds.count_in(:under(name)) > 0
   }
 
+  // Rule 6: a last trial has a date for every pattern.
+  claim if (old state).plans_for_patterns() { state.plans_for_patterns() }
+
+  // Rule 7: no trial goes on once it has lost more than 12 hours.
+  claim if state.services.row(name)?.phase is some(:on_trial(trial)) {
+    now - trial.plan.starts - trial.paused <= 12h
+  }
+
+  // The other claims only help proofs. These four repeat what the store's rules ask of every
+  // change, which keeps those proofs short.
   claim state.keeps_history_of(old state) and state.keeps_owners_of(old state)
+  claim if state.services.row(name) is some(after) {
+    coverage.watches_likely_dates((old state).services.row(name), after, now)
+  }
+
   claim if (old state).services.row(name) is some(was) and state.services.row(name) is some(after) {
     silences.are_recorded(old state, state, name, was.watch, after.watch, now)
   }
@@ -84,6 +90,7 @@ pub fn check_in(edit state: State, name: Str, report: Report, now: Moment) -> Or
     state.retirements.count_in(:under(name)) > (old state).retirements.count_in(:under(name))
   }
 
+  // These three tell the callers' proofs what's left alone, and what's saved.
   claim if report.calls.is_empty() { identical(state.callers, (old state).callers) }
   claim state.services.differs_only_at((old state).services, name)
   claim state.services.row(name) is some(after)

@@ -140,6 +140,36 @@ pub spec fn State.awaits_expected_uses(self) -> Bool {
   }
 }
 
+// Every service but this one has the callers, holds and expected uses that it had `before`.
+pub spec fn State.leaves_others_alone(self, before: State, name: Str) -> Bool {
+  every key: (Text, Text) {
+    if key.0 != name {
+      @callers.row(key) == before.callers.row(key)
+        and @holds.row(key) == before.holds.row(key)
+        and @expected_uses.row(key) == before.expected_uses.row(key)
+    }
+  }
+    and every other: Text {
+      if other != name {
+        @callers.count_in(:under(other)) == before.callers.count_in(:under(other))
+      }
+    }
+}
+
+pub spec fn State.keeps_holds_of(self, before: State) -> Bool {
+  every key: (Text, Text) {
+    if before.holds.row(key) is some(hold) { @holds.row(key) == hold }
+  }
+}
+
+pub spec fn State.keeps_colleagues_entries_of(self, before: State) -> Bool {
+  every key: (Text, Text) {
+    if before.expected_uses.row(key)?.source is some(:colleague(_)) {
+      @expected_uses.row(key) == before.expected_uses.row(key)
+    }
+  }
+}
+
 // Each colleague's entry that's still open has the date and the owner that it had `before`.
 pub spec fn State.keeps_owners_of(self, before: State) -> Bool {
   every key: (Text, Text) {
