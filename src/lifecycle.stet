@@ -127,6 +127,7 @@ pub fn check_in(edit state: State, name: Str, report: Report, now: Moment) -> Or
     }
   }
 
+  prove if state.has_on_trial(name) { identical(state.callers, (old state).callers) }
   prove if (old state).keeps_trials_apart() and state.has_on_trial(name) {
     every other: Text {
       if other != name and state.has_on_trial(other) { not state.share_a_caller(name, other) }

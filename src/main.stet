@@ -1,21 +1,23 @@
 // Retires forgotten services through observation and progressively longer trial shutdowns.
 //
-// What keeps each rule of NOTES.md:
-// 1. A hold keeps a service running. See the claims of `colleagues.place` and
-//    `agents.answer_check_in`, and `State.respects_holds`.
-// 2. So does an expected use, and not just anyone removes it. See `State.awaits_expected_uses` and
-//    the claims of `lifecycle.check_in`.
-// 3. Silence is no evidence. See progress.stet, and the claims of `expectations.settle`.
-// 4. Related services' trials are kept apart. See `State.keeps_trials_apart`,
-//    `State.starts_trials_apart` and `State.has_stuck_rival`.
-// 5. A call in a switch-off holds the service, however late it's reported. See the claims of
-//    `agents.answer_check_in`, and `progress.records_switch_off`.
-// 6. No trial or likely date is skipped, and a plan only moves up whole. See progress.stet,
-//    coverage.stet and `State.plans_for_patterns`.
+// What keeps each rule of NOTES.md. The files in rules/ check every change to the store, and the
+// claims cover what the store can't see, such as a check-in's uses and its answer.
+// 1. A hold keeps a service running. See rules/holds.stet, and the claims of `colleagues.place` and
+//    `agents.answer_check_in`.
+// 2. So does an expected use, and not just anyone removes it. See rules/expected_uses.stet, and the
+//    claims of `lifecycle.check_in`.
+// 3. Silence is no evidence. See rules/silence.stet, and the claims of `lifecycle.check_in` and
+//    `expectations.settle`.
+// 4. Related services, which the code calls rivals, are kept apart. See rules/rivals.stet, and the
+//    claims of `agents.answer_check_in`.
+// 5. A call in a switch-off holds the service, however late it's reported. See rules/calls.stet,
+//    and the claims of `agents.answer_check_in`.
+// 6. No trial or likely date is skipped, and a plan only moves up whole. See rules/trials.stet.
 // 7. A trial that has lost too much time ends. See the claims of `agents.answer_check_in`.
-// 8. Every retirement has its evidence, which never changes. See `State.rules`.
-// 9. Only the successor changes an interval, and nothing changes with it. See `State.rules` and the
-//    claim in `inventory.change_interval`.
+// 8. Every retirement has its evidence, which never changes. See rules/evidence.stet, and the
+//    claims of `retirements.download`.
+// 9. Only the successor changes an interval, and nothing changes with it. See rules/intervals.stet,
+//    and the claim in `inventory.change_interval`.
 // 10. Other calls hide no job. This is only tested, on drawn logs, in patterns.tests.
 // 11. No caller's name gets a check-in refused. This is only tested, in agents.tests.
 

@@ -1,5 +1,5 @@
-// These tests break each rule in `State.rules` on purpose. The routes never do, so nothing else
-// would notice if a rule were weakened or removed.
+// These tests break each of the store's rules (rules/) on purpose. The routes never do, so nothing
+// else would notice if a rule were weakened or removed.
 import ./dates { day_at, moment_at }
 import ./expected_use { Addition }
 import ./fleet { Fleet }
