@@ -23,9 +23,7 @@ pub fn handle(edit state: State, name: Str, service: Service, calls: [Use], now:
     }
   }
 
-  claim if not calls.is_empty() and service.may_miss_calls() {
-    state.holds.count_in(:under(name)) > 0
-  }
+  claim if not calls.is_empty() and service.may_be_off() { state.holds.count_in(:under(name)) > 0 }
 
   claim every key: (Text, Text) {
     if (old state).expected_uses.row(key) is some(entry) and entry.source is :colleague(_) {
@@ -63,7 +61,7 @@ fn reason_to_hold(state: State, name: Str, service: Service, calls: [Use]) -> Te
     return "Called by {missed.who()} while switched off."
   }
 
-  if not service.may_miss_calls() { return none }
+  if not service.may_be_off() { return none }
   first = try calls.first()
   "A use by {first.who()} on {time.date(first.at)} was reported during a switch-off."
 }

@@ -2,6 +2,7 @@
 // that doesn't.
 import ./calls
 import ./coverage
+import ./earlier_releases
 import ./expectations
 import ./progress
 import ./service { Order }
@@ -99,7 +100,7 @@ pub fn check_in(edit state: State, name: Str, report: Report, now: Moment) -> Or
     and result == after.phase.order()
 
   var service = state.service(name)
-  switch_offs.fill_in_from_history(edit service, name, state.history)
+  earlier_releases.date_switch_off(edit service, name, state.history)
   last = service.watch.last_check_in else now
   vouched = service.watch.vouched_time(report.since, now, service.silence_limit())
   paused = if service.is_paused and report.is_paused { vouched } else { none }

@@ -32,6 +32,7 @@ import server/saved_state
 import ./accounts { successor_role }
 import ./agents
 import ./colleagues
+import ./earlier_releases
 import ./inventory
 import ./retirements
 import ./state { database }
@@ -66,7 +67,7 @@ fn main() {
   options = saved_state.Options { max_change_bytes: 256 << 20 }
   with saved_state.Store = database.open(options) {
     members.add_admin_from_env("ADMIN_NAME", "ADMIN_PASSWORD", database, successor_role)
-    retirements.save_missing_files()
+    earlier_releases.save_missing_evidence()
     cores.each(config.core_count(port), _ => {
       http.serve(
         host,

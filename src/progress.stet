@@ -1,5 +1,5 @@
-// How one change may move a service toward retirement. These are the store's rules, which check
-// what lifecycle.stet does, and so they share none of its decisions.
+// How one change may move a service toward retirement. The store's rules ask these of every change,
+// to check what a check-in does, and so they share none of its decisions.
 import ./plan { Stage }
 import ./service { Service }
 import ./trial { Trial }
@@ -91,11 +91,20 @@ pub fn tracks_pause(before: Service?, service: Service, now: Moment) -> Bool {
   before?.owes_resume != true or (is_check_in and not service.is_paused)
 }
 
+// An earlier release began its switch-off, and saved neither the date nor the agent's last answer.
+// The next two rules need those, so they ask less until a check-in has filled them in.
+fn has_undated_switch_off(service: Service) -> Bool {
+  service.owes_resume and service.off_since is none
+}
+
 // A switch-off is dated as it begins, keeps that date, and is `added` to the record as it ends.
 pub fn records_switch_off(before: Service?, service: Service, added: Span?, now: Moment) -> Bool {
-  if before?.owes_resume != true { return not service.owes_resume or service.off_since == now }
-  from = before?.off_since else return true  // An earlier release began it.
-  if service.owes_resume { service.off_since == from } else { added == Span { from, until: now } }
+  match before {
+    some(was) if has_undated_switch_off(was) => true
+    some(was) if was.owes_resume and service.owes_resume => service.off_since == was.off_since
+    some(was) if was.owes_resume => added?.from == was.off_since and added?.until == now
+    else => not service.owes_resume or service.off_since == now
+  }
 }
 
 // After a check-in, a service is stuck if it's still in a switch-off, says that it's paused, and
@@ -103,9 +112,8 @@ pub fn records_switch_off(before: Service?, service: Service, added: Span?, now:
 pub fn settles_stuck(was: Service, service: Service) -> Bool {
   is_told_to_run = service.phase is not :on_trial(_) and service.phase is not :retired
   if service.was_told_to_run != is_told_to_run { return false }
-  if was.owes_resume and was.off_since is none { return true }  // An earlier release answered it.
-  service.is_stuck
-    == (was.owes_resume and service.is_paused and was.was_told_to_run and is_told_to_run)
+  is_stuck = was.owes_resume and service.is_paused and was.was_told_to_run and is_told_to_run
+  has_undated_switch_off(was) or service.is_stuck == is_stuck
 }
 
 pub fn tracks_stuck(was: Service, service: Service, now: Moment) -> Bool {

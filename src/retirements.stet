@@ -2,7 +2,6 @@
 import error
 import json { Json }
 import server/http { Request, Response, SignedIn }
-import server/rules
 import server/saved_state
 import server/verbs { Verbs }
 import ./inventory { Wanted }
@@ -44,18 +43,4 @@ fn download(_: SignedIn<Text>, request: Request, name: Str, number: Int) -> Resp
   })
 
   http.text(200, file).as_attachment("{name}-evidence-{number}.txt")
-}
-
-// The first release saved no files, and wrote one up for each download. This saves those. If it
-// can't, the server still starts, since a service may be waiting to be restored.
-pub fn save_missing_files() {
-  for (name, number) in database.state().retirements.all().keys() {
-    if database.state().evidence_files.has((name, number)) { continue }
-    database.change(
-      rules.no_caller(),
-      (state, _) => state.write_evidence_file(name, number),
-    ) catch e {
-      Log.line("couldn't save evidence {number} for {name}, and will try at the next start: {e}")
-    }
-  }
 }

@@ -32,10 +32,9 @@ pub fn reserved_times(state: State, name: Str) -> List<Span> {
   spans
 }
 
-// Whether a rival has given up a plan, after the first `drops_seen` that anyone did. That's none
-// for a plan from an earlier release, which didn't count them.
-pub fn may_have_freed_time(state: State, name: Str, drops_seen: Int?) -> Bool {
-  others = state.dropped_plans.all().from(drops_seen else return true).values()
+// Whether a rival has given up a plan, after the first `drops_seen` that anyone did.
+pub fn may_have_freed_time(state: State, name: Str, drops_seen: Int) -> Bool {
+  others = state.dropped_plans.all().from(drops_seen).values()
   Set.of(others).any(other => are_rivals(state, name, other))
 }
 
@@ -50,7 +49,7 @@ pub fn paused_rival(state: State, name: Str) -> Text? {
   }
 
   for (other, service) in state.services.all().to_list() {
-    if service.may_be_paused() and are_rivals(state, name, other) { return other }
+    if service.keeps_rivals_waiting() and are_rivals(state, name, other) { return other }
   }
 
   none

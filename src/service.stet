@@ -59,12 +59,20 @@ pub data Service {
   check_in_seconds: CheckInSeconds,
   watch: Watch = Watch {},
   phase: Phase = :observing,
-  is_paused: Bool = false,        // as its agent last reported
-  owes_resume: Bool = false,      // from an order to switch it off until it's seen running again
-  off_since: Moment? = none,      // when that order was given
+  is_paused: Bool = false,  // as its agent last reported
+
+  // A switch-off lasts from an order to switch it off until it's seen running again. `owes_resume`
+  // says whether one is open, and `off_since` when it began. They can't be one optional, since
+  // earlier releases saved only the first. Such a switch-off has no date until its next check-in,
+  // when earlier_releases.stet finds one in the history.
+  owes_resume: Bool = false,
+  off_since: Moment? = none,
   was_told_to_run: Bool = false,  // at its last check-in, whatever its phase has become since
   is_stuck: Bool = false,         // It has stayed off after an order to run.
-  drops_seen: Int? = none,        // how many of the State's `dropped_plans` its plan allows for
+
+  // How many of the State's `dropped_plans` its plan allows for. It's none until it checks in with
+  // a release that counts them.
+  drops_seen: Int? = none,
   untold_change: UntoldChange? = none,
 }
 
@@ -91,11 +99,9 @@ pub fn Service.is_ready_for_trials(self) -> Bool {
   @watch.watched >= observation and @watch.quiet >= quiet_needed
 }
 
-// Whether a trial may still have the service paused.
-pub fn Service.may_be_paused(self) -> Bool {
-  @phase is :on_trial(_) or (@owes_resume and @phase is not :retired)
-}
+// Whether our orders may have had it switched off at any time since its last check-in. A pause
+// outlasts its trial, and a check-in doesn't say when it ended.
+pub fn Service.may_be_off(self) -> Bool { @phase.order() is not :run or @owes_resume }
 
-// Whether the uses in its next check-in may have found the service switched off. A pause outlasts
-// its trial, and a check-in doesn't say when it ended.
-pub fn Service.may_miss_calls(self) -> Bool { @phase.order() is not :run or @owes_resume }
+// A rival's trial waits until this service is running again, which a retired one won't be.
+pub fn Service.keeps_rivals_waiting(self) -> Bool { @may_be_off() and @phase is not :retired }

@@ -1,7 +1,6 @@
 // Keeps track of when each service was switched off. A switch-off lasts from the check-in that's
 // answered `pause` or `retire` to the one that reports the service running and is answered `run`,
 // both included.
-import ./history { History }
 import ./service { Service }
 import ./state { State }
 import ./usage { Use }
@@ -35,31 +34,4 @@ pub fn first_missed(state: State, name: Str, off_since: Moment?, calls: [Use]) -
     (off_since is some(from) and from <= call.at)
       or ended.any(span => span.from <= call.at <= span.until)
   })
-}
-
-// Earlier releases saved neither the start of a switch-off nor the agent's last answer. One that
-// they left open is taken to have begun with the latest trial. The walk goes backward, so the
-// answer is settled by the first hold or plan after that, which is what ended the trial or the
-// retirement.
-pub fn fill_in_from_history(edit service: Service, name: Str, history: History) {
-  claim if not (old service).owes_resume or (old service).off_since is not none {
-    identical(service, old service)
-  }
-
-  if not service.owes_resume or service.off_since is not none { return }
-  for row in history.all().under(name).reversed() {
-    entry = row.value()
-    match entry.event {
-      :trial_started(_) => {
-        service.off_since = entry.at
-        return
-      }
-      :trial_scheduled(_) => service.was_told_to_run = true
-      :hold_placed(hold) => {
-        has_checked_in_since = service.watch.last_check_in is some(last) and last > entry.at
-        service.was_told_to_run = hold.kind is :call or has_checked_in_since
-      }
-      else => {}
-    }
-  }
 }

@@ -1,5 +1,6 @@
 // Takes a service through its trials: plans each one, starts it, ends it, and retires the service.
 import ./coverage
+import ./earlier_releases
 import ./evidence { Retirement }
 import ./history { Inconclusive, Pass }
 import ./plan { Outlook, Plan, Stage }
@@ -44,9 +45,8 @@ pub fn advance(
       schedule(edit state, name, :one_hour, now)
     }
     :scheduled(planned) if now >= planned.starts => start(edit state, name, planned, now)
-    :scheduled(planned) if rivals.may_have_freed_time(state, name, service.drops_seen) => {
+    :scheduled(planned) if may_move_up(state, name, service) =>
       move_up(edit state, name, planned, now)
-    }
     :on_trial(trial) => go_on(edit state, name, service, copy trial, last, now, paused)
     else => service.phase
   }
@@ -59,6 +59,11 @@ fn schedule(edit state: State, name: Str, stage: Stage, now: Moment) -> Phase {
   chosen = plan.choose(stage, outlook, now + notice, rivals.reserved_times(state, name))
   state.note(name, now, :trial_scheduled(chosen.summary()))
   :scheduled(chosen)
+}
+
+fn may_move_up(state: State, name: Str, service: Service) -> Bool {
+  earlier_releases.may_have_left_room(service)
+    or (service.drops_seen is some(seen) and rivals.may_have_freed_time(state, name, seen))
 }
 
 // The last trial's length depends on which of its dates comes first, so a sooner one may have to be
