@@ -1,6 +1,7 @@
 import random
 import time { Date }
 import ./dates { day_at }
+import ./rhythm { Cadence }
 
 fn days_at(dates: Str) -> List<DayNumber> { dates.words().map(date => day_at(date)) }
 
@@ -245,7 +246,8 @@ test "bursts that start a quarter apart give a quarterly pattern on their common
   }
 
   found = rhythms_in(days)
-  fits = starts.map(day => starts.count(other => Rhythm.through(day, :quarterly).falls_on(other)))
+  fits =
+    starts.map(day => starts.count(other => Rhythm.suggested_by(day, :quarterly).falls_on(other)))
   expect found.any(rhythm => {
     rhythm is :quarterly(_, _) and starts.count(day => rhythm.falls_on(day)) == fits.max()
   })
@@ -257,5 +259,5 @@ test "a burst takes 45 days with no call, and a pattern takes starts 84 to 98 da
   found = rhythms_in(first + List.filled_by<DayNumber>(30, day => apart + day))
   expect found.count(rhythm => rhythm is :weekly(_)) == 7
   expect found.filter(rhythm => rhythm is not :weekly(_))
-    == if idle == 45 and 84 <= apart <= 98 { [Rhythm.through(apart, :quarterly)] } else { [] }
+    == if idle == 45 and 84 <= apart <= 98 { [Rhythm.suggested_by(apart, :quarterly)] } else { [] }
 }

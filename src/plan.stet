@@ -83,7 +83,7 @@ pub fn Outlook.add_caller(edit self, days: [DayNumber]) {
   }
 
   for day in found.one_offs {
-    if last - day <= 92 { @suspected.add(Rhythm.through(day, :quarterly)) }
+    if last - day <= 92 { @suspected.add(Rhythm.suggested_by(day, :quarterly)) }
   }
 }
 

@@ -56,7 +56,7 @@ test "every plan is long enough, keeps clear, and has its dates well inside" (
 
   outlook = Outlook {
     times_seen: Map.of(seen, rhythm => (rhythm, 1)),
-    suspected: Set.of(suspected.map(day => Rhythm.through(day, :quarterly))),
+    suspected: Set.of(suspected.map(day => Rhythm.suggested_by(day, :quarterly))),
   }
 
   plan = choose(stage, outlook, earliest, taken)

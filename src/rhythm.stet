@@ -11,25 +11,26 @@ pub type Rhythm = weekly(Weekday) | monthly(time.Day) | quarterly(MonthOfQuarter
 
 fn month_of_quarter(date: Date) -> MonthOfQuarter { (date.month - 1) % 3 + 1 }
 
-// Returns the rhythm that a use on this day suggests. A month's last day suggests month ends.
-pub fn Rhythm.through(day: DayNumber, cadence: Cadence) -> Rhythm {
+// Returns the one rhythm that a use on this day suggests. A month's last day suggests month ends.
+pub fn Rhythm.suggested_by(day: DayNumber, cadence: Cadence) -> Rhythm {
   date = Date.from_day_number(day)
-  Rhythm.on(date, if date == date.with_day(31) { 31 } else { date.day }, cadence)
+  Rhythm.with_day_of_month(date, if date == date.with_day(31) { 31 } else { date.day }, cadence)
 }
 
-// Returns the rhythms that fall on this day. The end of a short month has several.
-pub fn Rhythm.all_through(day: DayNumber, cadence: Cadence) -> List<Rhythm> {
+// Returns every rhythm that falls on this day. April 30 has both the 30th and the last day.
+pub fn Rhythm.all_falling_on(day: DayNumber, cadence: Cadence) -> List<Rhythm> {
   date = Date.from_day_number(day)
   var rhythms = List<Rhythm>()
   for day_of_month in date.day..=31 {
     if date.with_day(day_of_month) != date { break }
-    rhythms.push_unique(Rhythm.on(date, day_of_month, cadence))
+    rhythms.push_unique(Rhythm.with_day_of_month(date, day_of_month, cadence))
   }
 
   rhythms
 }
 
-fn Rhythm.on(date: Date, day_of_month: time.Day, cadence: Cadence) -> Rhythm {
+// The date only gives the weekday, or the month of the quarter.
+fn Rhythm.with_day_of_month(date: Date, day_of_month: time.Day, cadence: Cadence) -> Rhythm {
   match cadence {
     :weekly => :weekly(date.weekday())
     :monthly => :monthly(day_of_month)
