@@ -256,7 +256,7 @@ test "no caller's name and no time keeps a use from being recorded" (
   repeats: u8,
   seconds: WrittenSeconds,
 ) {
-  var fleet = Fleet(["fax"])
+  var fleet = Fleet.nearly_observed(["fax"])
   caller = name.map(part => part.repeat(repeats))
   seen: List<Seen> = [Seen { caller, at: "{Moment.from_seconds(seconds)}" }]
   sent = json.decode_strict<CheckIn>(json.object().put("paused", true).put("uses", seen).finish())
@@ -339,8 +339,8 @@ test "a pattern's expected use outlasts a restart, and only the successor remove
 }
 
 test "a trial goes on through a change of interval, and its next pause is for three of the new" {
-  var fleet = Fleet.registered(["fax"])
-  fleet.run_for(moment_at("2027-04-14T00:00:00Z") - fleet.now)
+  var fleet = Fleet.just_registered(["fax"])
+  fleet.run_to("2027-04-14 00:00")
   :on_trial(trial) = fleet.state.service("fax").phase else panic("it's on trial")
   expect trial.plan.stage == :two_days and trial.plan.starts == moment_at("2027-04-13T15:00:00Z")
 

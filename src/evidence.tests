@@ -10,7 +10,7 @@ fn file_of(fleet: Fleet, number: Int) -> Text {
 }
 
 test "the file sets out the trials, the callers, the holds and the silences" {
-  var fleet = Fleet(["fax"])
+  var fleet = Fleet.nearly_observed(["fax"])
   dates = ["2026-11-10", "2026-12-10", "2027-01-10"]
   calls = List.filled_by(3, i => Use { caller: "pay\nroll", at: moment_at("{dates[i]}T02:00:00Z") })
   _ = fleet.send("fax", Report { ..fleet.faithful_report("fax"), calls })
@@ -67,7 +67,7 @@ test "the file sets out the trials, the callers, the holds and the silences" {
 }
 
 test "the file says what became of each date that a colleague added" {
-  var fleet = Fleet(["fax"])
+  var fleet = Fleet.nearly_observed(["fax"])
   for date in ["2027-03-02", "2027-03-10"] { fleet.expect_use("fax", day_at(date)) }
   _ = fleet.call("fax", "auditors")
   fleet.lift_holds("fax")
@@ -87,7 +87,7 @@ test "the file says what became of each date that a colleague added" {
 }
 
 test "the file says who changed the interval, from what and to what" {
-  var fleet = Fleet(["fax"])
+  var fleet = Fleet.nearly_observed(["fax"])
   fleet.change_interval("fax", 1_200)
   fleet.run_until("fax", "retired")
   file = file_of(fleet, 1)
@@ -95,7 +95,7 @@ test "the file says who changed the interval, from what and to what" {
 }
 
 test "a second file has just the later passes, and says what restored the service" {
-  var fleet = Fleet.registered(["fax"], at: "2027-03-01T00:00:00Z")
+  var fleet = Fleet.just_registered(["fax"], at: "2027-03-01T00:00:00Z")
   fleet.run_until("fax", "retired")
   expect fleet.now == moment_at("2027-10-28T03:00:00Z")
   first = file_of(fleet, 1)
@@ -119,7 +119,7 @@ test "a second file has just the later passes, and says what restored the servic
 // Returns fax's file after this many objections, each with the longest note, and each lifted. It
 // goes around the Fleet, whose check of the rules is slow on so long a history.
 fn file_after_objections(count: Int) -> Text {
-  var fleet = Fleet(["fax"])
+  var fleet = Fleet.nearly_observed(["fax"])
   eve = Person { id: "eve", name: "eve" }
   note = "{Char(u8(1))}".repeat(2_000)  // Each of these takes six bytes to quote.
   hold = Hold { kind: :objection, by: eve, note, placed_at: fleet.now }

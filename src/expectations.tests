@@ -1,22 +1,12 @@
 import json
 import time { Date }
-import ./dates { day_at, moment_at }
+import ./dates { at, day_at }
 import ./fleet { Fleet }
 import ./lifecycle { Report }
 import ./service { Service }
 import ./usage { Use }
 
-// Takes a time such as "2027-01-07 09:00".
-fn at(text: Str) -> Moment { moment_at("{text.replace(" ", "T")}:00Z") }
-
-fn run_to(edit fleet: Fleet, text: Str) { fleet.run_for(at(text) - fleet.now) }
-
 fn use_on(date: Str, caller: Str) -> Use { Use { caller, at: at("{date} 12:00") } }
-
-fn planned(fleet: Fleet, name: Str) -> Text {
-  :scheduled(plan) = fleet.state.service(name).phase else return fleet.status(name)
-  "{plan.stage.name} from {plan.starts}".replace("T", " ").trim_suffix(":00.000Z")
-}
 
 // The types of fax's events from this time on.
 fn events_from(fleet: Fleet, text: Str) -> List<Text> {
@@ -25,11 +15,11 @@ fn events_from(fleet: Fleet, text: Str) -> List<Text> {
 }
 
 test "a colleague's date cancels a plan and frees its time, and the trials later start over" {
-  var fleet = Fleet.registered(["fax", "telex"])
+  var fleet = Fleet.just_registered(["fax", "telex"])
   for name in ["fax", "telex"] { _ = fleet.report(name, [use_on("2026-06-30", "cron")]) }
-  run_to(edit fleet, "2027-06-10 09:00")
-  expect planned(fleet, "fax") == "five_weeks from 2027-06-23 00:00"
-  expect planned(fleet, "telex") == "five_weeks from 2027-09-23 00:00"
+  fleet.run_to("2027-06-10 09:00")
+  expect fleet.planned("fax") == "five_weeks from 2027-06-23 00:00 to 2027-07-28 00:00"
+  expect fleet.planned("telex") == "five_weeks from 2027-09-23 00:00 to 2027-10-28 00:00"
 
   fleet.expect_use("fax", day_at("2028-01-31"))
   expect waiting_until(fleet.state, "fax") == at("2028-02-08 00:00")
@@ -37,15 +27,15 @@ test "a colleague's date cancels a plan and frees its time, and the trials later
   fleet.run_for(24h)
   expect fleet.status("fax") == "observing"
   expect events_from(fleet, "2027-06-10 09:00") == ["expected_use_added", "trial_canceled"]
-  expect planned(fleet, "telex") == "five_weeks from 2027-06-23 00:00"
+  expect fleet.planned("telex") == "five_weeks from 2027-06-23 00:00 to 2027-07-28 00:00"
 
   fleet.remove_expected_uses("fax")
   fleet.tick()
-  expect planned(fleet, "fax") == "one_hour from 2027-06-13 12:00"
+  expect fleet.planned("fax") == "one_hour from 2027-06-13 12:00 to 2027-06-13 13:00"
 }
 
 test "holds and expected uses don't affect each other" {
-  var fleet = Fleet(["fax"])
+  var fleet = Fleet.nearly_observed(["fax"])
   fleet.object("fax")
   for date in ["2027-12-01", "2027-11-01"] { fleet.expect_use("fax", day_at(date)) }
   var removed = copy fleet
@@ -60,7 +50,7 @@ test "holds and expected uses don't affect each other" {
 
 // Ann expects a use on May 31.
 fn awaiting_audit() -> Fleet {
-  var fleet = Fleet.registered(["fax"])
+  var fleet = Fleet.just_registered(["fax"])
   fleet.expect_use("fax", day_at("2027-05-31"))
   fleet
 }
@@ -68,8 +58,6 @@ fn awaiting_audit() -> Fleet {
 fn open_dates(fleet: Fleet) -> List<Text> {
   fleet.state.expected_uses.all().under("fax").map(row => "{row.value().summary("").date}").sorted()
 }
-
-fn notes(fleet: Fleet) -> List<Text> { fleet.state.holds.all().map(row => row.value().note) }
 
 test "a use within a colleague's window closes the entry and holds the service" {
   var fleet = awaiting_audit()
@@ -82,12 +70,12 @@ test "a use within a colleague's window closes the entry and holds the service" 
   fleet.now = when
   _ = fleet.call("fax", "auditors")
   expect fleet.status("fax") == "held" and open_dates(fleet).is_empty()
-  expect notes(fleet) == ["Used by auditors on {date}, as expected."]
+  expect fleet.hold_notes() == ["Used by auditors on {date}, as expected."]
   expect events_from(fleet, "2027-05-24 00:00").count(event => event == "expected_use_came") == 1
 }
 
 test "one hold names the first use in any window, and a second entry closes under it" {
-  var fleet = Fleet(["fax", "telex"])
+  var fleet = Fleet.nearly_observed(["fax", "telex"])
   for date in ["2027-03-02", "2027-03-02", "2027-03-20", "2027-04-20"] {
     for name in ["fax", "telex"] { fleet.expect_use(name, day_at(date)) }
   }
@@ -104,22 +92,23 @@ test "one hold names the first use in any window, and a second entry closes unde
   fleet.now = at("2027-04-20 00:00")
   _ = fleet.call("fax", "auditors")
   expect open_dates(fleet).is_empty() and fleet.state.expected_uses.count_under("telex") == 4
-  expect notes(fleet) == ["", "Used by an unidentified caller on 2027-03-20, as expected."]
+  expect fleet.hold_notes() == ["", "Used by an unidentified caller on 2027-03-20, as expected."]
 }
 
 test "a switch-off's note wins over an expected use's" {
-  var fleet = Fleet(["fax"])
+  var fleet = Fleet.nearly_observed(["fax"])
   fleet.run_until("fax", "on_trial")
   fleet.expect_use("fax", day_at("2027-03-05"))
   _ = fleet.call("fax", "auditors")
-  expect notes(fleet) == ["Called by auditors while switched off."] and open_dates(fleet).is_empty()
+  expect fleet.hold_notes() == ["Called by auditors while switched off."]
+    and open_dates(fleet).is_empty()
 }
 
 test "a colleague's date is missed as its window ends, and that check-in plans a trial" {
   var fleet = awaiting_audit()
-  run_to(edit fleet, "2027-05-24 00:00")
+  fleet.run_to("2027-05-24 00:00")
   _ = fleet.report("fax", [Use { caller: "auditors", at: fleet.now - 1s }])
-  run_to(edit fleet, "2027-06-07 21:00")
+  fleet.run_to("2027-06-07 21:00")
   fleet.now += 3h - 1ms
   _ = fleet.check_in("fax")
   expect events_from(fleet, "2027-01-08 00:00").is_empty()
@@ -127,12 +116,12 @@ test "a colleague's date is missed as its window ends, and that check-in plans a
   fleet.now += 1ms
   _ = fleet.check_in("fax")
   expect events_from(fleet, "2027-06-08 00:00") == ["expected_use_missed", "trial_scheduled"]
-  expect planned(fleet, "fax") == "one_hour from 2027-06-10 00:00"
+  expect fleet.planned("fax") == "one_hour from 2027-06-10 00:00 to 2027-06-10 01:00"
 }
 
 test "the check-in at a window's end has its uses dealt with first" {
   var fleet = awaiting_audit()
-  run_to(edit fleet, "2027-06-07 21:00")
+  fleet.run_to("2027-06-07 21:00")
   fleet.now += 3h
   (ago, event) = each((1ms, "expected_use_came"), (0s, "expected_use_missed"))
   _ = fleet.report("fax", [Use { caller: "auditors", at: fleet.now - ago }])
@@ -141,7 +130,7 @@ test "the check-in at a window's end has its uses dealt with first" {
 
 // Fax's agent checks in at both of these times, and not between them.
 fn go_silent(edit fleet: Fleet, from: Str, until: Str) {
-  run_to(edit fleet, from)
+  fleet.run_to(from)
   fleet.now = at(until)
   _ = fleet.check_in("fax")
 }
@@ -149,11 +138,11 @@ fn go_silent(edit fleet: Fleet, from: Str, until: Str) {
 test "a colleague's date that wasn't watched stays open, until it's removed or a late use closes it" {
   var fleet = awaiting_audit()
   go_silent(edit fleet, "2027-05-30 21:00", "2027-06-01 00:00")
-  run_to(edit fleet, "2027-06-08 00:00")
+  fleet.run_to("2027-06-08 00:00")
   expect listed(fleet)
     == `[{"id":"0","date":"2027-05-31","by":{"id":"ann","name":"ann"},"note":"","unwatched":true}]`
 
-  run_to(edit fleet, "2027-12-01 00:00")
+  fleet.run_to("2027-12-01 00:00")
   expect events_from(fleet, "2027-06-02 00:00") == ["expected_use_unwatched"]
   expect fleet.status("fax") == "observing"
   expect waiting_until(fleet.state, "fax") == at("2027-06-08 00:00")
@@ -164,7 +153,7 @@ test "a colleague's date that wasn't watched stays open, until it's removed or a
 
   fleet.remove_expected_uses("fax")
   fleet.tick()
-  expect planned(fleet, "fax") == "one_hour from 2027-12-03 03:00"
+  expect fleet.planned("fax") == "one_hour from 2027-12-03 03:00 to 2027-12-03 04:00"
 }
 
 test "a silence counts though it lasts until the check-in that settles the entry" {
@@ -174,38 +163,38 @@ test "a silence counts though it lasts until the check-in that settles the entry
 }
 
 test "the time before an agent's first check-in wasn't watched" {
-  var fleet = Fleet.registered([])
+  var fleet = Fleet.just_registered([])
   fleet.state.services.insert("fax", Service { description: "", check_in_seconds: 3_600 })
   fleet.expect_use("fax", day_at("2027-01-20"))
   (first, outcome) =
     each(("13 12:00", "missed"), ("13 15:00", "unwatched"), ("28 00:00", "unwatched"))
   fleet.now = at("2027-01-{first}")
   _ = fleet.check_in("fax")
-  run_to(edit fleet, "2027-01-28 00:00")
+  fleet.run_to("2027-01-28 00:00")
   expect events_from(fleet, "2027-01-28 00:00") == ["expected_use_{outcome}"]
 }
 
 test "silence before a colleague added the date is ignored" {
-  var fleet = Fleet.registered(["fax"])
+  var fleet = Fleet.just_registered(["fax"])
   fleet.now = at("2027-01-10 00:00")
   fleet.expect_use("fax", day_at("2027-01-11"))
   (silent_for, outcome) = each((12h, "missed"), (12h + 1ms, "unwatched"))
   fleet.now += silent_for
   _ = fleet.check_in("fax")
-  run_to(edit fleet, "2027-01-19 00:00")
+  fleet.run_to("2027-01-19 00:00")
   expect events_from(fleet, "2027-01-19 00:00") == ["expected_use_{outcome}"]
 }
 
 test "a date on which the clock was set back wasn't watched" {
   var fleet = awaiting_audit()
   go_silent(edit fleet, "2027-05-31 12:00", "2027-05-31 09:00")
-  run_to(edit fleet, "2027-06-08 00:00")
+  fleet.run_to("2027-06-08 00:00")
   expect events_from(fleet, "2027-06-08 00:00") == ["expected_use_unwatched"]
 }
 
 // Payroll calls fax at 21:00 on each of its days, and fax has to keep running.
 fn run_payroll(until: Str, is_payday: fn(Date) -> Bool) -> Fleet {
-  var fleet = Fleet.registered(["fax"])
+  var fleet = Fleet.just_registered(["fax"])
   while fleet.now < at(until) {
     fleet.now += 3h
     is_due = is_payday(time.date(fleet.now)) and fleet.now - fleet.now.round_down(24h) == 21h
@@ -235,43 +224,42 @@ test "trials begin once a pattern's next use has been missed" {
   expect listed(fleet)
     == `[{"id":"pattern-1","date":"2027-04-25","caller":"payroll","when":"day 25 of each month"}]`
 
-  run_to(edit fleet, "2027-05-02 21:00")
+  fleet.run_to("2027-05-02 21:00")
   expect events_from(fleet, "2027-01-07 09:00").is_empty()
   fleet.tick()
   expect events_from(fleet, "2027-05-03 00:00") == ["expected_use_missed", "trial_scheduled"]
-  expect planned(fleet, "fax") == "one_hour from 2027-05-05 00:00"
+  expect fleet.planned("fax") == "one_hour from 2027-05-05 00:00 to 2027-05-05 01:00"
   expect listed(fleet) == "[]" and waiting_until(fleet.state, "fax") == none
 
-  run_to(edit fleet, "2027-05-15 00:00")
-  expect planned(fleet, "fax") == "one_week from 2027-05-22 00:00"
-  expect fleet.state.service("fax").phase.plan()?.ends == at("2027-05-29 00:00")
+  fleet.run_to("2027-05-15 00:00")
+  expect fleet.planned("fax") == "one_week from 2027-05-22 00:00 to 2027-05-29 00:00"
 }
 
 fn expect_moved_to_may(edit fleet: Fleet) {
-  run_to(edit fleet, "2027-05-03 00:00")
+  fleet.run_to("2027-05-03 00:00")
   expect events_from(fleet, "2027-05-03 00:00") == ["expected_use_unwatched"]
   expect open_dates(fleet) == ["2027-05-25"] and fleet.status("fax") == "observing"
 }
 
 test "a pattern's entry moves on if any of its date was unwatched" {
   var fleet = awaiting_payroll()
-  run_to(edit fleet, "2027-04-25 09:00")
+  fleet.run_to("2027-04-25 09:00")
   fleet.now += 3h
   _ = fleet.send("fax", Report { ..fleet.faithful_report("fax"), since: none })
   expect_moved_to_may(edit fleet)
 }
 
 test "a pattern's entry keeps its id as it moves on, and the history has the date that it had" {
-  var fleet = Fleet.registered([], at: "2027-03-01T00:00:00Z")
+  var fleet = Fleet.just_registered([], at: "2027-03-01T00:00:00Z")
   fleet.state.services.insert("fax", Service { description: "", check_in_seconds: 3_600 })
   _ = fleet.report("fax", calls_on("2026-12-25 2027-01-25 2027-02-25", "payroll"))
   first = listed(fleet)
   expect open_dates(fleet) == ["2027-03-25"]
 
-  run_to(edit fleet, "2027-03-25 09:00")
+  fleet.run_to("2027-03-25 09:00")
   fleet.now += 3h
   _ = fleet.send("fax", Report { ..fleet.faithful_report("fax"), since: none })
-  run_to(edit fleet, "2027-04-02 00:00")
+  fleet.run_to("2027-04-02 00:00")
   expect listed(fleet) == first.replace("2027-03-25", "2027-04-25")
   expect waiting_until(fleet.state, "fax") == at("2027-05-03 00:00")
   latest = fleet.state.history.all().under("fax").reversed().limit(1).values()
@@ -288,13 +276,13 @@ test "a pattern's entry moves on if over 12 hours of its window were unwatched, 
   go_silent(edit twice, "2027-04-26 00:00", "2027-04-26 06:00")
   expect_moved_to_may(edit twice)
 
-  run_to(edit fleet, "2027-05-03 00:00")
+  fleet.run_to("2027-05-03 00:00")
   expect events_from(fleet, "2027-05-03 00:00") == ["expected_use_missed", "trial_scheduled"]
 }
 
 test "old logs give an entry for a quarterly job's next whole window, and none for a weekly job" {
   (day, date) = each((15, "2027-01-15"), (14, "2027-04-14"))
-  var fleet = Fleet.registered(["fax"])
+  var fleet = Fleet.just_registered(["fax"])
   caller = each("ledger", "")
   ledger = ["07", "10"].map(month => use_on("2026-{month}-{day}", caller))
   cron = ["07", "14", "21", "28"].map(monday => use_on("2026-12-{monday}", "cron"))
@@ -333,7 +321,7 @@ test "a monthly job and a quarterly one a few days later each get their own patt
 
   (calls, months, quarters) =
     each((calls_on("2026-07-10 2026-07-15 2026-08-10 2026-09-10 2026-10-15"), 3, 2), (year, 12, 4))
-  var fleet = Fleet.registered(["fax"])
+  var fleet = Fleet.just_registered(["fax"])
   _ = fleet.report("fax", calls)
   expect patterns_of(fleet)
     == [("day 10 of each month", months), ("day 15 of each quarter's first month", quarters)]
@@ -341,7 +329,7 @@ test "a monthly job and a quarterly one a few days later each get their own patt
 }
 
 test "a service waits for a quarterly job after its caller's monthly one has ended" {
-  var fleet = Fleet.registered(["fax"], at: "2027-03-01T00:00:00Z")
+  var fleet = Fleet.just_registered(["fax"], at: "2027-03-01T00:00:00Z")
   calls = calls_between("2026-01-01", "2026-12-31", "payroll", date => date.day == 15)
     + calls_between("2026-10-25", "2027-03-25", "ledger", date => date.day == 25)
     + calls_on("2027-01-28 2027-04-28 2027-07-28")
@@ -359,7 +347,7 @@ test "a service waits for a quarterly job after its caller's monthly one has end
 }
 
 test "stray calls hide neither a quarterly job nor its expected use" {
-  var fleet = Fleet.registered(["fax"])
+  var fleet = Fleet.just_registered(["fax"])
   for dates in ["2026-07-01 2026-08-10 2026-08-13 2026-10-01", "2026-09-22"] {
     _ = fleet.report("fax", calls_on(dates))
     expect patterns_of(fleet) == [("day 1 of each quarter's first month", 2)]
@@ -371,7 +359,7 @@ test "stray calls hide neither a quarterly job nor its expected use" {
 }
 
 test "a month-long quarterly job is expected, and a job on every Monday isn't" {
-  var fleet = Fleet.registered(["fax"])
+  var fleet = Fleet.just_registered(["fax"])
   _ = fleet.report("fax", calls_between("2026-01-01", "2026-12-31", "cron", date => {
     date.weekday() == 1
   }))
@@ -404,7 +392,7 @@ test "a caller from an earlier release gets its entry at its next use, even duri
 }
 
 test "callers that there's no room for share the unidentified caller's entry" {
-  var fleet = Fleet.registered(["fax"])
+  var fleet = Fleet.just_registered(["fax"])
   _ = fleet.report("fax", List.filled_by(2_000, i => use_on("2026-01-01", "host{i}")))
   _ = fleet.report("fax", [use_on("2026-07-15", "one"), use_on("2026-10-15", "another")])
   expect open_dates(fleet) == ["2027-01-15"] and not listed(fleet).contains(`"caller"`)
@@ -412,7 +400,7 @@ test "callers that there's no room for share the unidentified caller's entry" {
 
 test "entries that one change has no room for are settled at the next check-in" {
   set_time_limit(120s)
-  var fleet = Fleet.registered(["fax"])
+  var fleet = Fleet.just_registered(["fax"])
   entry = ExpectedUse.next("payroll", :monthly(25), fleet.now)
   for id in 0..50_001 { fleet.state.expected_uses.insert(("fax", "{id}"), entry) }
   fleet.now += 24h * 30

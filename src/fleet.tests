@@ -5,12 +5,15 @@ import server/saved_state
 import ./accounts { successor_role }
 import ./dates { moment_at }
 import ./expectations
+import ./history { Inconclusive }
 import ./hold { Hold, Kind, Note, Person }
 import ./holds
 import ./intervals
 import ./lifecycle { Report }
+import ./plan { Stage }
 import ./service { CheckInSeconds, Order, Service }
 import ./state { State }
+import ./trial { Setback }
 import ./usage { Use }
 
 pub data Fleet {
@@ -21,7 +24,7 @@ pub data Fleet {
 }
 
 // Starts with services that have been watched for all but the last hour of their observation.
-pub fn Fleet.new(names: [Str]) -> Fleet {
+pub fn Fleet.nearly_observed(names: [Str]) -> Fleet {
   var fleet = Fleet { now: moment_at("2027-03-01T09:00:00Z") }
   for name in names {
     var added = Service { description: "", check_in_seconds: 3_600 }
@@ -35,7 +38,7 @@ pub fn Fleet.new(names: [Str]) -> Fleet {
 }
 
 // Starts with services that have just been registered, whose agents check in as seldom as they may.
-pub fn Fleet.registered(names: [Str], at: Str = "2027-01-07T09:00:00Z") -> Fleet {
+pub fn Fleet.just_registered(names: [Str], at: Str = "2027-01-07T09:00:00Z") -> Fleet {
   var fleet = Fleet { now: moment_at(at), pace: 3h }
   for name in names {
     fleet.state.services.insert(name, Service { description: "", check_in_seconds: 3_600 })
@@ -86,6 +89,9 @@ pub fn Fleet.run_for(edit self, time: Duration) {
   while @now < until { @tick() }
 }
 
+// Takes a time such as "2027-01-07 09:00".
+pub fn Fleet.run_to(edit self, time: Str) { @run_for(dates.at(time) - @now) }
+
 pub fn Fleet.run_until(edit self, name: Str, status: Str) {
   give_up = @now + 24h * 1_000
   while @status(name) != status {
@@ -95,6 +101,33 @@ pub fn Fleet.run_until(edit self, name: Str, status: Str) {
 }
 
 pub fn Fleet.status(self, name: Str) -> Text { @state.service(name).phase.status() }
+
+// The trial that a service is waiting for, as in "one_hour from 2027-06-10 00:00 to …".
+pub fn Fleet.planned(self, name: Str) -> Text {
+  :scheduled(plan) = @state.service(name).phase else panic("it isn't scheduled")
+  "{plan.stage.name} from {plan.starts} to {plan.ends}".replace("T", " ").replace(":00.000Z", "")
+}
+
+// Why a service's trial was given up, if that has just happened. A trial's outcome is followed by
+// one more event, which is the next plan or the retirement.
+pub fn Fleet.setback(self, name: Str) -> Inconclusive? {
+  latest = @state.history.all().under(name).reversed().limit(2).values()
+  if latest[1].event is :trial_inconclusive(outcome) { outcome } else { none }
+}
+
+pub fn Fleet.expect_planned_again(
+  self,
+  name: Str,
+  stage: Stage,
+  why: Setback,
+  waited_for: Text? = none,
+) {
+  expect @setback(name) is some(outcome) and outcome.why == why and outcome.waited_for == waited_for
+  expect @state.service(name).phase is :scheduled(again) and again.stage == stage
+  expect @state.holds.count_under(name) == 0
+}
+
+pub fn Fleet.hold_notes(self) -> List<Text> { @state.holds.all().map(row => row.value().note) }
 
 fn ann() -> Person { Person { id: "ann", name: "ann" } }
 

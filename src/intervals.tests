@@ -77,7 +77,7 @@ test "a silence isn't forgotten if the clock is set back between two changes" {
 }
 
 test "a longer interval can't pass a trial on time when the agent was silent" {
-  var fleet = Fleet(["fax"])
+  var fleet = Fleet.nearly_observed(["fax"])
   fleet.run_until("fax", "on_trial")
   fleet.change_interval("fax", 60)
   _ = fleet.check_in("fax")
@@ -95,7 +95,7 @@ test "the interval that a service already has changes nothing" {
 }
 
 test "a service keeps its status, its plan and its times" {
-  var fleet = Fleet(["fax"])
+  var fleet = Fleet.nearly_observed(["fax"])
   fleet.run_until("fax", each("observing", "scheduled", "on_trial", "retired"))
   was = fleet.state.service("fax")
   change_at(edit fleet, fleet.now + each(0s, 49h), 60)

@@ -55,7 +55,7 @@ fn Quarterly.is_due(self, now: Moment) -> Bool {
 // Unless there are old logs, only the job's latest run was seen. Each time that it finds the
 // service off, the successor lifts the hold.
 fn expect_never_retired(job: Quarterly, has_old_logs: Bool, days_later: Int) {
-  var fleet = Fleet(["fax"]), calls = List<Use>()
+  var fleet = Fleet.nearly_observed(["fax"]), calls = List<Use>()
   fleet.now += 24h * days_later
   for days_ago in 0..400 {
     at = fleet.now - 24h * days_ago

@@ -16,7 +16,7 @@ fn shutdowns(edit fleet: Fleet) -> List<Text> {
 
 // The agent confirms each pause at its next check-in, which adds an hour.
 test "an unused service goes through four trials and is retired" {
-  var fleet = Fleet(["fax"])
+  var fleet = Fleet.nearly_observed(["fax"])
   expect fleet.status("fax") == "observing"
   expect shutdowns(edit fleet) == [
     "2027-03-03T10 for 2h",
@@ -29,7 +29,7 @@ test "an unused service goes through four trials and is retired" {
 }
 
 test "a service that's used every week is never paused" {
-  var fleet = Fleet(["fax"])
+  var fleet = Fleet.nearly_observed(["fax"])
   for hour in 0..24 * 60 {
     if hour % 168 == 0 { _ = fleet.call("fax", "billing") }
     fleet.tick()
@@ -38,7 +38,7 @@ test "a service that's used every week is never paused" {
 }
 
 test "a use between trials starts them over, after two quiet weeks" {
-  var fleet = Fleet(["fax"])
+  var fleet = Fleet.nearly_observed(["fax"])
   fleet.run_until("fax", "on_trial")
   fleet.run_until("fax", "scheduled")
   fleet.tick()  // It's reported running.
@@ -51,7 +51,7 @@ test "a use between trials starts them over, after two quiet weeks" {
 }
 
 test "a call or an objection restores a service, and keeps it running" {
-  var fleet = Fleet(["fax"])
+  var fleet = Fleet.nearly_observed(["fax"])
   fleet.run_until("fax", each("on_trial", "retired"))
   if each(true, false) { expect fleet.call("fax", "") == :run } else { fleet.object("fax") }
   for _ in 0..24 * 30 {
@@ -69,7 +69,7 @@ fn call_while_paused(edit fleet: Fleet) {
 }
 
 test "calls to a service that's still off after its trial place one hold" {
-  var fleet = Fleet(["fax"])
+  var fleet = Fleet.nearly_observed(["fax"])
   fleet.run_until("fax", "on_trial")
   if each(true, false) { fleet.object("fax") } else { fleet.run_until("fax", "scheduled") }
   for _ in 0..3 { call_while_paused(edit fleet) }
@@ -78,7 +78,7 @@ test "calls to a service that's still off after its trial place one hold" {
 }
 
 test "a call that comes just before the service is running again places a hold" {
-  var fleet = Fleet(["fax"])
+  var fleet = Fleet.nearly_observed(["fax"])
   fleet.run_until("fax", "on_trial")
   fleet.run_until("fax", "scheduled")
   calls: List<Use> = [Use { caller: "billing", at: fleet.now + 1s }]
@@ -88,13 +88,13 @@ test "a call that comes just before the service is running again places a hold" 
 }
 
 test "a call places no hold if the service is off for some other reason" {
-  var fleet = Fleet(["fax"])
+  var fleet = Fleet.nearly_observed(["fax"])
   call_while_paused(edit fleet)
   expect fleet.status("fax") == "observing"
 }
 
 test "a trial isn't started late, and its stage is tried again" {
-  var fleet = Fleet(["fax"])
+  var fleet = Fleet.nearly_observed(["fax"])
   fleet.run_until("fax", "scheduled")
   fleet.now += 55h
   expect fleet.check_in("fax") == :run
@@ -102,7 +102,7 @@ test "a trial isn't started late, and its stage is tried again" {
 }
 
 test "a trial that the agent doesn't carry out, or doesn't watch, never passes" {
-  var fleet = Fleet(["fax"])
+  var fleet = Fleet.nearly_observed(["fax"])
   fleet.run_until("fax", "on_trial")
   (gap, is_paused) = each((1h, false), (3h + 1ms, true))
   for _ in 0..500 {
@@ -112,11 +112,9 @@ test "a trial that the agent doesn't carry out, or doesn't watch, never passes" 
   }
 }
 
-fn run_to(edit fleet: Fleet, time: Str) { fleet.run_for(moment_at(time) - fleet.now) }
-
 test "a trial can start six hours late, and is planned again a second after that" {
-  var fleet = Fleet.registered(["fax"], at: "2027-03-01T00:00:00Z")
-  run_to(edit fleet, "2027-06-02T21:00:00Z")
+  var fleet = Fleet.just_registered(["fax"], at: "2027-03-01T00:00:00Z")
+  fleet.run_to("2027-06-02 21:00")
   expect fleet.state.service("fax").phase.plan()?.starts == moment_at("2027-06-03T00:00:00Z")
   fleet.now = moment_at("2027-06-03T06:00:00Z")
   var later = copy fleet
@@ -124,11 +122,8 @@ test "a trial can start six hours late, and is planned again a second after that
 
   later.now += 1s
   expect later.check_in("fax") == :run
-  latest = later.state.history.all().under("fax").reversed().limit(2).values()
-  expect latest[1].event is :trial_inconclusive(outcome) and outcome.why is :start_missed
-  expect later.state.service("fax").phase is :scheduled(again)
-    and again.stage is :one_hour
-    and again.starts == moment_at("2027-06-05T06:00:01Z")
+  later.expect_planned_again("fax", :one_hour, :start_missed)
+  expect later.state.service("fax").phase.plan()?.starts == moment_at("2027-06-05T06:00:01Z")
 }
 
 // When the service's last trial was planned to start, if it's under way.
@@ -137,35 +132,28 @@ fn last_trial_from(fleet: Fleet, name: Str) -> Moment? {
   if trial.plan.stage is :five_weeks { trial.plan.starts } else { none }
 }
 
-fn expect_planned_again(fleet: Fleet) {
-  latest = fleet.state.history.all().under("fax").reversed().limit(2).values()
-  expect latest[1].event is :trial_inconclusive(outcome) and outcome.why is :too_little_time_watched
-  expect fleet.status("fax") == "scheduled"
-  expect fleet.state.service("fax").phase.plan()?.stage == :five_weeks
-}
-
 test "a check-in by hand for an agent that died in a trial frees a related service" {
-  var fleet = Fleet.registered(["fax", "telex"], at: "2027-03-01T00:00:00Z")
+  var fleet = Fleet.just_registered(["fax", "telex"], at: "2027-03-01T00:00:00Z")
   for name in ["fax", "telex"] {
     _ = fleet.report(name, [Use { caller: "cron", at: moment_at("2026-06-30T21:00:00Z") }])
   }
 
-  run_to(edit fleet, "2027-10-05T00:00:00Z")
+  fleet.run_to("2027-10-05 00:00")
   expect last_trial_from(fleet, "fax") == moment_at("2027-09-23T00:00:00Z")
   _ = fleet.orders.swap_remove("fax")
-  run_to(edit fleet, "2027-10-08T00:00:00Z")
+  fleet.run_to("2027-10-08 00:00")
   expect fleet.send("fax", Report { since: none, is_paused: false, calls: [] }) == :run
-  expect_planned_again(fleet)
+  fleet.expect_planned_again("fax", :five_weeks, :too_little_time_watched)
 
   _ = fleet.orders.swap_remove("fax")
-  run_to(edit fleet, "2027-12-24T00:00:00Z")
+  fleet.run_to("2027-12-24 00:00")
   expect last_trial_from(fleet, "telex") == fleet.now
 }
 
 // Its first three hours don't count either, since the agent had yet to report the pause.
 test "a trial can lose 12 hours, and ends at the check-in that shows it has lost more" {
-  var fleet = Fleet.registered(["fax"], at: "2027-03-01T00:00:00Z")
-  run_to(edit fleet, "2027-09-24T00:00:00Z")
+  var fleet = Fleet.just_registered(["fax"], at: "2027-03-01T00:00:00Z")
+  fleet.run_to("2027-09-24 00:00")
   expect last_trial_from(fleet, "fax") == moment_at("2027-09-23T00:00:00Z")
   fleet.now += 9h
   var later = copy fleet
@@ -175,5 +163,5 @@ test "a trial can lose 12 hours, and ends at the check-in that shows it has lost
 
   later.now += 1s
   expect later.check_in("fax") == :run
-  expect_planned_again(later)
+  later.expect_planned_again("fax", :five_weeks, :too_little_time_watched)
 }

@@ -8,7 +8,7 @@ import ./usage { Use }
 
 // Returns two services that have each been used once, by these callers.
 fn fleet_called_by(fax_caller: Str, telex_caller: Str) -> Fleet {
-  var fleet = Fleet(["fax", "telex"])
+  var fleet = Fleet.nearly_observed(["fax", "telex"])
   _ = fleet.call("fax", fax_caller)
   _ = fleet.call("telex", telex_caller)
   fleet
@@ -92,16 +92,8 @@ fn stay_off(edit fleet: Fleet, take calls: List<Use> = []) {
     == :run
 }
 
-fn expect_stopped_for_fax(fleet: Fleet, stage: Stage) {
-  latest = fleet.state.history.all().under("telex").reversed().limit(2).values()
-  :trial_inconclusive(outcome) = latest[1].event else panic("it wasn't given up")
-  expect outcome.why == :rival_still_paused and outcome.waited_for == "fax"
-  expect fleet.state.service("telex").phase is :scheduled(again) and again.stage == stage
-  expect fleet.state.holds.count_under("telex") == 0
-}
-
 test "a trial stops when a service that's stuck off turns out to share its caller" {
-  var fleet = Fleet.registered(["fax", "telex"])
+  var fleet = Fleet.just_registered(["fax", "telex"])
   _ = fleet.report("telex", [old_use("payroll")])
   run_into_trial(edit fleet, :one_week)
   expect fleet.status("fax") == "on_trial"
@@ -109,11 +101,11 @@ test "a trial stops when a service that's stuck off turns out to share its calle
   stay_off(edit fleet)
   stay_off(edit fleet, [Use { caller: "payroll", at: fleet.now }])
   expect fleet.check_in("telex") == :run
-  expect_stopped_for_fax(fleet, :one_week)
+  fleet.expect_planned_again("telex", :one_week, :rival_still_paused, waited_for: "fax")
 }
 
 fn fleet_used_by_cron(names: [Str]) -> Fleet {
-  var fleet = Fleet.registered(names)
+  var fleet = Fleet.just_registered(names)
   for name in names { _ = fleet.report(name, [old_use("cron")]) }
   fleet
 }
@@ -131,7 +123,7 @@ test "a retired rival that's restored only stops a trial if it's slow to resume"
   } else {
     stay_off(edit fleet)
     expect fleet.check_in("telex") == :run
-    expect_stopped_for_fax(fleet, :five_weeks)
+    fleet.expect_planned_again("telex", :five_weeks, :rival_still_paused, waited_for: "fax")
   }
 }
 
@@ -150,7 +142,7 @@ test "a stuck rival stops a trial that would have passed, but a use or a hold co
   held.object("telex")
   expect held.check_in("telex") == :run and held.status("telex") == "held"
   expect fleet.check_in("telex") == :run
-  expect_stopped_for_fax(fleet, :five_weeks)
+  fleet.expect_planned_again("telex", :five_weeks, :rival_still_paused, waited_for: "fax")
 }
 
 test "a stuck service stops a trial if one of them calls the other, and not if they're unrelated" {
@@ -183,30 +175,25 @@ test "a rival gets stuck at the same check-in, wherever an earlier release left 
   }
 }
 
-fn planned(fleet: Fleet, name: Str) -> Text {
-  :scheduled(plan) = fleet.state.service(name).phase else panic("it isn't scheduled")
-  "{plan.stage.name} from {time.date(plan.starts)} to {time.date(plan.ends)}"
-}
-
-const in_june = "five_weeks from 2027-06-23 to 2027-07-28"
-const in_september = "five_weeks from 2027-09-23 to 2027-10-28"
+const in_june = "five_weeks from 2027-06-23 00:00 to 2027-07-28 00:00"
+const in_september = "five_weeks from 2027-09-23 00:00 to 2027-10-28 00:00"
 
 // Returns services with one caller, as they are on this date.
 fn queue_on(date: Str, names: [Str]) -> Fleet {
   var fleet = fleet_used_by_cron(names)
-  fleet.run_for(moment_at("{date}T09:00:00Z") - fleet.now)
+  fleet.run_to("{date} 09:00")
   fleet
 }
 
 test "a plan moves up when a rival is held or used, and its history gains one event" {
   var fleet = queue_on(each("2027-06-10", "2027-06-20"), ["fax", "telex"])
-  expect planned(fleet, "fax") == in_june and planned(fleet, "telex") == in_september
+  expect fleet.planned("fax") == in_june and fleet.planned("telex") == in_september
   events = fleet.state.history.count_under("telex")
   if each(true, false) { fleet.object("fax") } else { _ = fleet.call("fax", "cron") }
   fleet.run_for(24h)
-  expect planned(fleet, "telex") == in_june
+  expect fleet.planned("telex") == in_june
 
-  fleet.run_for(moment_at("2027-06-22T21:00:00Z") - fleet.now)
+  fleet.run_to("2027-06-22 21:00")
   expect fleet.state.history.count_under("telex") == events + 1
   expect fleet.state.history.get(("telex", events))?.event is some(:trial_scheduled(_))
   fleet.run_until("telex", "retired")
@@ -218,20 +205,20 @@ test "a plan stays where it is if moving would give too little notice" {
   events = fleet.state.history.count_under("telex")
   fleet.object("fax")
   fleet.run_for(24h * 7)
-  expect planned(fleet, "telex") == in_september
+  expect fleet.planned("telex") == in_september
   expect fleet.state.history.count_under("telex") == events
 }
 
 test "one rival takes the time that's given up, and the next takes the time that this leaves" {
   var fleet = queue_on("2027-08-10", ["fax", "telex", "pager"])
-  expect planned(fleet, "fax") == in_september
-  in_december = planned(fleet, "telex")
+  expect fleet.planned("fax") == in_september
+  in_december = fleet.planned("telex")
   fleet.object("fax")
   first = each("telex", "pager")
   _ = fleet.check_in(first)
   fleet.run_for(24h)
   for name in ["telex", "pager"] {
-    expect planned(fleet, name) == if name == first { in_september } else { in_december }
+    expect fleet.planned(name) == if name == first { in_september } else { in_december }
   }
 }
 
@@ -240,17 +227,17 @@ test "a plan that an earlier release left waiting moves up" {
   fleet.object("fax")
   fleet.save_as_earlier_release()
   fleet.tick()
-  expect planned(fleet, "telex") == in_june
+  expect fleet.planned("telex") == in_june
 }
 
 // A fresh plan from August 13 would end on October 9.
 test "a last trial that moves up keeps its length" {
-  var fleet = Fleet.registered(["fax", "telex"])
+  var fleet = Fleet.just_registered(["fax", "telex"])
   _ = fleet.report("fax", [Use { caller: "audit", at: moment_at("2026-11-10T12:00:00Z") }])
   _ = fleet.report("telex", [Use { caller: "audit", at: moment_at("2026-11-20T12:00:00Z") }])
-  fleet.run_for(moment_at("2027-07-10T09:00:00Z") - fleet.now)
-  expect planned(fleet, "telex") == "five_weeks from 2027-09-23 to 2027-11-28"
+  fleet.run_to("2027-07-10 09:00")
+  expect fleet.planned("telex") == "five_weeks from 2027-09-23 00:00 to 2027-11-28 00:00"
   fleet.object("fax")
   fleet.tick()
-  expect planned(fleet, "telex") == "five_weeks from 2027-08-13 to 2027-10-18"
+  expect fleet.planned("telex") == "five_weeks from 2027-08-13 00:00 to 2027-10-18 00:00"
 }

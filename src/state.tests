@@ -12,7 +12,7 @@ import ./trial { Trial }
 
 // Returns a fleet whose fax has this status. Its rival, telex, is a trial behind it.
 fn fleet_at(status: Str) -> Fleet {
-  var fleet = Fleet(["fax", "telex"])
+  var fleet = Fleet.nearly_observed(["fax", "telex"])
   for name in ["fax", "telex"] { _ = fleet.call(name, "billing") }
   if status == "held" { fleet.object("fax") }
   fleet.run_until("fax", status)
@@ -165,7 +165,7 @@ test "a step toward retirement can't be skipped or cut short" {
 
 // Returns a fleet whose fax has this stage scheduled.
 fn fleet_before(stage: Stage) -> Fleet {
-  var fleet = Fleet(["fax"])
+  var fleet = Fleet.nearly_observed(["fax"])
   while fleet.state.service("fax").phase.plan()?.stage != stage { fleet.tick() }
   fleet
 }

@@ -152,7 +152,7 @@ fn Story.check_in(edit self, which: Which, calls: [Use]) {
   if has_stuck_rival { expect order != :pause }
   was_canceled = replace(edit witness.has_new_date, false)
   if witness.order is :pause and order is not :pause and not witness.is_held and not was_canceled {
-    expect was_stopped_for_rival(@fleet, which) == has_stuck_rival
+    expect (@fleet.setback(which.name)?.why == :rival_still_paused) == has_stuck_rival
   }
 
   if is_vouched {
@@ -215,12 +215,6 @@ fn Story.expect_earliest(edit self, which: Which, rivals: [Which], earlier: Plan
   fresh = plan.choose(current.stage, outlook, @fleet.now + 48h, taken)
   needed = Span { from: fresh.starts, until: fresh.starts + (earlier.deadline() - earlier.starts) }
   expect current.starts <= fresh.starts or taken.any(span => span.overlaps(needed))
-}
-
-// A trial's outcome is followed by one more event, which is the next plan or the retirement.
-fn was_stopped_for_rival(fleet: Fleet, which: Which) -> Bool {
-  latest = fleet.state.history.all().under(which.name).reversed().limit(2).values()
-  latest[1].event is :trial_inconclusive(outcome) and outcome.why is :rival_still_paused
 }
 
 // The dates that were paused and watched from midnight to midnight.
@@ -386,7 +380,7 @@ fn Story.play(edit self, step: Step) {
 
 // These are for fax's agent. The other two are hourly, and check in as seldom as they may.
 fn Story.new(interval: Duration = 1h, pace: Duration = 3h) -> Story {
-  var fleet = Fleet(["fax", "telex", "pager"])
+  var fleet = Fleet.nearly_observed(["fax", "telex", "pager"])
   _ = fleet.state.services.update("fax", fax => { fax.check_in_seconds = interval.seconds() })
   fresh = Witness { agent: Agent { since: fleet.now }, last_check_in: fleet.now }
   agent = Agent { ..fresh.agent, interval, pace }

@@ -35,22 +35,20 @@ fn next_switch_off(edit fleet: Fleet) -> (Moment, Moment) {
   (from, fleet.now)
 }
 
-fn notes(fleet: Fleet) -> List<Text> { fleet.state.holds.all().map(row => row.value().note) }
-
 const called = "Called by payroll while switched off."
 
 test "a switch-off takes in the check-ins at both of its ends, and no more" {
-  var fleet = Fleet.registered(["fax"])
+  var fleet = Fleet.just_registered(["fax"])
   (from, until) = next_switch_off(edit fleet)
   fleet.run_for(24h)
   (at, is_within) = each((from - 1s, false), (from, true), (until, true), (until + 1s, false))
   expect fleet.report("fax", [Use { caller: "payroll", at }]) == :run
   expect fleet.status("fax") == if is_within { "held" } else { "observing" }
-  expect notes(fleet) == if is_within { [called] } else { [] }
+  expect fleet.hold_notes() == if is_within { [called] } else { [] }
 }
 
 test "a use from an earlier switch-off places a hold each time it's sent, unless one is open" {
-  var fleet = Fleet.registered(["fax"])
+  var fleet = Fleet.just_registered(["fax"])
   (from, _) = next_switch_off(edit fleet)
   _ = next_switch_off(edit fleet)
   for _ in 0..2 {
@@ -58,13 +56,13 @@ test "a use from an earlier switch-off places a hold each time it's sent, unless
       _ = fleet.report("fax", [Use { caller: "payroll", at: from + 30m }])
     }
 
-    expect notes(fleet) == [called]
+    expect fleet.hold_notes() == [called]
     fleet.lift_holds("fax")
   }
 }
 
 test "a hold's note only blames a caller whose use is dated within a switch-off" {
-  var fleet = Fleet.registered(["fax"])
+  var fleet = Fleet.just_registered(["fax"])
   fleet.run_until("fax", "on_trial")
   fleet.now += 1m
   old_use = Use { caller: "payroll", at: moment_at("2024-01-31T22:00:00Z") }
@@ -84,11 +82,11 @@ test "a hold's note only blames a caller whose use is dated within a switch-off"
 
   (calls, note) = each(cases)
   expect fleet.report("fax", calls) == :run
-  expect notes(fleet) == [note]
+  expect fleet.hold_notes() == [note]
 }
 
 test "a switch-off that an earlier release left open counts from the start of its trial" {
-  var fleet = Fleet(["fax"])
+  var fleet = Fleet.nearly_observed(["fax"])
   for _ in 0..3 { _ = next_switch_off(edit fleet) }
   fleet.run_until("fax", "on_trial")
   from = fleet.now
@@ -98,5 +96,5 @@ test "a switch-off that an earlier release left open counts from the start of it
     Use { caller: "audit", at: from - 1s },
     Use { caller: "payroll", at: from },
   ])
-  expect notes(fleet) == [called]
+  expect fleet.hold_notes() == [called]
 }
