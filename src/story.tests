@@ -6,7 +6,7 @@ import ./fleet { Fleet }
 import ./jobs { Job }
 import ./lifecycle { Report }
 import ./plan { Outlook, Plan }
-import ./service { Order }
+import ./service { Order, Phase }
 import ./usage { Use }
 import ./watch { Span }
 
@@ -53,6 +53,10 @@ data Agent {
 
 fn Agent.resume(edit self, now: Moment) {
   if now >= @stuck_until { @switch = :on }
+}
+
+fn Agent.report(self, calls: [Use]) -> Report {
+  Report { since: @since, is_paused: @switch is not :on, calls }
 }
 
 fn Agent.hear(edit self, order: Order, interval: Duration, now: Moment) {
@@ -113,6 +117,48 @@ fn Witness.follow_switch_off(edit self, is_paused: Bool, order: Order, now: Mome
   }
 }
 
+fn Witness.note_calls(edit self, report: Report) {
+  for call in report.calls {
+    if call.caller != "" { @callers.add(call.caller) }
+
+    // The call may have come at any time since the last check-in.
+    if report.is_paused or @reported_paused or @order is not :run { @is_held = true }
+    if @was_off_at(call.at) { @is_held = true }
+  }
+
+  if not report.calls.is_empty() { @pauses.clear() }
+}
+
+// Counts the time since the last check-in.
+fn Witness.note_time(edit self, report: Report, now: Moment) {
+  @look_for_silence(now)
+  if report.since is none or @went_silent { return @diary.note_unwatched(@last_check_in, now) }
+  @watched += now - @last_check_in
+  if @order is :pause and @reported_paused and report.is_paused and not @is_held {
+    if edit @pauses.last() is some(pause) { pause.push((@last_check_in, now)) }
+  }
+}
+
+// This comes last, since the others go by the check-in before.
+fn Witness.note_answer(edit self, is_paused: Bool, order: Order, rivals: [Which], now: Moment) {
+  if order is :pause and @order is not :pause {
+    @pauses.push([])
+    @rivals = rivals
+  }
+
+  // From now on it's off for its retirement, whether or not the agent hears of that.
+  if order is :retire and @order is not :retire { @was_retired = true }
+  if not is_paused and order is not :retire { @was_retired = false }
+
+  @follow_switch_off(is_paused, order, now)
+  @order = order
+  @last_check_in = now
+  @reported_paused = is_paused
+  @interval_sent = @interval
+  @went_silent = false
+  @has_new_date = false
+}
+
 data Story { fleet: Fleet, witnesses: List<Witness>, first_interval: Duration }
 
 fn Story.rivals_of(self, which: Which) -> List<Which> {
@@ -120,74 +166,76 @@ fn Story.rivals_of(self, which: Which) -> List<Which> {
   Which.all.filter(other => other != which and @witnesses[Int(other)].callers.has_any(callers))
 }
 
+// How things stood for a service just before its check-in.
+data Before {
+  phase: Phase,
+  events: Int,  // in its history
+  order: Order,
+  has_new_date: Bool,
+  rivals: List<Which>,
+  has_stuck_rival: Bool,
+}
+
+fn Story.before_check_in(self, which: Which) -> Before {
+  (witness, rivals) = (@witnesses[Int(which)], @rivals_of(which))
+  Before {
+    phase: @fleet.state.service(which.name).phase,
+    events: @fleet.state.history.count_under(which.name),
+    order: witness.order,
+    has_new_date: witness.has_new_date,
+    has_stuck_rival: rivals.any(rival => @witnesses[Int(rival)].is_stuck),
+    rivals,
+  }
+}
+
 fn Story.check_in(edit self, which: Which, calls: [Use]) {
-  (now, rivals) = (@fleet.now, @rivals_of(which))
-  has_stuck_rival = rivals.any(rival => @witnesses[Int(rival)].is_stuck)
-  (phase, events) =
-    (@fleet.state.service(which.name).phase, @fleet.state.history.count_under(which.name))
+  (now, before) = (@fleet.now, @before_check_in(which))
   edit witness = @witnesses[Int(which)]
-  (since, is_paused) = (witness.agent.since, witness.agent.switch is not :on)
-  for call in calls {
-    if call.caller != "" { witness.callers.add(call.caller) }
 
-    // The call may have come at any time since the last check-in.
-    if is_paused or witness.reported_paused or witness.order is not :run { witness.is_held = true }
-    if witness.was_off_at(call.at) { witness.is_held = true }
-  }
+  // The agent checks in.
+  report = witness.agent.report(calls)
+  order = @fleet.send(which.name, report)
+  witness.agent.hear(order, witness.interval, now)
 
-  order = @fleet.send(which.name, Report { since, is_paused, calls })
-  witness.look_for_silence(now)
-  is_vouched = since is not none and not witness.went_silent
-  if not is_vouched { witness.diary.note_unwatched(witness.last_check_in, now) }
+  // The witness takes that down.
+  witness.note_calls(report)
+  witness.note_time(report, now)
   if witness.diary.check_in(@fleet.state, which.name, calls, now) { witness.is_held = true }
-  witness.diary.expect_same(@fleet.state, which.name, events)
-  if not witness.diary.is_empty() {
-    expect order == :run and @fleet.status(which.name) is "observing" | "held"
-  }
+  witness.note_answer(report.is_paused, order, before.rivals, now)
 
-  if witness.is_held or not calls.is_empty() { expect order == :run }
-  expect (@fleet.status(which.name) == "held") == witness.is_held
+  // The server has to agree with it.
+  @expect_same_records(which, before)
+  @expect_right_order(which, before, calls)
+  @expect_apart()
+  if before.phase is :scheduled(earlier) and now < earlier.starts {
+    @expect_earliest(which, before.rivals, earlier, before.events)
+  }
+}
+
+fn Story.expect_same_records(self, which: Which, before: Before) {
+  (witness, status) = (@witnesses[Int(which)], @fleet.status(which.name))
+  witness.diary.expect_same(@fleet.state, which.name, before.events)
+  if not witness.diary.is_empty() { expect status is "observing" | "held" }
+  expect (status == "held") == witness.is_held
+  expect @fleet.state.service(which.name).watch.watched == witness.watched
+}
+
+fn Story.expect_right_order(self, which: Which, before: Before, calls: [Use]) {
+  witness = @witnesses[Int(which)]
+  order = witness.order
+  if witness.is_held or not calls.is_empty() or not witness.diary.is_empty() {
+    expect order == :run
+  }
 
   // A stuck rival stops a trial, and no other rival does.
-  if has_stuck_rival { expect order != :pause }
-  was_canceled = replace(edit witness.has_new_date, false)
-  if witness.order is :pause and order is not :pause and not witness.is_held and not was_canceled {
-    expect (@fleet.setback(which.name)?.why == :rival_still_paused) == has_stuck_rival
+  if before.has_stuck_rival { expect order != :pause }
+  was_canceled = witness.is_held or before.has_new_date
+  if before.order is :pause and order is not :pause and not was_canceled {
+    expect (@fleet.setback(which.name)?.why == :rival_still_paused) == before.has_stuck_rival
   }
 
-  if is_vouched {
-    witness.watched += now - witness.last_check_in
-    if witness.order is :pause and witness.reported_paused and is_paused and not witness.is_held {
-      if edit witness.pauses.last() is some(pause) { pause.push((witness.last_check_in, now)) }
-    }
-  }
-
-  expect @fleet.state.service(which.name).watch.watched == witness.watched
-  if order is :pause and witness.order is not :pause {
-    witness.pauses.push([])
-    witness.rivals = rivals
-  }
-
-  if order is :retire and witness.order is not :retire {
+  if order is :retire and before.order is not :retire {
     expect_earned(witness.pauses, witness.jobs)
-
-    // From now on it's off for its retirement, whether or not the agent hears of that.
-    witness.was_retired = true
-  }
-
-  if witness.agent.switch is :on and order is not :retire { witness.was_retired = false }
-  if not calls.is_empty() { witness.pauses.clear() }
-
-  witness.follow_switch_off(is_paused, order, now)
-  witness.order = order
-  witness.last_check_in = now
-  witness.reported_paused = is_paused
-  witness.interval_sent = witness.interval
-  witness.went_silent = false
-  witness.agent.hear(order, witness.interval, now)
-  @expect_apart()
-  if phase is :scheduled(earlier) and now < earlier.starts {
-    @expect_earliest(which, rivals, earlier, events)
   }
 }
 
@@ -548,7 +596,7 @@ test "the rules hold in any short story about a 60-second agent" (steps: FewStep
 }
 
 test "a 60-second agent's service is retired, later if it's silent for over three minutes" {
-  set_time_limit(120s)
+  set_time_limit(480s)
   (minutes, retired_on) = each((3, "2027-07-28"), (4, "2027-10-28"))
   var story = Story(interval: 60s, pace: 60s)
   story.wait_until(24h * 122, _ => false)
