@@ -26,7 +26,8 @@ pub fn add_routes(edit router: http.Router<Text>) {
 }
 
 // Holds and expected uses stay in the history for good, so one member can't add them without end.
-const holds_per_member = rate.Rate { name: "holds", n: 1_000, per: 24h }
+// This limit is on the two together.
+const additions_per_member = rate.Rate { name: "holds", n: 1_000, per: 24h }
 
 data NewHold is Json { note: Note = "" }
 data HoldView is Json { id: Text, hold: Hold }
@@ -49,7 +50,7 @@ fn place(caller: SignedIn<Text>, request: Request, name: Str, kind: Kind, note: 
     last saved_state.Database<State>.write returned reply and identical(result, reply)
   }
 
-  rate.enforce(holds_per_member, caller.id)
+  rate.enforce(additions_per_member, caller.id)
   database.write(request, caller, (state, tx) => {
     claim fails == ((old state).services.row(name) is none)
     claim if succeeds {
@@ -108,7 +109,7 @@ fn add_expected_use(
   is_in_range = 1 <= date - day_of(Clock.now()) <= most_days_ahead
 
   // As with a hold, a bad body doesn't count toward the limit.
-  if is_in_range { rate.enforce(holds_per_member, caller.id) }
+  if is_in_range { rate.enforce(additions_per_member, caller.id) }
   database.write(request, caller, (state, tx) => {
     // It's only refused here, so that a retry on a later day gets its first answer.
     if not is_in_range {

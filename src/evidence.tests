@@ -137,10 +137,11 @@ fn file_after_objections(count: Int) -> Text {
   file_of(fleet, 1)
 }
 
-const most_in_a_change = 64 << 20
+// This is a quarter of what main.stet lets one change write.
+const most_in_a_file = 64 << 20
 
 test "a file can be saved after a flood of objections" {
-  expect file_after_objections(3_000).size < most_in_a_change
+  expect file_after_objections(3_000).size < most_in_a_file
 }
 
 // Each objection is two events of about 12 KB, and the trials and the retirement are 13 more.

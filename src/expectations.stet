@@ -38,7 +38,7 @@ pub fn add(
   note: Note,
   now: Moment,
 ) -> ExpectedUseSummary {
-  require state.service(name).phase is not :retired
+  proved require state.services.row(name)?.phase != :retired
 
   added = Addition { by, added_at: now, history_position: state.history.count_under(name) }
   entry = ExpectedUse { date, source: :colleague(added) }

@@ -149,6 +149,7 @@ pub fn Fleet.lift_holds(edit self, name: Str) {
 }
 
 pub fn Fleet.expect_use(edit self, name: Str, date: DayNumber) {
+  if @state.services.get(name)?.phase == :retired { panic("the route refuses a retired service") }
   before = copy @state
   _ = expectations.add(edit @state, name, "{@state.history.size()}", date, ann(), "", @now)
   @expect_rules_kept(before)

@@ -2,7 +2,8 @@
 import json { Json }
 import ./accounts { successor_role }
 
-// A `call` is a use of a service that was switched off. Nobody is named as having placed it.
+// A `call` is placed by a use that may have found the service switched off, or that a colleague
+// expected. Nobody is named as having placed it.
 pub type Kind = objection | ownership | call
 pub type Note = Text where it.size <= 2_000
 

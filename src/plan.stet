@@ -34,8 +34,6 @@ pub const grace = 12h
 pub data Plan { stage: Stage, starts: Moment, ends: Moment, dates: List<DayNumber> }
   where ends - starts >= stage.length
 
-pub fn Plan.deadline(self) -> Moment { @ends + grace }
-
 // After this, too little of the grace would be left to start the trial.
 pub fn Plan.latest_start(self) -> Moment { @starts + grace / 2 }
 
@@ -44,8 +42,8 @@ pub spec fn Plan.includes(self, rhythm: Rhythm) -> Bool {
   any day in @dates { rhythm.falls_on(day) }
 }
 
-// The time that other trials have to keep clear of.
-pub fn Plan.reserved(self) -> Span { Span { from: @starts, until: @deadline() } }
+// The time that rivals' trials have to keep clear of, which allows for this one to overrun.
+pub fn Plan.reserved(self) -> Span { Span { from: @starts, until: @ends + grace } }
 
 pub fn span_of(day: DayNumber) -> Span {
   from = Moment.epoch() + 24h * day
@@ -69,6 +67,9 @@ pub spec fn Outlook.expects_patterns_in(self, days: [DayNumber]) -> Bool {
   }
 }
 
+// A one-off use is recent if it's this near its caller's last use, however long ago that was.
+const recent_days = 92
+
 pub fn Outlook.add_caller(edit self, days: [DayNumber]) {
   claim every rhythm: Rhythm {
     if (old self).expects(rhythm) { @expects(rhythm) }
@@ -83,7 +84,7 @@ pub fn Outlook.add_caller(edit self, days: [DayNumber]) {
   }
 
   for day in found.one_offs {
-    if last - day <= 92 { @suspected.add(Rhythm.suggested_by(day, :quarterly)) }
+    if last - day <= recent_days { @suspected.add(Rhythm.suggested_by(day, :quarterly)) }
   }
 }
 

@@ -1,4 +1,5 @@
 // Finds a service's rivals, which are the services that mustn't be on trial at the same time.
+// README.md calls them *related* services.
 import ./state { State }
 import ./usage { unidentified }
 import ./watch { Span }

@@ -261,7 +261,8 @@ fn Story.expect_earliest(edit self, which: Which, rivals: [Which], earlier: Plan
   }
 
   fresh = plan.choose(current.stage, outlook, @fleet.now + 48h, taken)
-  needed = Span { from: fresh.starts, until: fresh.starts + (earlier.deadline() - earlier.starts) }
+  reserved = earlier.reserved()
+  needed = Span { from: fresh.starts, until: fresh.starts + (reserved.until - reserved.from) }
   expect current.starts <= fresh.starts or taken.any(span => span.overlaps(needed))
 }
 
