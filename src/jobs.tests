@@ -21,7 +21,7 @@ pub fn Job.runs_on(self, date: Date) -> Bool {
   }
 }
 
-// Its latest runs, and just as many as NOTES.md says that a pattern takes.
+// Its latest runs, and just as many as README.md says that a pattern takes.
 pub fn Job.old_logs(self, now: Moment) -> List<Use> {
   needed = match self {
     :weekly(_) => 4
