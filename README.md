@@ -241,23 +241,25 @@ The numbers are those of the rules in NOTES.md. `stet prove --thorough` checks t
 3. Time only counts between two check-ins that are at most three intervals apart, and only if `since`
    vouches for it. All other time is recorded as a silence. An expected use is only missed once its
    window is over, and only if no part of its date is in a silence.
-4. A reported caller is recorded, up to 2,000, and never forgotten. Two services that share one are
-   never both on trial. Neither starts a trial until the other is retired, or has been reported running
-   since it was last switched off. Neither is answered `pause` while the other is stuck, and a service
-   is marked as stuck just when its check-ins show that it is.
+4. A reported caller is recorded, up to 2,000, and never forgotten. Two services that share a named
+   one are never both on trial. Neither starts a trial while the other has yet to be reported running
+   after a switch-off, unless that one is retired. Neither is answered `pause` while the other is stuck,
+   and a service is marked as stuck just when its check-ins show that it is.
 5. A check-in that reports a use is answered `run`, and starts the quiet time and the trials over. Each
    switch-off stays on record, and a use that's reported during one, or dated within one, leaves the
    service held.
 6. A service is retired only after 92 watched days, 14 quiet ones, and all four trials in order. Each
    was reported paused for at least its length, and for all of each likely date in its plan. The 7-day
    trial has such a date, and the last has a quarter's turn and a date for every pattern that was found.
-   Every plan gives two days' notice, and one that moves is for the same trial, no later and no shorter.
+   Every plan gives two days' notice. One that's moved before it's due is for the same trial, no later
+   and no shorter.
 7. After any check-in that leaves a service on trial, that trial has lost at most 12 hours.
-8. The change that retires a service saves a file of evidence, with at most 8 MiB of history. Neither
-   that file nor the history is ever rewritten, and a download's text is the saved file.
+8. The change that retires a service saves a file of evidence, and at most 8 MiB of history is picked for
+   it. Neither that file nor the history is ever rewritten, and a download's text is the saved file.
 9. Nobody but the successor can change an interval. The service gets the one that was sent, and the
-   agent's next answer gives it. The change never ends a silence, and every service keeps its status,
-   plan, times, holds and expected uses.
+   agent's next answer gives it. Until then the agent is allowed at most the longer of that and the one
+   that it knows. The change never ends a silence, and every service keeps its status, plan, times,
+   holds and expected uses.
 
 ### Only tested
 - **That things do happen.** A server that never retired anything would pass the proofs. Tests show

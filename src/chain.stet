@@ -48,8 +48,7 @@ fn Chain.is_better_told_by_another(self, chains: [Chain]) -> Bool {
     or chains.any(other => other.days.size > @days.size and @days.all(day => other.days.has(day)))
 }
 
-// Returns the chains in which each day is about one period after the very day before it in the
-// list.
+// Returns the chains of days that are about one period apart, with no other day between them.
 pub fn unbroken_chains(days: [DayNumber], cadence: Cadence) -> List<Chain> {
   wanted = spacing(cadence)
   var chains = List<Chain>(), running = List<DayNumber>()

@@ -11,8 +11,7 @@ fn expected_use_rules(before: State, after: State, edit tx: Tx) {
 
   tx.guard_rule("a service waits for its expected uses", uses_awaited)
 
-  // The store can't see a check-in's uses, so `lifecycle.check_in` claims which entries it
-  // closes.
+  // The store can't see a check-in's uses, so `lifecycle.check_in` claims which entries it closes.
   only_own_removed = after.expected_uses.all_changes(
     before.expected_uses,
     ((name, _), was, entry) => {
